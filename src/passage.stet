@@ -1,0 +1,50 @@
+// Text that has been measured, so that it can be wrapped at any width without asking the font
+// again.
+
+import unicode
+import extra/ucd/breaks
+import ./geometry { Length }
+
+// The baseline is measured down from the top of a line.
+pub data Font { line_height: Length, baseline: Length } where baseline <= line_height
+
+pub data Piece { text: Text = "", width: Length = 0 }
+
+// The text between two places where a line may break.
+pub data Word {
+  text: Text = "",
+  width: Length,
+  space: Piece = Piece {},   // Follows the word if the line goes on.
+  hyphen: Piece = Piece {},  // Follows the word if the line breaks here.
+  ends_line: Bool = false,
+  letters: List<Piece> = [],  // What to split the word into if it's wider than a whole line.
+}
+
+// A label, a title or a message. One with no words takes no room.
+pub data Passage { font: Font = Font { line_height: 0, baseline: 0 }, words: List<Word> = [] }
+
+// Splits text wherever Unicode lets a line break, and measures the parts with width_of.
+pub fn Font.measure(self, text: Str, width_of: fn(Str) -> Length) -> Passage {
+  var words = List<Word>()
+  for segment in breaks.wrap_segments(unicode.trim(text)) {
+    // A soft hyphen is invisible unless the line breaks at it.
+    visible = segment.text.replace("\u{ad}", "")
+    hyphen = if segment.break_kind is :hyphen { "-" } else { "" }
+    ends_line = segment.break_kind is :mandatory
+
+    words.push(Word {
+      text: visible,
+      width: measured(visible, width_of).width,
+      space: if ends_line { Piece {} } else { measured(segment.trailing_space, width_of) },
+      hyphen: measured(hyphen, width_of),
+      ends_line,
+      letters: unicode.graphemes(visible).map(letter => measured(letter, width_of)),
+    })
+  }
+
+  Passage { font: self, words }
+}
+
+fn measured(text: Str, width_of: fn(Str) -> Length) -> Piece {
+  Piece { text, width: if text.is_empty() { 0 } else { width_of(text) } }
+}

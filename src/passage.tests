@@ -1,0 +1,31 @@
+import ./helpers { text }
+
+fn words_of(words: Str) -> List<Text> { text(words).words.map(word => word.text) }
+
+test "text is split where a line may break" {
+  expect words_of("Postal code") == ["Postal", "code"]
+  expect words_of("E-Mail") == ["E-", "Mail"]
+  expect words_of("郵便番号") == ["郵", "便", "番", "号"]
+  expect words_of("10\u{a0}kg") == ["10\u{a0}kg"]
+}
+
+test "blank text has no words" { expect words_of(each("", " ", "\n", "\u{3000}")).is_empty() }
+
+test "words and the spaces after them are measured apart" {
+  word = text("Postal  code").words[0]
+  expect word.width == 60 and word.space == Piece { text: "  ", width: 20 }
+}
+
+test "a soft hyphen takes no room in its word" {
+  word = text("Post\u{ad}leitzahl").words[0]
+  expect word.text == "Post" and word.width == 40 and word.hyphen == Piece { text: "-", width: 10 }
+}
+
+test "a line break ends a line, and isn't drawn" {
+  words = text(each("a b\nc", "a b \r\nc")).words
+  expect words.map(word => (word.text, word.ends_line)) == [("a", false), ("b", true), ("c", true)]
+}
+
+test "an accent stays with its letter" {
+  expect text("e\u{301}t").words[0].letters.map(letter => letter.text) == ["e\u{301}", "t"]
+}
