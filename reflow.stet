@@ -2,6 +2,7 @@
 
 pub module
 
+import ./src/block
 import ./src/geometry
 import ./src/passage
 
@@ -12,3 +13,6 @@ pub type Font = passage.Font
 pub type Passage = passage.Passage
 pub type Word = passage.Word
 pub type Piece = passage.Piece
+
+pub type Block = block.Block
+pub type Line = block.Line

@@ -1,0 +1,70 @@
+// Wraps a passage into lines.
+
+import ./geometry { Rect }
+import ./passage { Font, Passage, Piece, Word }
+
+pub data Line { text: Text, width: Int }
+
+// A passage that has been wrapped and placed. The rectangle is as wide as the longest line, and has
+// no size if there are no lines.
+pub data Block { rect: Rect, font: Font, lines: List<Line> }
+
+pub fn Block.is_empty(self) -> Bool { @lines.is_empty() }
+
+// The y of a line's baseline, counting lines from 0.
+pub fn Block.baseline(self, line: Int = 0) -> Int {
+  @rect.y + line * @font.line_height + @font.baseline
+}
+
+// Whether something that can't be split, such as a single letter, is wider than the rectangle.
+pub fn Block.overflows(self) -> Bool { @lines.any(line => line.width > @rect.width) }
+
+// Wraps a passage to at most the width `room`, with its top left corner at (x, y).
+pub fn wrap(passage: Passage, x: Int, y: Int, room: Int) -> Block {
+  lines = break_lines(passage.words, room)
+  width = min(lines.map(line => line.width).max() else 0, room)
+  height = lines.size * passage.font.line_height
+  Block { rect: Rect { x, y, width, height }, font: passage.font, lines }
+}
+
+fn break_lines(words: [Word], room: Int) -> List<Line> {
+  if words.all(word => room_for(word) <= room) { return fill_lines(words, room) }
+  fill_lines(words.flat_map(word => split_to_fit(word, room)), room)
+}
+
+// A word needs room for its hyphen too, since the line may have to break after it.
+fn room_for(word: Word) -> Int { word.width + word.hyphen.width }
+
+fn split_to_fit(word: Word, room: Int) -> List<Word> {
+  if room_for(word) <= room or word.letters.is_empty() { return [word] }
+
+  var letters = word.letters.map(letter => Word { text: letter.text, width: letter.width })
+  edit last = letters[letters.size - 1]
+  last.space = word.space
+  last.ends_line = word.ends_line
+  letters
+}
+
+// Puts as many words on each line as fit, and always at least one.
+fn fill_lines(words: [Word], room: Int) -> List<Line> {
+  var lines = List<Line>(), line = Line { text: "", width: 0 }
+  for at, word in words {
+    line.add(Piece { text: word.text, width: word.width })
+
+    if not word.ends_line
+        and words.get(at + 1) is some(next)
+        and line.width + word.space.width + room_for(next) <= room {
+      line.add(word.space)
+    } else {
+      line.add(word.hyphen)
+      lines.push(replace(edit line, Line { text: "", width: 0 }))
+    }
+  }
+
+  lines
+}
+
+fn Line.add(edit self, piece: Piece) {
+  @text.add(piece.text)
+  @width += piece.width
+}

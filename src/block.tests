@@ -1,0 +1,57 @@
+import ./helpers { text }
+
+fn lines_of(words: Str, room: Int) -> List<Text> {
+  wrap(text(words), 0, 0, room).lines.map(line => line.text)
+}
+
+test "a line takes as many words as fit" {
+  expect lines_of("one two three", 130) == ["one two three"]
+  expect lines_of("one two three", each(70, 129)) == ["one two", "three"]
+  expect lines_of("one two three", 69) == ["one", "two", "three"]
+}
+
+test "a block is as big as its lines" {
+  block = wrap(text("one two three"), 5, 100, 90)
+  expect block.rect == Rect { x: 5, y: 100, width: 70, height: 40 }
+  expect block.baseline() == 115 and block.baseline(1) == 135
+  expect wrap(text(""), 5, 100, 90).rect == Rect { x: 5, y: 100, width: 0, height: 0 }
+}
+
+test "line breaks and blank lines are kept" { expect lines_of("a\n\nb c", 500) == ["a", "", "b c"] }
+
+test "a soft hyphen shows only where the line breaks" {
+  expect lines_of("Post\u{ad}leit\u{ad}zahl", 120) == ["Postleitzahl"]
+  expect lines_of("Post\u{ad}leit\u{ad}zahl", 90) == ["Postleit-", "zahl"]
+  expect lines_of("Post\u{ad}leit\u{ad}zahl", 89) == ["Post-", "leitzahl"]
+}
+
+test "a word is split only if it's wider than a whole line" {
+  expect lines_of("in Hausnummer 5", 100) == ["in", "Hausnummer", "5"]
+  expect lines_of("in Hausnummer 5", 80) == ["in Hausn", "ummer 5"]
+}
+
+test "what can't be split overflows, and the block says so" {
+  block = wrap(Passage { words: [Word { text: "logo", width: 80 }] }, 0, 0, 50)
+  expect block.rect.width == 50 and block.overflows()
+  expect lines_of("ab", 0) == ["a", "b"]
+}
+
+table Token | source: Str | visible: Str {
+  letter    | "a"         | "a"
+  word      | "bcdef"     | "bcdef"
+  wide      | "郵"        | "郵"
+  space     | " "         | ""
+  newline   | "\n"        | ""
+  soft      | "x\u{ad}"   | "x"
+}
+
+test "wrapping loses no text, and every line fits" (tokens: List<Token>, extra_room: u8) {
+  room = 20 + Int(extra_room)
+  block = wrap(text(tokens.map(token => token.source).join("")), 0, 0, room)
+
+  drawn = block.lines.map(line => line.text).join("")
+  expect drawn.replace(" ", "").replace("-", "") == tokens.map(token => token.visible).join("")
+  for line in block.lines {
+    expect line.width == helpers.width_of(line.text) and line.width <= room
+  }
+}
