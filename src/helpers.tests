@@ -1,4 +1,5 @@
 import unicode
+import ./form { Field, Input, Section }
 import ./geometry { Length }
 import ./passage { Font, Passage }
 
@@ -7,4 +8,19 @@ pub fn width_of(words: Str) -> Length { 10 * unicode.display_width(words) }
 // Measures text in a font whose letters are all 10 wide, in lines that are 20 high.
 pub fn text(words: Str) -> Passage {
   Font { line_height: 20, baseline: 15 }.measure(words, width_of)
+}
+
+// A field whose id is its label. Its input is 30 high, with a baseline 20 below its top.
+pub fn field(label: Str, width: Length, help: Str = "") -> Field {
+  Field {
+    id: label,
+    label: text(label),
+    input: Input { width, height: 30, baseline: 20 },
+    help: text(help),
+  }
+}
+
+// A section in which no two fields belong together.
+pub fn ungrouped(fields: [Field], title: Str = "") -> Section {
+  Section { title: text(title), groups: fields.map(field => [field]) }
 }

@@ -23,6 +23,13 @@ pub data Word {
 // A label, a title or a message. One with no words takes no room.
 pub data Passage { font: Font = Font { line_height: 0, baseline: 0 }, words: List<Word> = [] }
 
+pub fn Passage.is_empty(self) -> Bool { @words.is_empty() }
+
+// How far the first line rises above its baseline.
+internal fn Passage.ascent(self) -> Int {
+  if @is_empty() { 0 } else { @font.baseline }
+}
+
 // Splits text wherever Unicode lets a line break, and measures the parts with width_of.
 pub fn Font.measure(self, text: Str, width_of: fn(Str) -> Length) -> Passage {
   var words = List<Word>()

@@ -1,0 +1,29 @@
+// What the caller declares.
+
+import ./geometry { Length }
+import ./passage { Passage }
+
+// A text box, a menu or any other control.
+pub data Input {
+  width: Length,  // The width that it's expected to need.
+  height: Length,
+  baseline: Length,  // Of its first line of text, measured down from its top.
+} where baseline <= height
+
+pub data Field { id: Text, label: Passage, input: Input, help: Passage = Passage {} }
+
+// A group holds fields that belong together. Most groups hold just one.
+pub data Section { title: Passage = Passage {}, groups: List<List<Field>> }
+
+pub fn Section.fields(self) -> List<Field> { @groups.flat_map(group => group) }
+
+pub fn Section.is_empty(self) -> Bool {
+  @title.is_empty() and @groups.all(group => group.is_empty())
+}
+
+// The defaults suit pixels, with text that's about 14 high.
+pub data Style {
+  stack_gap: Length = 4,  // Between an input and the text above or below it.
+  row_gap: Length = 12,   // Between two rows, and below a title.
+  section_gap: Length = 28,
+}
