@@ -3,6 +3,7 @@
 pub module
 
 import ./src/block
+import ./src/cells
 import ./src/form
 import ./src/geometry
 import ./src/layout
@@ -22,10 +23,13 @@ pub type Section = form.Section
 pub type Field = form.Field
 pub type Input = form.Input
 pub type Style = form.Style
+pub type LineCount = form.LineCount
 
 // What you get back.
 pub type Layout = layout.Layout
 pub type PlacedSection = section.PlacedSection
+pub type Labels = cells.Labels
+pub type Column = cells.Column
 pub type Row = row.Row
 pub type PlacedField = row.PlacedField
 pub type Block = block.Block

@@ -27,6 +27,34 @@ pub fn wrap(passage: Passage, x: Int, y: Int, room: Int) -> Block {
   Block { rect: Rect { x, y, width, height }, font: passage.font, lines }
 }
 
+// The least room in which a passage breaks only where it says to.
+pub fn natural_width(passage: Passage) -> Int {
+  var widest = 0, x = 0
+  for word in passage.words {
+    widest = max(widest, x + room_for(word))
+    x = if word.ends_line { 0 } else { x + word.width + word.space.width }
+  }
+
+  widest
+}
+
+// The least room, from `at_least` up, in which a passage splits no word and takes at most
+// max_lines. If its own line breaks make more lines than that, it may not wrap at all.
+pub fn narrowest_width(passage: Passage, at_least: Int, max_lines: Int) -> Int {
+  var low = max(at_least, passage.words.map(word => room_for(word)).max() else 0)
+  var high = natural_width(passage)
+  while low < high {
+    middle = low + (high - low) / 2
+    if fill_lines(passage.words, middle).size <= max_lines {
+      high = middle
+    } else {
+      low = middle + 1
+    }
+  }
+
+  low
+}
+
 fn break_lines(words: [Word], room: Int) -> List<Line> {
   if words.all(word => room_for(word) <= room) { return fill_lines(words, room) }
   fill_lines(words.flat_map(word => split_to_fit(word, room)), room)

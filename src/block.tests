@@ -55,3 +55,18 @@ test "wrapping loses no text, and every line fits" (tokens: List<Token>, extra_r
     expect line.width == helpers.width_of(line.text) and line.width <= room
   }
 }
+
+test "the narrowest width is the first that a plain search finds" (tokens: List<Token>, limit: u8) {
+  max_lines = 1 + Int(limit) % 4
+  label = text(tokens.first_items(12).map(token => token.source).join(""))
+  unwrapped = wrap(label, 0, 0, 10_000).lines
+
+  var room = 0
+  while label.words.any(word => word.width + word.hyphen.width > room)
+      or wrap(label, 0, 0, room).lines.size > max(max_lines, unwrapped.size) {
+    room += 10
+  }
+
+  expect narrowest_width(label, 0, max_lines) == room
+  expect wrap(label, 0, 0, natural_width(label)).lines == unwrapped
+}

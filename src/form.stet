@@ -23,7 +23,13 @@ pub fn Section.is_empty(self) -> Bool {
 
 // The defaults suit pixels, with text that's about 14 high.
 pub data Style {
-  stack_gap: Length = 4,  // Between an input and the text above or below it.
-  row_gap: Length = 12,   // Between two rows, and below a title.
+  label_gap: Length = 12,  // Between a label and the input beside it.
+  stack_gap: Length = 4,   // Between an input and the text above or below it.
+  row_gap: Length = 12,    // Between two rows, and below a title.
   section_gap: Length = 28,
+  short_label_width: Length = 120,  // A label that's no wider than this is never an outlier.
+  max_label_lines: LineCount = 3,   // For a label that wraps in the column.
+  min_help_width: Length = 200,     // The room that help text needs, unless it's shorter.
 }
+
+pub type LineCount = Int where it >= 1

@@ -1,7 +1,7 @@
 // Places the fields of one row vertically, so that their baselines line up.
 
 import ./block { Block, wrap }
-import ./cells { Cell }
+import ./cells { Cell, Labels }
 import ./form { Field, Style }
 import ./geometry { Rect }
 
@@ -24,12 +24,21 @@ pub type Row {
   pub readonly fields: List<PlacedField>,
 }
 
-pub fn place_row(fields: [Field], cells: [Cell], top: Int, style: Style) -> Row {
-  labels = place_labels(fields, cells, top + label_ascent(fields))
-  baseline = below_labels(labels, top, style) + input_ascent(fields)
+pub fn place_row(fields: [Field], cells: [Cell], labels: Labels, top: Int, style: Style) -> Row {
+  label_baseline = top + match labels {
+    :beside(_) => max(label_ascent(fields), input_ascent(fields))
+    :above => label_ascent(fields)
+  }
+
+  blocks = place_labels(fields, cells, label_baseline)
+  baseline = match labels {
+    :beside(_) => label_baseline
+    :above => below_labels(blocks, top, style) + input_ascent(fields)
+  }
+
   placed = List.filled_by(
     fields.size,
-    at => place_field(fields[at], cells[at], labels[at], baseline, style),
+    at => place_field(fields[at], cells[at], blocks[at], baseline, style),
   )
   Row { top, bottom: lowest_edge(placed, top), fields: placed }
 }

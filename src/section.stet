@@ -1,12 +1,17 @@
 // Stacks a section's title and rows.
 
+import ./arrangement { arrange }
 import ./block { Block, wrap }
-import ./cells { whole_row }
+import ./cells { Labels, whole_row }
 import ./form { Section, Style }
 import ./row { PlacedField, Row, place_row }
 
 // A section starts at the top of its title, even if that's empty.
-pub type PlacedSection { pub readonly title: Block, pub readonly rows: List<Row> }
+pub type PlacedSection {
+  pub readonly title: Block,
+  pub readonly labels: Labels,
+  pub readonly rows: List<Row>,
+}
 
 pub fn PlacedSection.top(self) -> Int { @title.rect.y }
 
@@ -16,15 +21,16 @@ pub fn PlacedSection.bottom(self) -> Int { @rows.last()?.bottom else @title.rect
 pub fn PlacedSection.fields(self) -> List<PlacedField> { @rows.flat_map(row => row.fields) }
 
 pub fn place_section(section: Section, top: Int, width: Int, style: Style) -> PlacedSection {
+  labels = arrange(section, width, style)
   title = wrap(section.title, 0, top, width)
 
   var rows = List<Row>()
   var y = title.rect.bottom() + (if title.is_empty() { 0 } else { style.row_gap })
   for field in section.fields() {
-    row = place_row([field], [whole_row(field, width)], y, style)
+    row = place_row([field], [whole_row(field, labels, width)], labels, y, style)
     y = row.bottom + style.row_gap
     rows.push(row)
   }
 
-  PlacedSection { title, rows }
+  PlacedSection { title, labels, rows }
 }

@@ -1,0 +1,41 @@
+import ./helpers { text }
+
+fn column_for(labels: [Str], room: Int, style: Style = Style {}) -> Int? {
+  column_width(labels.map(label => text(label)), room, style)
+}
+
+test "the column fits the longest label, if that's much like the others" {
+  expect column_for(["First name", "Family name", "Name at birth"], 500) == 130
+  expect column_for(["Age", "Sex", "Middle name"], 500) == 110
+}
+
+test "an outlier doesn't widen the column" {
+  expect column_for(["First name", "Family name", "Name as it is on your card"], 500) == 110
+}
+
+test "a third of the labels may wrap to leave room for the inputs" {
+  labels = ["First name", "Family name", "Name at birth"]
+  expect column_for(labels, each(110, 129)) == 110
+  expect column_for(labels, 109) is none
+}
+
+test "the column grows until an outlier fits in a few lines" {
+  labels = ["Age", "Sex", "How did you first hear about us"]
+  expect column_for(labels, 500) == 110
+  expect column_for(labels, 500, Style { max_label_lines: 2 }) == 170
+  expect column_for(labels, 500, Style { max_label_lines: 1 }) == 310
+}
+
+test "the column never splits a word" {
+  labels = ["Name", "Ort", "Sozialversicherungsnummer"]
+  expect column_for(labels, 250) == 250 and column_for(labels, 249) is none
+}
+
+test "a label's own line breaks may exceed the limit on lines" {
+  expect column_for(["a\nb\nc\nd e"], 500) == 30
+}
+
+test "empty labels don't count" {
+  expect column_for(["", "", "", "Name as it is on your card"], 500) == 260
+  expect column_for([""], 0) == 0 and column_for([""], -1) is none
+}
