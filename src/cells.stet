@@ -6,23 +6,66 @@ import ./form { Field, Style }
 // Where a section's labels sit.
 pub type Labels = beside(Column) | above
 
-// Labels wrap to `width`, and the first input of each row starts at `input_x`.
+// The first label of each row wraps to `width`, and its input starts at `input_x`.
 pub data Column { width: Int, input_x: Int }
 
 // The part of a row that one field has to itself, from `left` to `right`. Its label starts at
 // `left`, and its input and messages at `input_x`.
 pub data Cell { left: Int, label_room: Int, input_x: Int, input_width: Int, right: Int }
 
+pub fn column_of(width: Int, style: Style) -> Column {
+  Column { width, input_x: if width == 0 { 0 } else { width + style.label_gap } }
+}
+
+// The width that some fields need in order to share a row.
+pub fn row_width(fields: [Field], labels: Labels, style: Style) -> Int {
+  first = fields.first() else return 0
+  cell_width(first, labels, style) + fields[1..].sum(field => added_width(field, labels, style))
+}
+
+// How much wider a row gets when a field joins the end of it.
+pub fn added_width(field: Field, labels: Labels, style: Style) -> Int {
+  style.field_gap + cell_width(field, within_row(field, labels, style), style)
+}
+
+// A label that's beside its input in the middle of a row has a column of its own, and never wraps.
+fn within_row(field: Field, labels: Labels, style: Style) -> Labels {
+  match labels {
+    :beside(_) => :beside(column_of(natural_width(field.label), style))
+    :above => :above
+  }
+}
+
+fn cell_width(field: Field, labels: Labels, style: Style) -> Int {
+  match labels {
+    :beside(column) => column.input_x + body_width(field, style)
+    :above => max(natural_width(field.label), body_width(field, style))
+  }
+}
+
 // The width that a field's input and messages need.
-pub fn body_width(field: Field, style: Style) -> Int {
+fn body_width(field: Field, style: Style) -> Int {
   max(field.input.width, min(natural_width(field.help), style.min_help_width))
 }
 
-pub fn whole_row(field: Field, labels: Labels, width: Int) -> Cell {
-  (label_room, input_x) = match labels {
-    :beside(column) => (column.width, column.input_x)
-    :above => (width, 0)
+// Gives each field the width that it needs, and the last one whatever is left.
+pub fn divide_row(fields: [Field], labels: Labels, width: Int, style: Style) -> List<Cell> {
+  var cells = List<Cell>(), left = 0
+  for at, field in fields {
+    own = if at == 0 { labels } else { within_row(field, labels, style) }
+    right = if at == fields.size - 1 { width } else { left + cell_width(field, own, style) }
+    cells.push(cell_between(left, right, field, own))
+    left = right + style.field_gap
   }
 
-  Cell { left: 0, label_room, input_x, input_width: min(field.input.width, width), right: width }
+  cells
+}
+
+fn cell_between(left: Int, right: Int, field: Field, labels: Labels) -> Cell {
+  (label_room, input_x) = match labels {
+    :beside(column) => (column.width, left + column.input_x)
+    :above => (right - left, left)
+  }
+
+  Cell { left, label_room, input_x, input_width: min(field.input.width, right - input_x), right }
 }

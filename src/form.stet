@@ -24,6 +24,7 @@ pub fn Section.is_empty(self) -> Bool {
 // The defaults suit pixels, with text that's about 14 high.
 pub data Style {
   label_gap: Length = 12,  // Between a label and the input beside it.
+  field_gap: Length = 16,  // Between two fields that share a row.
   stack_gap: Length = 4,   // Between an input and the text above or below it.
   row_gap: Length = 12,    // Between two rows, and below a title.
   section_gap: Length = 28,

@@ -1,6 +1,7 @@
 import unicode
 import ./form { Field, Input, Section }
 import ./geometry { Length }
+import ./layout { Layout }
 import ./passage { Font, Passage }
 
 pub fn width_of(words: Str) -> Length { 10 * unicode.display_width(words) }
@@ -23,4 +24,10 @@ pub fn field(label: Str, width: Length, help: Str = "") -> Field {
 // A section in which no two fields belong together.
 pub fn ungrouped(fields: [Field], title: Str = "") -> Section {
   Section { title: text(title), groups: fields.map(field => [field]) }
+}
+
+// The ids of a form's fields, with a space between those in one row and a | between rows.
+pub fn rows_of(layout: Layout) -> Text {
+  rows = layout.sections.flat_map(section => section.rows)
+  rows.map(row => row.fields.map(placed => placed.id).join(" ")).join(" | ")
 }

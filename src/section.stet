@@ -1,8 +1,8 @@
 // Stacks a section's title and rows.
 
-import ./arrangement { arrange }
+import ./arrangement { choose_labels, split_group }
 import ./block { Block, wrap }
-import ./cells { Labels, whole_row }
+import ./cells { Labels, divide_row }
 import ./form { Section, Style }
 import ./row { PlacedField, Row, place_row }
 
@@ -21,13 +21,13 @@ pub fn PlacedSection.bottom(self) -> Int { @rows.last()?.bottom else @title.rect
 pub fn PlacedSection.fields(self) -> List<PlacedField> { @rows.flat_map(row => row.fields) }
 
 pub fn place_section(section: Section, top: Int, width: Int, style: Style) -> PlacedSection {
-  labels = arrange(section, width, style)
+  labels = choose_labels(section, width, style)
   title = wrap(section.title, 0, top, width)
 
   var rows = List<Row>()
   var y = title.rect.bottom() + (if title.is_empty() { 0 } else { style.row_gap })
-  for field in section.fields() {
-    row = place_row([field], [whole_row(field, labels, width)], labels, y, style)
+  for fields in section.groups.flat_map(group => split_group(group, labels, width, style)) {
+    row = place_row(fields, divide_row(fields, labels, width, style), labels, y, style)
     y = row.bottom + style.row_gap
     rows.push(row)
   }

@@ -1,0 +1,53 @@
+import reflow { Column, Field, Input, Section, lay_out }
+import ../src/helpers { field, rows_of, ungrouped }
+
+fn address() -> Section {
+  Section { groups: [[field("Street", 240)], [field("City", 150), field("Postcode", 100)]] }
+}
+
+test "a group shares a row, and only its first label is in the column" {
+  layout = lay_out([address()], 430)
+  expect rows_of(layout) == "Street | City Postcode"
+  expect layout.sections[0].labels == :beside(Column { width: 60, input_x: 72 })
+  expect layout.fields().map(placed => (placed.label.rect.x, placed.input.x))
+    == [(0, 72), (0, 72), (238, 330)]
+}
+
+test "a group that doesn't fit is split, and the column suits the label that joins it" {
+  layout = lay_out([address()], each(332, 429))
+  expect rows_of(layout) == "Street | City | Postcode"
+  expect layout.fields().map(placed => placed.input.x) == [92, 92, 92]
+}
+
+test "a group shares a row with its labels above too" {
+  layout = lay_out([address()], each(266, 331))
+  expect layout.sections[0].labels is :above and rows_of(layout) == "Street | City Postcode"
+  expect layout.fields().map(placed => (placed.label.rect.x, placed.input.x))
+    == [(0, 0), (0, 0), (166, 166)]
+
+  expect rows_of(lay_out([address()], 265)) == "Street | City | Postcode"
+}
+
+test "a long group fills each row in turn" {
+  group = ["a", "b", "c", "d", "e"].map(label => field(label, 100))
+  expect rows_of(lay_out([Section { groups: [group] }], 300)) == "a b | c d | e"
+}
+
+test "fields that don't belong together never share a row" {
+  expect rows_of(lay_out([ungrouped([field("a", 100), field("b", 100)])], 5000)) == "a | b"
+}
+
+test "inputs of different heights share a baseline" {
+  tall = Field { ..field("Note", 100), input: Input { width: 100, height: 80, baseline: 26 } }
+  layout =
+    lay_out([Section { groups: [[field("Wide", 600)], [field("Day", 100), tall]] }], each(600, 900))
+  [_, day, note] = layout.fields() else panic("there are three fields")
+  expect day.baseline == note.baseline and day.input.y == note.input.y + 6
+  expect day.label.baseline() == note.label.baseline()
+}
+
+test "help text keeps the next field at a distance" {
+  group = [field("PIN", 100, help: "Four digits or more"), field("Again", 100)]
+  [pin, again] = lay_out([Section { groups: [group] }], 600).fields() else panic("there are two")
+  expect pin.help.lines.size == 1 and again.label.rect.x == pin.help.rect.right() + 16
+}
