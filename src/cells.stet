@@ -48,12 +48,22 @@ fn body_width(field: Field, style: Style) -> Int {
   max(field.input.width, min(natural_width(field.help), style.min_help_width))
 }
 
-// Gives each field the width that it needs, and the last one whatever is left.
+// Gives each field the width that it needs. Inputs that stretch share the rest evenly, and if there
+// are none, it goes to the last field's messages.
 pub fn divide_row(fields: [Field], labels: Labels, width: Int, style: Style) -> List<Cell> {
   var cells = List<Cell>(), left = 0
+  var spare = max(width - row_width(fields, labels, style), 0)
+  var stretching = fields.count(field => field.input.stretches)
   for at, field in fields {
+    var share = 0
+    if field.input.stretches {
+      share = spare / stretching
+      spare -= share
+      stretching -= 1
+    }
+
     own = if at == 0 { labels } else { within_row(field, labels, style) }
-    right = if at == fields.size - 1 { width } else { left + cell_width(field, own, style) }
+    right = if at == fields.size - 1 { width } else { left + cell_width(field, own, style) + share }
     cells.push(cell_between(left, right, field, own))
     left = right + style.field_gap
   }
@@ -67,5 +77,7 @@ fn cell_between(left: Int, right: Int, field: Field, labels: Labels) -> Cell {
     :above => (right - left, left)
   }
 
-  Cell { left, label_room, input_x, input_width: min(field.input.width, right - input_x), right }
+  room = right - input_x
+  input_width = if field.input.stretches { room } else { min(field.input.width, room) }
+  Cell { left, label_room, input_x, input_width, right }
 }

@@ -7,7 +7,8 @@ import ./passage { Passage }
 pub data Input {
   width: Length,  // The width that it's expected to need.
   height: Length,
-  baseline: Length,  // Of its first line of text, measured down from its top.
+  baseline: Length,         // Of its first line of text, measured down from its top.
+  stretches: Bool = false,  // Whether it grows to take up the spare width of its row.
 } where baseline <= height
 
 pub data Field { id: Text, label: Passage, input: Input, help: Passage = Passage {} }

@@ -51,3 +51,24 @@ test "help text keeps the next field at a distance" {
   [pin, again] = lay_out([Section { groups: [group] }], 600).fields() else panic("there are two")
   expect pin.help.lines.size == 1 and again.label.rect.x == pin.help.rect.right() + 16
 }
+
+fn stretching(label: Str, width: Int) -> Field {
+  Field { ..field(label, 0), input: Input { width, height: 30, baseline: 20, stretches: true } }
+}
+
+test "an input that stretches takes the spare width of its row" {
+  groups: List<List<Field>> = [
+    [stretching("Street", 240)],
+    [stretching("City", 150), field("Postcode", 100)],
+  ]
+  expect lay_out([Section { groups }], 500)
+      .fields()
+      .map(placed => (placed.input.x, placed.input.width))
+    == [(72, 428), (72, 220), (400, 100)]
+}
+
+test "inputs that stretch share the spare width to the last unit" {
+  group = [stretching("a", 100), stretching("b", 200), stretching("c", 100)]
+  expect lay_out([Section { groups: [group] }], 509).fields().map(placed => placed.input.width)
+    == [103, 204, 104]
+}
