@@ -43,9 +43,10 @@ fn cell_width(field: Field, labels: Labels, style: Style) -> Int {
   }
 }
 
-// The width that a field's input and messages need.
+// The width that a field's input and messages need. It's the same whether or not an error shows.
 fn body_width(field: Field, style: Style) -> Int {
-  max(field.input.width, min(natural_width(field.help), style.min_help_width))
+  help = min(natural_width(field.help), style.min_help_width)
+  max(field.input.width, max(help, style.min_error_width))
 }
 
 // Gives each field the width that it needs. Inputs that stretch share the rest evenly, and if there

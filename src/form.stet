@@ -31,6 +31,7 @@ pub data Style {
   section_gap: Length = 28,
   short_label_width: Length = 120,  // A label that's no wider than this is never an outlier.
   max_label_lines: LineCount = 3,   // For a label that wraps in the column.
+  min_error_width: Length = 96,     // The room that every field keeps for an error.
   min_help_width: Length = 200,     // The room that help text needs, unless it's shorter.
 }
 

@@ -4,6 +4,7 @@ import ./block { Block, wrap }
 import ./cells { Cell, Labels }
 import ./form { Field, Style }
 import ./geometry { Rect }
+import ./passage { Passage }
 
 // All of a field lies between `left` and `right`, and no other field of its row does.
 pub data PlacedField {
@@ -14,14 +15,36 @@ pub data PlacedField {
   input: Rect,
   baseline: Int,  // The y of the input's baseline.
   help: Block,
+  error: Block,  // It goes below the help, so that the help stays where it is.
 }
 
-pub fn PlacedField.bottom(self) -> Int { max(@label.rect.bottom(), @help.rect.bottom()) }
+pub fn PlacedField.bottom(self) -> Int { max(@label.rect.bottom(), @error.rect.bottom()) }
+
+fn PlacedField.move_down(edit self, distance: Int) {
+  @label.rect.y += distance
+  @input.y += distance
+  @baseline += distance
+  @help.rect.y += distance
+  @error.rect.y += distance
+}
 
 pub type Row {
   pub readonly top: Int,
   pub readonly bottom: Int,
   pub readonly fields: List<PlacedField>,
+}
+
+internal fn Row.move_down(edit self, distance: Int) {
+  @top += distance
+  @bottom += distance
+  for edit field in @fields { field.move_down(distance) }
+}
+
+// Replaces one field's error, and moves the row's bottom edge to fit.
+internal fn Row.set_error(edit self, at: Int, message: Passage, style: Style) {
+  edit field = @fields[at]
+  field.error = place_message(message, field.help.rect, field.right, style)
+  @bottom = lowest_edge(@fields, @top)
 }
 
 pub fn place_row(fields: [Field], cells: [Cell], labels: Labels, top: Int, style: Style) -> Row {
@@ -77,9 +100,23 @@ fn place_field(
     height: field.input.height,
   }
 
-  gap = if field.help.is_empty() { 0 } else { style.stack_gap }
-  help = wrap(field.help, input.x, input.bottom() + gap, cell.right - input.x)
-  PlacedField { id: field.id, left: cell.left, right: cell.right, label, input, baseline, help }
+  help = place_message(field.help, input, cell.right, style)
+  error = place_message(Passage {}, help.rect, cell.right, style)
+  PlacedField {
+    id: field.id,
+    left: cell.left,
+    right: cell.right,
+    label,
+    input,
+    baseline,
+    help,
+    error,
+  }
+}
+
+fn place_message(message: Passage, below: Rect, right: Int, style: Style) -> Block {
+  gap = if message.is_empty() { 0 } else { style.stack_gap }
+  wrap(message, below.x, below.bottom() + gap, right - below.x)
 }
 
 fn lowest_edge(fields: [PlacedField], top: Int) -> Int {

@@ -4,6 +4,7 @@ import ./arrangement { choose_labels, split_group }
 import ./block { Block, wrap }
 import ./cells { Labels, divide_row }
 import ./form { Section, Style }
+import ./passage { Passage }
 import ./row { PlacedField, Row, place_row }
 
 // A section starts at the top of its title, even if that's empty.
@@ -19,6 +20,19 @@ pub fn PlacedSection.bottom(self) -> Int { @rows.last()?.bottom else @title.rect
 
 // The section's fields, in reading order.
 pub fn PlacedSection.fields(self) -> List<PlacedField> { @rows.flat_map(row => row.fields) }
+
+internal fn PlacedSection.move_down(edit self, distance: Int) {
+  @title.rect.y += distance
+  for edit row in @rows { row.move_down(distance) }
+}
+
+// Replaces one field's error, and moves the later rows by as much as its own row grew.
+internal fn PlacedSection.set_error(edit self, row: Int, at: Int, message: Passage, style: Style) {
+  bottom = @rows[row].bottom
+  @rows[row].set_error(at, message, style)
+  growth = @rows[row].bottom - bottom
+  for later in row + 1..@rows.size { @rows[later].move_down(growth) }
+}
 
 pub fn place_section(section: Section, top: Int, width: Int, style: Style) -> PlacedSection {
   labels = choose_labels(section, width, style)

@@ -1,0 +1,63 @@
+import reflow { Layout, Rect, Section, lay_out }
+import ../src/helpers { field, rows_of, text, ungrouped }
+
+fn form() -> Layout {
+  city = field("City", 150, help: "Or the nearest town or village")
+  address = Section {
+    groups: [[field("Street", 240)], [city, field("Zip", 60)], [field("Land", 150)]],
+  }
+
+  lay_out([address, ungrouped([field("Phone", 150)], title: "Contact")], 430)
+}
+
+fn input_tops(layout: Layout) -> List<Int> { layout.fields().map(placed => placed.input.y) }
+
+test "an error goes below the help, and pushes down only the later rows" {
+  var layout = form()
+  expect input_tops(layout) == [0, 42, 42, 128, 218]
+
+  layout.show_error("City", text("Required"))
+  expect layout.field("City")?.error.rect == Rect { x: 72, y: 120, width: 80, height: 20 }
+  expect layout.field("City")?.help == form().field("City")?.help
+  expect input_tops(layout) == [0, 42, 42, 152, 242]
+  expect layout.sections[1].title.rect.y == 210 and layout.height() == 272
+}
+
+test "an error that fits in its row's height moves nothing" {
+  var layout = form()
+  layout.show_error("Zip", text("Required"))
+  expect input_tops(layout) == input_tops(form()) and layout.height() == form().height()
+}
+
+test "an error that's far too wide wraps, and leaves the arrangement alone" {
+  var layout = form()
+  layout.show_error("Zip", text("Postleitzahlenbereich unbekannt"))
+  expect layout.field("Zip")?.error.lines.map(line => line.text)
+    == ["Postleitza", "hlenbereic", "h", "unbekannt"]
+  expect rows_of(layout) == "Street | City Zip | Land | Phone"
+  expect layout.sections[0].labels == form().sections[0].labels
+}
+
+test "a narrow input keeps room for an error" {
+  layout = lay_out([Section { groups: [[field("Day", 30), field("Month", 30)]] }], 600)
+  expect layout.fields()[0].right - layout.fields()[0].input.x == 96
+}
+
+test "a new error replaces the old, and hiding it puts everything back" {
+  var layout = form(), direct = form()
+  layout.show_error("Street", text("One\nTwo\nThree"))
+  layout.show_error("Street", text("Required"))
+  direct.show_error("Street", text("Required"))
+  expect layout == direct
+
+  layout.hide_error("Street")
+  layout.hide_error("Phone")
+  expect layout == form()
+}
+
+test "an error for an unknown field is refused" {
+  var layout = form()
+  expect layout.show_error("Town", text("Required")) fails :unknown_id("Town")
+  expect layout.hide_error("Town") fails :unknown_id("Town")
+  expect layout == form()
+}
