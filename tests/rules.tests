@@ -1,0 +1,205 @@
+// Tries the rules in NOTES.md on generated forms, judging only by what a caller would draw.
+
+import reflow {
+  Block, Field, Font, Input, Layout, Passage, PlacedField, Rect, Section, Style, Word, lay_out,
+}
+
+// Generated lengths would mostly be too large for any two things to share a row.
+type Small = Int where 0 <= it <= 40
+type Width = Int where 0 <= it <= 700
+
+data Phrase { ascent: Small, descent: Small, words: List<Small> } where words.size <= 5
+data Sample { label: Phrase, help: Phrase, input: [Small; 3], stretches: Bool, joins_group: Bool }
+data Part { title: Phrase, samples: List<Sample> } where samples.size <= 7
+data Form { parts: List<Part>, lengths: [Small; 8] } where parts.size <= 3
+data Change { pick: u8, message: Phrase }
+
+fn Phrase.passage(self) -> Passage {
+  space = reflow.Piece { text: " ", width: 3 }
+  words = @words.map(width => Word { text: "w", width, space, ends_line: width == 13 })
+  Passage { font: Font { line_height: @ascent + @descent, baseline: @ascent }, words }
+}
+
+fn Sample.field(self, id: Str) -> Field {
+  [width, ascent, descent] = @input
+  input = Input {
+    width: 4 * width,
+    height: ascent + descent,
+    baseline: ascent,
+    stretches: @stretches,
+  }
+
+  Field { id, label: @label.passage(), input, help: @help.passage() }
+}
+
+fn Form.sections(self) -> List<Section> {
+  var sections = List<Section>()
+  for part_number, part in @parts {
+    var groups: List<List<Field>> = [[]]
+    for number, sample in part.samples {
+      if not sample.joins_group { groups.push([]) }
+      groups[groups.size - 1].push(sample.field("{part_number}.{number}"))
+    }
+
+    sections.push(Section { title: part.title.passage(), groups })
+  }
+
+  sections
+}
+
+fn Form.style(self) -> Style {
+  Style {
+    label_gap: @lengths[0],
+    field_gap: @lengths[1],
+    stack_gap: @lengths[2],
+    row_gap: @lengths[3],
+    section_gap: @lengths[4],
+    short_label_width: @lengths[5],
+    min_error_width: @lengths[6],
+    min_help_width: @lengths[7],
+  }
+}
+
+fn Change.apply(self, edit layout: Layout) -> Text? {
+  fields = layout.fields()
+  if fields.is_empty() { return none }
+  id = fields[Int(@pick) % fields.size].id
+  layout.show_error(id, @message.passage())
+  id
+}
+
+fn parts_of(field: PlacedField) -> List<Rect> {
+  [field.label.rect, field.input, field.help.rect, field.error.rect]
+}
+
+fn rectangles(layout: Layout) -> List<Rect> {
+  layout.sections.flat_map(section => [section.title.rect] + section.fields().flat_map(parts_of))
+}
+
+fn expect_readable(layout: Layout) {
+  rects = rectangles(layout)
+  for at, rect in rects {
+    expect 0 <= rect.x <= rect.right() <= layout.width
+    expect 0 <= rect.y <= rect.bottom() <= layout.height()
+    expect rects[at + 1..].all(later => later.x >= rect.right() or later.y >= rect.bottom())
+  }
+
+  // A later field is wholly below an earlier one, or else to its right on the same baseline.
+  fields = layout.fields()
+  for at, field in fields {
+    for later in fields[at + 1..] {
+      is_below = parts_of(field).all(a => parts_of(later).all(b => b.y >= a.bottom()))
+      is_right = parts_of(field).all(a => parts_of(later).all(b => b.x >= a.right()))
+      expect is_below or (is_right and later.baseline == field.baseline)
+    }
+  }
+}
+
+test "a form reads in the declared order, whatever errors show" (
+  form: Form,
+  width: Width,
+  changes: List<Change>,
+) {
+  var layout = lay_out(form.sections(), width, form.style())
+  expect_readable(layout)
+  for change in changes { _ = change.apply(edit layout) }
+  expect_readable(layout)
+
+  declared = form.sections().flat_map(section => section.fields())
+  expect layout.fields().map(placed => placed.id) == declared.map(field => field.id)
+}
+
+test "inputs keep their size, and no text is lost" (form: Form, width: Width) {
+  layout = lay_out(form.sections(), width, form.style())
+  for field in form.sections().flat_map(section => section.fields()) {
+    placed = layout.field(field.id) else panic("every field is placed")
+    expect placed.input.width >= min(field.input.width, width)
+    expect field.input.stretches or placed.input.width <= field.input.width
+    expect placed.input.height == field.input.height
+    expect placed.baseline == placed.input.y + field.input.baseline
+    expect word_count(placed.label) == field.label.words.size
+    expect word_count(placed.help) == field.help.words.size
+  }
+}
+
+fn word_count(block: Block) -> Int { block.lines.sum(line => line.text.count("w")) }
+
+test "labels beside their inputs line up, and most aren't wrapped" (form: Form, width: Width) {
+  sections = form.sections()
+  for at, section in lay_out(sections, width, form.style()).sections {
+    if section.labels is :above { continue }
+    expect section.rows.all(row => row.fields[0].input.x == section.rows[0].fields[0].input.x)
+
+    var labels = 0, wrapped = 0
+    for number, placed in section.fields() {
+      if placed.label.is_empty() { continue }
+      expect placed.label.baseline() == placed.baseline and not placed.label.overflows()
+      expect placed.label.rect.right() + form.style().label_gap <= placed.input.x
+        or placed.label.rect.width == 0
+
+      words = sections[at].fields()[number].label.words
+      own_lines = 1 + words[..words.size - 1].count(word => word.ends_line)
+      expect placed.label.lines.size <= max(3, own_lines)
+      labels += 1
+      if placed.label.lines.size > own_lines { wrapped += 1 }
+    }
+
+    expect 3 * wrapped <= labels
+  }
+}
+
+test "only fields of one group share a row" (form: Form, width: Width) {
+  groups = form.sections().flat_map(section => section.groups)
+  for row in lay_out(form.sections(), width, form.style()).sections
+      .flat_map(section => section.rows) {
+    expect groups.any(group => row.fields.all(placed => group.any(field => field.id == placed.id)))
+  }
+}
+
+test "a wider window never moves labels above" (form: Form, width: Width, more: Small) {
+  wider = lay_out(form.sections(), width + more, form.style())
+  for at, section in lay_out(form.sections(), width, form.style()).sections {
+    expect section.labels is :above or wider.sections[at].labels is :beside(_)
+  }
+}
+
+test "with plenty of room, labels are beside and groups are whole" (form: Form) {
+  for at, section in lay_out(form.sections(), 10_000, form.style()).sections {
+    expect section.labels is :beside(_)
+    expect section.rows.size == form.sections()[at].groups.count(group => not group.is_empty())
+  }
+}
+
+test "an error moves only what lies below it" (form: Form, width: Width, changes: List<Change>) {
+  plain = lay_out(form.sections(), width, form.style())
+  var layout = copy plain
+  for change in changes {
+    before = copy layout
+    id = change.apply(edit layout) else return
+    error = layout.field(id)?.error.rect else panic("the field is still there")
+    growth = layout.height() - before.height()
+
+    old_rects = rectangles(before)
+    for at, rect in rectangles(layout) {
+      if rect == error or rect == old_rects[at] { continue }
+      expect rect.y >= error.bottom()
+        and rect == Rect { ..old_rects[at], y: old_rects[at].y + growth }
+    }
+  }
+
+  for field in plain.fields() { layout.hide_error(field.id) }
+  expect layout == plain
+}
+
+test "the largest lengths don't overflow" (
+  width: reflow.Length,
+  style: Style,
+  a: Field,
+  b: Field,
+  c: Field,
+) {
+  group = [Field { ..a, id: "a" }, Field { ..b, id: "b" }, Field { ..c, id: "c" }]
+  var layout = lay_out([Section { title: a.help, groups: [group] }], width, style)
+  layout.show_error("b", c.label)
+  expect_readable(layout)
+}
