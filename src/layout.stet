@@ -1,7 +1,7 @@
 // Stacks a form's sections.
 
 import ./form { Section, Style }
-import ./geometry { Length }
+import ./geometry { Length, Rect }
 import ./passage { Passage }
 import ./row { PlacedField }
 import ./section { PlacedSection, place_section }
@@ -36,6 +36,9 @@ pub fn Layout.field(self, id: Str) -> read PlacedField? {
   place = try @find(id)
   @sections[place.section].rows[place.row].fields[place.field]
 }
+
+// Where to draw one of the layout's rectangles in a language that reads from right to left.
+pub fn Layout.mirror(self, rect: Rect) -> Rect { Rect { ..rect, x: @width - rect.right() } }
 
 // Shows a message below a field, in place of any error that it had. Only the rows below the field's
 // own can move. It takes time in proportion to the size of the form.

@@ -41,3 +41,10 @@ test "each section decides for itself" {
   expect layout.sections.map(section => section.labels)
     == [:above, :beside(Column { width: 30, input_x: 42 })]
 }
+
+test "mirrored for right-to-left text, the inputs all end at one position" {
+  layout = lay_out([person()], 600)
+  expect layout.fields().all(placed => layout.mirror(placed.input).right() == 488)
+  expect layout.mirror(layout.fields()[2].label.rect)
+    == Rect { x: 570, y: 124, width: 30, height: 20 }
+}
