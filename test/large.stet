@@ -1,0 +1,56 @@
+// Lays out forms far larger than any screen's, and prints how long that takes.
+
+import reflow { Field, Font, Input, Passage, Section, lay_out }
+
+const field_count = 20_000
+
+data WrongLayout { what: Text }
+
+fn text(words: Str) -> Passage {
+  Font { line_height: 20, baseline: 15 }.measure(words, part => 7 * part.size)
+}
+
+fn numbered_field(number: Int) -> Field {
+  Field {
+    id: "{number}",
+    label: text(
+      if number % 5 == 0 { "A label that is much longer than most" } else { "Label {number}" }
+    ),
+    input: Input { width: 60 + number % 90, height: 30, baseline: 20, stretches: number % 3 == 0 },
+    help: text(if number % 4 == 0 { "Some help that may have to be wrapped" } else { "" }),
+  }
+}
+
+fn try_form(name: Str, sections: [Section]) {
+  for width in [0, 200, 900, 0x7fff_ffff] {
+    start = Clock.monotonic()
+    var layout = lay_out(sections, width)
+    laid_out = Clock.monotonic()
+    for number in 0..100 {
+      layout.show_error("{number}", text("This field is required"))
+    }
+
+    Console.print(
+      "{name} at {width}: {laid_out - start}, and 100 errors {Clock.monotonic() - laid_out}"
+    )
+
+    fields = layout.fields()
+    if fields.size != field_count { fail WrongLayout { what: "{name} lost a field" } }
+    for number, field in fields {
+      if field.id != "{number}" or field.input.right() > width {
+        fail WrongLayout { what: "{name} misplaced field {number}" }
+      }
+    }
+  }
+}
+
+fn main() {
+  fields = List.filled_by(field_count, numbered_field)
+  try_form("one group", [Section { groups: [fields] }])
+  try_form("pairs", [Section { groups: fields.chunks(2).map(pair => copy pair) }])
+  try_form("many sections", fields.map(field => Section { groups: [[field]] }))
+
+  var essay = copy fields
+  essay[0].label = text("word ".repeat(100_000))
+  try_form("a long label", [Section { groups: [essay] }])
+}
