@@ -3,7 +3,7 @@
 import ./geometry { Rect }
 import ./passage { Font, Passage, Piece, Word }
 
-pub data Line { text: Text, width: Int }
+pub data Line { text: Text, width: Size }
 
 // A passage that has been wrapped and placed. The rectangle is as wide as the longest line, and has
 // no size if there are no lines.
@@ -21,6 +21,11 @@ pub fn Block.overflows(self) -> Bool { @lines.any(line => line.width > @rect.wid
 
 // Wraps a passage to at most the width `room`, with its top left corner at (x, y).
 pub fn wrap(passage: Passage, x: Int, y: Int, room: Int) -> Block {
+  claim result.rect.x == x and if room >= 0 { 0 <= result.rect.width <= room }
+  claim result.rect.y == y and result.rect.height >= 0
+  claim result.font == passage.font
+  claim if passage.is_empty() { result.is_empty() and result.rect.height == 0 }
+
   lines = break_lines(passage.words, room)
   width = min(lines.map(line => line.width).max() else 0, room)
   height = lines.size * passage.font.line_height
@@ -29,6 +34,8 @@ pub fn wrap(passage: Passage, x: Int, y: Int, room: Int) -> Block {
 
 // The least room in which a passage breaks only where it says to.
 pub fn natural_width(passage: Passage) -> Int {
+  claim result >= 0
+
   var widest = 0, x = 0
   for word in passage.words {
     widest = max(widest, x + room_for(word))
@@ -41,6 +48,8 @@ pub fn natural_width(passage: Passage) -> Int {
 // The least room, from `at_least` up, in which a passage splits no word and takes at most
 // max_lines. If its own line breaks make more lines than that, it may not wrap at all.
 pub fn narrowest_width(passage: Passage, at_least: Int, max_lines: Int) -> Int {
+  claim result >= at_least
+
   var low = max(at_least, passage.words.map(word => room_for(word)).max() else 0)
   var high = natural_width(passage)
   while low < high {

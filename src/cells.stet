@@ -19,6 +19,8 @@ pub fn column_of(width: Int, style: Style) -> Column {
 
 // The width that some fields need in order to share a row.
 pub fn row_width(fields: [Field], labels: Labels, style: Style) -> Int {
+  claim result == needed_width(fields, labels, style)
+
   first = fields.first() else return 0
   cell_width(first, labels, style) + fields[1..].sum(field => added_width(field, labels, style))
 }
@@ -52,10 +54,34 @@ fn body_width(field: Field, style: Style) -> Int {
 // Gives each field the width that it needs. Inputs that stretch share the rest evenly, and if there
 // are none, it goes to the last field's messages.
 pub fn divide_row(fields: [Field], labels: Labels, width: Int, style: Style) -> List<Cell> {
+  proved require width >= 0 and is_sound(labels) and can_be_row(fields, labels, width, style)
+  claim divides(result, fields, labels, width)
+
   var cells = List<Cell>(), left = 0
   var spare = max(width - row_width(fields, labels, style), 0)
   var stretching = fields.count(field => field.input.stretches)
   for at, field in fields {
+    invariant cells.size == at and left >= 0 and spare >= 0
+    invariant if at == 0 {
+      left == 0 and spare == max(width - row_width(fields, labels, style), 0)
+    }
+
+    invariant if 0 < at < fields.size {
+      left - style.field_gap + spare + fields[at..].sum(field => added_width(field, labels, style))
+        <= width
+    }
+
+    invariant stretching == fields[at..].count(field => field.input.stretches)
+    invariant every done in 0..at {
+      suits(cells[done], fields[done], labels, width) and cells[done].right <= left
+    }
+
+    invariant every later in 0..at {
+      every earlier in 0..later { cells[earlier].right <= cells[later].left }
+    }
+
+    invariant if at > 0 and labels is :beside(column) { cells[0].input_x == column.input_x }
+
     var share = 0
     if field.input.stretches {
       share = spare / stretching
@@ -81,4 +107,41 @@ fn cell_between(left: Int, right: Int, field: Field, labels: Labels) -> Cell {
   room = right - input_x
   input_width = if field.input.stretches { room } else { min(field.input.width, room) }
   Cell { left, label_room, input_x, input_width, right }
+}
+
+// The rest of this file defines terms for claims.
+
+pub spec fn is_sound(labels: Labels) -> Bool {
+  if labels is :beside(column) { 0 <= column.width <= column.input_x } else { true }
+}
+
+// What row_width returns, in arithmetic that can't overflow.
+pub spec fn needed_width(fields: [Field], labels: Labels, style: Style) -> Int {
+  first = fields.first() else return 0
+  cell_width(first, labels, style) + fields[1..].sum(field => added_width(field, labels, style))
+}
+
+// Only a field that's alone, with its label above, may have less room than it needs.
+pub spec fn can_be_row(fields: [Field], labels: Labels, width: Int, style: Style) -> Bool {
+  fields.size > 0
+    and (needed_width(fields, labels, style) <= width or (fields.size == 1 and labels is :above))
+}
+
+// There's a cell for each field, from left to right, and the first input is at the column's edge.
+pub spec fn divides(cells: [Cell], fields: [Field], labels: Labels, width: Int) -> Bool {
+  cells.size == fields.size
+    and cells.size > 0
+    and (every at in 0..cells.size { suits(cells[at], fields[at], labels, width) })
+    and (every later in 0..cells.size {
+      every earlier in 0..later { cells[earlier].right <= cells[later].left }
+    })
+    and (if labels is :beside(column) { cells[0].input_x == column.input_x } else { true })
+}
+
+pub spec fn suits(cell: Cell, field: Field, labels: Labels, width: Int) -> Bool {
+  label_limit = if labels is :above { cell.right } else { cell.input_x }
+  0 <= cell.left <= cell.input_x
+    and cell.input_x + cell.input_width <= cell.right <= width
+    and cell.left <= cell.left + cell.label_room <= label_limit
+    and cell.input_width >= min(field.input.width, width) >= 0
 }

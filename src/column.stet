@@ -7,6 +7,8 @@ import ./passage { Passage }
 // Returns a width of at most `room` in which two thirds of the labels need no wrapping, and the
 // rest wrap between words to a few lines. Returns none if there's no such width.
 pub fn column_width(labels: [Passage], room: Int, style: Style) -> Int? {
+  claim if result is some(column) { 0 <= column <= room }
+
   widths = labels.filter(label => not label.is_empty()).map(label => natural_width(label)).sorted()
   typical = if widths.is_empty() { 0 } else { widths[(2 * widths.size - 1) / 3] }
 

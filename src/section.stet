@@ -1,9 +1,10 @@
 // Stacks a section's title and rows.
 
-import ./arrangement { choose_labels, split_group }
+import ./arrangement { choose_labels, split_groups }
 import ./block { Block, wrap }
 import ./cells { Labels, divide_row }
 import ./form { Section, Style }
+import ./geometry { Length }
 import ./passage { Passage }
 import ./row { PlacedField, Row, place_row }
 
@@ -34,13 +35,13 @@ internal fn PlacedSection.set_error(edit self, row: Int, at: Int, message: Passa
   for later in row + 1..@rows.size { @rows[later].move_down(growth) }
 }
 
-pub fn place_section(section: Section, top: Int, width: Int, style: Style) -> PlacedSection {
+pub fn place_section(section: Section, top: Int, width: Length, style: Style) -> PlacedSection {
   labels = choose_labels(section, width, style)
   title = wrap(section.title, 0, top, width)
 
   var rows = List<Row>()
   var y = title.rect.bottom() + (if title.is_empty() { 0 } else { style.row_gap })
-  for fields in section.groups.flat_map(group => split_group(group, labels, width, style)) {
+  for fields in split_groups(section.groups, labels, width, style) {
     row = place_row(fields, divide_row(fields, labels, width, style), labels, y, style)
     y = row.bottom + style.row_gap
     rows.push(row)
