@@ -105,3 +105,7 @@ fn Line.add(edit self, piece: Piece) {
   @text.add(piece.text)
   @width += piece.width
 }
+
+pub spec fn Block.is_moved(self, before: Block, distance: Int) -> Bool {
+  @rect.is_moved(before.rect, distance) and @font == before.font and @lines == before.lines
+}

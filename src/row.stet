@@ -1,9 +1,9 @@
 // Places the fields of one row vertically, so that their baselines line up.
 
 import ./block { Block, wrap }
-import ./cells { Cell, Labels }
+import ./cells { Cell, Labels, can_be_row, divide_row, is_sound }
 import ./form { Field, Style }
-import ./geometry { Rect }
+import ./geometry { Rect, is_above, is_left_of, spans }
 import ./passage { Passage }
 
 // All of a field lies between `left` and `right`, and no other field of its row does.
@@ -33,8 +33,16 @@ pub type Row {
   pub readonly bottom: Int,
   pub readonly fields: List<PlacedField>,
 }
+  claim @fields.size > 0 and @top <= @bottom
+  claim every field in @fields { field.is_in_order() and field.is_between(@top, @bottom) }
+  claim every field in @fields { field.baseline == @fields[0].baseline }
+  claim every later in 0..@fields.size {
+    every earlier in 0..later { @fields[earlier].right <= @fields[later].left }
+  }
 
 internal fn Row.move_down(edit self, distance: Int) {
+  claim @is_moved(old self, distance)
+
   @top += distance
   @bottom += distance
   for edit field in @fields { field.move_down(distance) }
@@ -42,12 +50,19 @@ internal fn Row.move_down(edit self, distance: Int) {
 
 // Replaces one field's error, and moves the row's bottom edge to fit.
 internal fn Row.set_error(edit self, at: Int, message: Passage, style: Style) {
+  claim @top == old @top and @has_same_fields(old self, at)
+
   edit field = @fields[at]
   field.error = place_message(message, field.help.rect, field.right, style)
   @bottom = lowest_edge(@fields, @top)
 }
 
-pub fn place_row(fields: [Field], cells: [Cell], labels: Labels, top: Int, style: Style) -> Row {
+pub fn place_row(fields: [Field], labels: Labels, top: Int, width: Int, style: Style) -> Row {
+  proved require width >= 0 and is_sound(labels) and can_be_row(fields, labels, width, style)
+  claim result.top == top and result.follows(labels) and result.is_within(width)
+  claim match_declared(result.fields, fields, width)
+
+  cells = divide_row(fields, labels, width, style)
   label_baseline = top + match labels {
     :beside(_) => max(label_ascent(fields), input_ascent(fields))
     :above => label_ascent(fields)
@@ -121,4 +136,83 @@ fn place_message(message: Passage, below: Rect, right: Int, style: Style) -> Blo
 
 fn lowest_edge(fields: [PlacedField], top: Int) -> Int {
   fields.map(field => field.bottom()).max() else top
+}
+
+// The rest of this file defines terms for claims.
+
+// The label comes before the input, the help below that, and the error last, all within the cell.
+pub spec fn PlacedField.is_in_order(self) -> Bool {
+  @left >= 0
+    and spans(@label.rect, @left, @right)
+    and spans(@input, @left, @right)
+    and spans(@help.rect, @input.x, @right)
+    and spans(@error.rect, @input.x, @right)
+    and @help.rect.x == @input.x
+    and (is_left_of(@label.rect, @input) or is_above(@label.rect, @input))
+    and is_above(@input, @help.rect)
+    and is_above(@help.rect, @error.rect)
+}
+
+pub spec fn PlacedField.is_between(self, top: Int, bottom: Int) -> Bool {
+  top <= min(@label.rect.y, @input.y)
+    and max(@label.rect.y + @label.rect.height, @error.rect.y + @error.rect.height) <= bottom
+}
+
+// The row's labels really are where the section says.
+pub spec fn Row.follows(self, labels: Labels) -> Bool {
+  match labels {
+    :above => every field in @fields { is_above(field.label.rect, field.input) }
+    :beside(column) => @fields.size > 0
+      and @fields[0].input.x == column.input_x
+      and every field in @fields {
+        is_left_of(field.label.rect, field.input)
+          and (field.label.is_empty()
+            or field.label.rect.y + field.label.font.baseline == field.baseline)
+      }
+  }
+}
+
+pub spec fn Row.is_within(self, width: Int) -> Bool {
+  every field in @fields { field.right <= width }
+}
+
+// These are the declared fields in the same order, and no input is squeezed unless it fills the
+// form.
+pub spec fn match_declared(placed: [PlacedField], fields: [Field], width: Int) -> Bool {
+  placed.size == fields.size and every at in 0..fields.size {
+    placed[at].id == fields[at].id
+      and placed[at].input.width >= min(fields[at].input.width, width)
+      and placed[at].input.height == fields[at].input.height
+      and placed[at].baseline == placed[at].input.y + fields[at].input.baseline
+  }
+}
+
+// Nothing differs but the error of the field at `changed`.
+pub spec fn Row.has_same_fields(self, before: Row, changed: Int) -> Bool {
+  @fields.size == before.fields.size and every at in 0..@fields.size {
+    if at == changed {
+      @fields[at] == PlacedField { ..before.fields[at], error: @fields[at].error }
+    } else {
+      @fields[at] == before.fields[at]
+    }
+  }
+}
+
+// Everything is lower by `distance`, and otherwise the same.
+pub spec fn Row.is_moved(self, before: Row, distance: Int) -> Bool {
+  @top == before.top + distance
+    and @bottom == before.bottom + distance
+    and @fields.size == before.fields.size
+    and every at in 0..@fields.size { @fields[at].is_moved(before.fields[at], distance) }
+}
+
+pub spec fn PlacedField.is_moved(self, before: PlacedField, distance: Int) -> Bool {
+  @id == before.id
+    and @left == before.left
+    and @right == before.right
+    and @baseline == before.baseline + distance
+    and @input.is_moved(before.input, distance)
+    and @label.is_moved(before.label, distance)
+    and @help.is_moved(before.help, distance)
+    and @error.is_moved(before.error, distance)
 }

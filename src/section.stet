@@ -2,7 +2,7 @@
 
 import ./arrangement { choose_labels, split_groups }
 import ./block { Block, wrap }
-import ./cells { Labels, divide_row }
+import ./cells { Labels }
 import ./form { Section, Style }
 import ./geometry { Length }
 import ./passage { Passage }
@@ -42,7 +42,7 @@ pub fn place_section(section: Section, top: Int, width: Length, style: Style) ->
   var rows = List<Row>()
   var y = title.rect.bottom() + (if title.is_empty() { 0 } else { style.row_gap })
   for fields in split_groups(section.groups, labels, width, style) {
-    row = place_row(fields, divide_row(fields, labels, width, style), labels, y, style)
+    row = place_row(fields, labels, y, width, style)
     y = row.bottom + style.row_gap
     rows.push(row)
   }
