@@ -23,6 +23,12 @@ pub type Layout {
   pub readonly sections: List<PlacedSection>,
   style: Style,
 }
+  claim every section in @sections { section.title.rect.y >= 0 and section.is_within(@width) }
+  claim every later in 0..@sections.size {
+    every earlier in 0..later {
+      @sections[earlier].bottom_edge() <= @sections[later].title.rect.y
+    }
+  }
 
 // Where a field is, by the positions of its section, its row and itself.
 data Place { section: Int, row: Int, field: Int }
@@ -43,6 +49,9 @@ pub fn Layout.mirror(self, rect: Rect) -> Rect { Rect { ..rect, x: @width - rect
 // Shows a message below a field, in place of any error that it had. Only the rows below the field's
 // own can move. It takes time in proportion to the size of the form.
 pub fn Layout.show_error(edit self, id: Str, message: Passage) fails FormError {
+  claim fails == not (old self).has_field(id)
+  claim if fails { self == old self } else { @differs_only_below(old self, id) }
+
   place = @find(id) else fail :unknown_id(id)
 
   bottom = @sections[place.section].bottom()
@@ -55,6 +64,9 @@ pub fn Layout.show_error(edit self, id: Str, message: Passage) fails FormError {
 pub fn Layout.hide_error(edit self, id: Str) fails FormError { @show_error(id, Passage {}) }
 
 fn Layout.find(self, id: Str) -> Place? {
+  claim (result is not none) == @has_field(id)
+  claim if result is some(place) { @has_field_at(place, id) }
+
   for section, placed in @sections {
     for row, placed_row in placed.rows {
       if placed_row.fields.find_where(field => field.id == id) is some(field) {
@@ -67,10 +79,19 @@ fn Layout.find(self, id: Str) -> Place? {
 }
 
 pub fn place_form(sections: [Section], width: Length, style: Style) -> Layout fails FormError {
-  if duplicate_id(sections) is some(id) { fail :duplicate_id(id) }
+  claim succeeds == are_distinct(ids_of(sections))
+  claim if succeeds { result.width == width and result.matches(sections) }
+
+  if first_repeat(ids_of(sections)) is some(id) { fail :duplicate_id(id) }
 
   var placed = List<PlacedSection>(), y = 0
-  for section in sections {
+  for at, section in sections {
+    invariant y >= 0 and placed.size == at
+    invariant every done in 0..at { placed[done].matches(sections[done], width) }
+    invariant every done in placed {
+      done.title.rect.y >= 0 and done.bottom_edge() <= y and done.is_within(width)
+    }
+
     gap = if y == 0 or section.is_empty() { 0 } else { style.section_gap }
     next = place_section(section, y + gap, width, style)
     y = next.bottom()
@@ -80,16 +101,61 @@ pub fn place_form(sections: [Section], width: Length, style: Style) -> Layout fa
   Layout { width, sections: placed, style }
 }
 
-fn duplicate_id(sections: [Section]) -> Text? {
+fn ids_of(sections: [Section]) -> List<Text> {
+  sections.flat_map(section => section.groups.flat_map(group => group.map(field => field.id)))
+}
+
+fn first_repeat(ids: [Text]) -> Text? {
+  claim (result is none) == are_distinct(ids)
+
   var seen = Set<Text>()
-  for section in sections {
-    for group in section.groups {
-      for field in group {
-        if seen.has(field.id) { return field.id }
-        seen.add(field.id)
-      }
-    }
+  for at, id in ids {
+    invariant are_distinct(ids[..at])
+      and every other: Text { seen.has(other) == ids[..at].has(other) }
+
+    if seen.has(id) { return id }
+    seen.add(id)
   }
 
   none
+}
+
+// The rest of this file defines terms for claims.
+
+spec fn are_distinct(ids: [Text]) -> Bool {
+  every later in 0..ids.size {
+    every earlier in 0..later { ids[earlier] != ids[later] }
+  }
+}
+
+pub spec fn Layout.matches(self, sections: [Section]) -> Bool {
+  @sections.size == sections.size
+    and every at in 0..sections.size { @sections[at].matches(sections[at], @width) }
+}
+
+pub spec fn Layout.has_field(self, id: Str) -> Bool {
+  any section in @sections {
+    any row in section.rows {
+      any field in row.fields { field.id == id }
+    }
+  }
+}
+
+spec fn Layout.has_field_at(self, place: Place, id: Str) -> Bool {
+  @sections.get(place.section) is some(section)
+    and section.rows.get(place.row) is some(row)
+    and row.fields.get(place.field) is some(field)
+    and field.id == id
+}
+
+// Only this field's error differs, and what comes after its row has moved by as much as that grew.
+pub spec fn Layout.differs_only_below(self, before: Layout, id: Str) -> Bool {
+  place = before.find(id) else return false
+  if @width != before.width or @sections.size != before.sections.size { return false }
+
+  own = place.section
+  growth = @sections[own].bottom_edge() - before.sections[own].bottom_edge()
+  (every at in 0..own { @sections[at] == before.sections[at] })
+    and @sections[own].has_grown_at(before.sections[own], place.row, place.field, growth)
+    and every at in own + 1..@sections.size { @sections[at].is_moved(before.sections[at], growth) }
 }

@@ -4,9 +4,9 @@ import ./arrangement { choose_labels, split_groups }
 import ./block { Block, wrap }
 import ./cells { Labels }
 import ./form { Section, Style }
-import ./geometry { Length }
+import ./geometry { Length, spans }
 import ./passage { Passage }
-import ./row { PlacedField, Row, place_row }
+import ./row { PlacedField, Row, match_declared, place_row }
 
 // A section starts at the top of its title, even if that's empty.
 pub type PlacedSection {
@@ -14,6 +14,12 @@ pub type PlacedSection {
   pub readonly labels: Labels,
   pub readonly rows: List<Row>,
 }
+  claim every row in @rows { row.follows(@labels) }
+  claim @title.rect.height >= 0
+    and every row in @rows { @title.rect.y + @title.rect.height <= row.top }
+  claim every later in 0..@rows.size {
+    every earlier in 0..later { @rows[earlier].bottom <= @rows[later].top }
+  }
 
 pub fn PlacedSection.top(self) -> Int { @title.rect.y }
 
@@ -23,12 +29,16 @@ pub fn PlacedSection.bottom(self) -> Int { @rows.last()?.bottom else @title.rect
 pub fn PlacedSection.fields(self) -> List<PlacedField> { @rows.flat_map(row => row.fields) }
 
 internal fn PlacedSection.move_down(edit self, distance: Int) {
+  claim @is_moved(old self, distance)
+
   @title.rect.y += distance
   for edit row in @rows { row.move_down(distance) }
 }
 
 // Replaces one field's error, and moves the later rows by as much as its own row grew.
 internal fn PlacedSection.set_error(edit self, row: Int, at: Int, message: Passage, style: Style) {
+  claim @has_grown_at(old self, row, at, @bottom_edge() - (old self).bottom_edge())
+
   bottom = @rows[row].bottom
   @rows[row].set_error(at, message, style)
   growth = @rows[row].bottom - bottom
@@ -36,16 +46,68 @@ internal fn PlacedSection.set_error(edit self, row: Int, at: Int, message: Passa
 }
 
 pub fn place_section(section: Section, top: Int, width: Length, style: Style) -> PlacedSection {
+  claim result.title.rect.y == top and result.is_within(width) and result.matches(section, width)
+
   labels = choose_labels(section, width, style)
   title = wrap(section.title, 0, top, width)
 
   var rows = List<Row>()
   var y = title.rect.bottom() + (if title.is_empty() { 0 } else { style.row_gap })
-  for fields in split_groups(section.groups, labels, width, style) {
+  planned = split_groups(section.groups, labels, width, style)
+  for at, fields in planned {
+    invariant match_declared(
+      rows.flat_map(row => row.fields),
+      planned[..at].flat_map(row => row),
+      width,
+    )
+
     row = place_row(fields, labels, y, width, style)
     y = row.bottom + style.row_gap
     rows.push(row)
   }
 
   PlacedSection { title, labels, rows }
+}
+
+// The rest of this file defines terms for claims.
+
+// What bottom returns, in arithmetic that can't overflow.
+pub spec fn PlacedSection.bottom_edge(self) -> Int {
+  if @rows.size == 0 { @title.rect.y + @title.rect.height } else { @rows[@rows.size - 1].bottom }
+}
+
+pub spec fn PlacedSection.is_within(self, width: Int) -> Bool {
+  spans(@title.rect, 0, width) and every row in @rows { row.is_within(width) }
+}
+
+// Read row by row, the fields are those that were declared.
+pub spec fn PlacedSection.matches(self, section: Section, width: Int) -> Bool {
+  match_declared(@rows.flat_map(row => row.fields), section.groups.flat_map(group => group), width)
+}
+
+// Everything is lower by `distance`, and otherwise the same.
+pub spec fn PlacedSection.is_moved(self, before: PlacedSection, distance: Int) -> Bool {
+  @labels == before.labels
+    and @title.is_moved(before.title, distance)
+    and @rows.size == before.rows.size
+    and every at in 0..@rows.size { @rows[at].is_moved(before.rows[at], distance) }
+}
+
+// One field's error may differ, and the rows after its own are lower by `growth`. All else is the
+// same.
+pub spec fn PlacedSection.has_grown_at(
+  self,
+  before: PlacedSection,
+  row: Int,
+  field: Int,
+  growth: Int,
+) -> Bool {
+  @labels == before.labels
+    and @title == before.title
+    and 0 <= row < @rows.size == before.rows.size
+    and (every at in 0..row { @rows[at] == before.rows[at] })
+    and @rows[row].top == before.rows[row].top
+    and @rows[row].bottom == before.rows[row].bottom + growth
+    and @rows[row].has_same_fields(before.rows[row], field)
+    and every at in row + 1..@rows.size { @rows[at].is_moved(before.rows[at], growth) }
 }
