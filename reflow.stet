@@ -32,6 +32,7 @@ pub type Labels = cells.Labels
 pub type Column = cells.Column
 pub type Row = row.Row
 pub type PlacedField = row.PlacedField
+pub type Place = layout.Place
 pub type Block = block.Block
 pub type Line = block.Line
 pub type Rect = geometry.Rect

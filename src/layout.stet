@@ -31,7 +31,7 @@ pub type Layout {
   }
 
 // Where a field is, by the positions of its section, its row and itself.
-data Place { section: Int, row: Int, field: Int }
+pub data Place { section: Int, row: Int, field: Int }
 
 pub fn Layout.height(self) -> Int { @sections.last()?.bottom() else 0 }
 
@@ -63,7 +63,8 @@ pub fn Layout.show_error(edit self, id: Str, message: Passage) fails FormError {
 // Takes a field's error away, if it has one.
 pub fn Layout.hide_error(edit self, id: Str) fails FormError { @show_error(id, Passage {}) }
 
-fn Layout.find(self, id: Str) -> Place? {
+// Which section and row a field is in.
+pub fn Layout.find(self, id: Str) -> Place? {
   claim (result is not none) == @has_field(id)
   claim if result is some(place) { @has_field_at(place, id) }
 
@@ -141,7 +142,7 @@ pub spec fn Layout.has_field(self, id: Str) -> Bool {
   }
 }
 
-spec fn Layout.has_field_at(self, place: Place, id: Str) -> Bool {
+pub spec fn Layout.has_field_at(self, place: Place, id: Str) -> Bool {
   @sections.get(place.section) is some(section)
     and section.rows.get(place.row) is some(row)
     and row.fields.get(place.field) is some(field)

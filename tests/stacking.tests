@@ -42,6 +42,7 @@ test "empty sections and groups take no room" {
 test "a field is found by its id" {
   layout = lay_out([ungrouped([field("Name", 140)]), ungrouped([field("City", 100)])], 150)
   expect layout.field("City")?.input.width == 100 and layout.field("Town") is none
+  expect layout.find("City") == reflow.Place { section: 1, row: 0, field: 0 }
 }
 
 test "two fields can't have the same id" {
