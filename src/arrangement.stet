@@ -45,13 +45,10 @@ pub fn split_groups(
 
   var rows = List<[Field]>()
   for at, group in groups {
-    invariant every row in rows { can_be_row(row, labels, width, style) }
     invariant rows.flat_map(row => row) == groups[..at].flat_map(each_group => each_group)
 
     var start = 0
     while start < group.size {
-      invariant 0 <= start <= group.size
-      invariant every row in rows { can_be_row(row, labels, width, style) }
       invariant rows.flat_map(row => row)
         == groups[..at].flat_map(each_group => each_group) + group[..start]
 

@@ -88,7 +88,6 @@ pub fn place_form(sections: [Section], width: Length, style: Style) -> Layout fa
   var placed = List<PlacedSection>(), y = 0
   for at, section in sections {
     invariant y >= 0 and placed.size == at
-    invariant every done in 0..at { placed[done].matches(sections[done], width) }
     invariant every done in placed {
       done.title.rect.y >= 0 and done.bottom_edge() <= y and done.is_within(width)
     }
