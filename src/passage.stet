@@ -2,7 +2,7 @@
 // again.
 
 import unicode
-import extra/ucd/breaks
+import ./breaks
 import ./geometry { Length }
 
 // The baseline is measured down from the top of a line.
@@ -30,24 +30,16 @@ internal fn Passage.ascent(self) -> Int {
   if @is_empty() { 0 } else { @font.baseline }
 }
 
-// Splits text wherever Unicode lets a line break, and measures the parts with width_of.
+// Splits text wherever a line may break, and measures the parts with width_of.
 pub fn Font.measure(self, text: Str, width_of: fn(Str) -> Length) -> Passage {
-  var words = List<Word>()
-  for segment in breaks.wrap_segments(unicode.trim(text)) {
-    // A soft hyphen is invisible unless the line breaks at it.
-    visible = segment.text.replace("\u{ad}", "")
-    hyphen = if segment.break_kind is :hyphen { "-" } else { "" }
-    ends_line = segment.break_kind is :mandatory
-
-    words.push(Word {
-      text: visible,
-      width: measured(visible, width_of).width,
-      space: if ends_line { Piece {} } else { measured(segment.trailing_space, width_of) },
-      hyphen: measured(hyphen, width_of),
-      ends_line,
-      letters: unicode.graphemes(visible).map(letter => measured(letter, width_of)),
-    })
-  }
+  words = breaks.segments(unicode.trim(text)).map(segment => Word {
+    text: segment.text,
+    width: measured(segment.text, width_of).width,
+    space: measured(segment.space, width_of),
+    hyphen: measured(if segment.ending is :soft_hyphen { "-" } else { "" }, width_of),
+    ends_line: segment.ending is :line_break,
+    letters: unicode.graphemes(segment.text).map(letter => measured(letter, width_of)),
+  })
 
   Passage { font: self, words }
 }

@@ -1,0 +1,70 @@
+// Finds where a line of text may break. These are the common cases of Unicode's rules (UAX 14).
+
+import unicode
+
+// What happens at the end of a segment, besides that the line may break there.
+pub type Ending = plain | soft_hyphen | line_break
+
+// Neither the text nor the space after it holds any of the invisible marks that control breaks.
+pub data Segment { text: Text = "", space: Text = "", ending: Ending = :plain }
+
+pub fn segments(text: Str) -> List<Segment> {
+  var done = List<Segment>(), segment = Segment {}, previous = ' ', is_marked = false
+  for letter in unicode.graphemes(text) {
+    c = letter.chars.first() else panic("a grapheme has at least one character")
+    match c {
+      '\n'..='\r' | '\u{85}' | '\u{2028}' | '\u{2029}' => {
+        done.push(Segment { text: segment.text, ending: :line_break })
+        segment = Segment {}
+      }
+      '\u{ad}' => if segment.space.is_empty() and not segment.text.is_empty() {
+        segment.ending = :soft_hyphen
+        is_marked = true
+      }
+      '\u{200b}' => is_marked = true  // A zero-width space.
+      _ if letter.chars.all(is_breaking_space) => {
+        segment.space.add(letter)
+        segment.ending = :plain
+      }
+      else => {
+        has_space = not segment.space.is_empty()
+        if not segment.text.is_empty() and (is_marked or may_break(previous, c, has_space)) {
+          done.push(replace(edit segment, Segment {}))
+        }
+
+        segment.text.add(replace(edit segment.space, "") + letter)
+        previous = c
+        is_marked = false
+      }
+    }
+  }
+
+  if not segment.text.is_empty() {
+    done.push(Segment { text: segment.text, ending: :line_break })
+  }
+
+  done
+}
+
+fn is_breaking_space(c: Char) -> Bool {
+  c.is_space() and c is not '\u{a0}' | '\u{2007}' | '\u{202f}'
+}
+
+fn may_break(before: Char, after: Char, has_space: Bool) -> Bool {
+  if unicode.category(before) is :open_punctuation or must_not_start_line(after) { return false }
+
+  has_space
+    or is_written_without_spaces(before)
+    or is_written_without_spaces(after)
+    or (before is '-' | '\u{2010}' | '–' | '—' and unicode.is_letter(after))
+}
+
+// This holds even after a space, which French puts before some of these.
+fn must_not_start_line(c: Char) -> Bool {
+  unicode.category(c) is :close_punctuation or "!?:;,.%…、。，．：；！？・ー々".chars.has(c)
+}
+
+// Chinese and Japanese may break between any two letters. Korean is as wide, but has spaces.
+fn is_written_without_spaces(c: Char) -> Bool {
+  unicode.char_width(c) == 2 and unicode.script(c) is not :hangul
+}

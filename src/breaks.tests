@@ -1,0 +1,31 @@
+fn split(text: Str) -> Text { segments(text).map(segment => segment.text).join("|") }
+
+test "punctuation stays with its word" {
+  expect split("Votre nom : ( facultatif )") == "Votre|nom :|( facultatif )"
+  expect split("「住所」です。はい") == "「住|所」|で|す。|は|い"
+  expect split("Name & #tag") == "Name|&|#tag"
+}
+
+test "a line may break after a hyphen, but not in a number" {
+  expect split("well-known 10-20 -5") == "well-|known|10-20|-5"
+}
+
+test "Korean breaks at spaces, and Thai at zero-width spaces" {
+  expect split("우편 번호") == "우편|번호"
+  expect split("รหัส\u{200b}ผ่าน") == "รหัส|ผ่าน"
+}
+
+test "a soft hyphen beside a space or a line break is ignored" {
+  found = segments(each("a\u{ad} b", "a \u{ad}b", "a\u{ad}\nb", "a\n\u{ad}b"))
+  expect found.map(segment => segment.text) == ["a", "b"]
+  expect found.all(segment => segment.ending is not :soft_hyphen)
+}
+
+fn is_visible(c: Char) -> Bool { not c.is_space() and c is not '\u{ad}' | '\u{200b}' }
+
+test "no visible character is lost" (text: Text) {
+  kept = segments(text).map(segment => segment.text).join("")
+  expect kept.chars.filter(is_visible) == text.chars.filter(is_visible)
+}
+
+test "an accent on a space isn't lost" { expect split("a \u{301}") == "a \u{301}" }
