@@ -12,3 +12,15 @@
 5. Nothing overlaps, and nothing sticks out of the form.
 6. The inputs in a row, and the labels beside them, sit on one baseline.
 7. Wrapping loses none of my text.
+
+## Other rules
+- A label is an outlier if it's wider than `short_label_width`, and more than half as wide again as the width that fits two thirds of the labels. So with only one or two labels, none is wrapped. Empty labels don't count.
+- The column never splits a word. If the longest word doesn't fit beside the inputs, the labels go above.
+- While groups are whole, the column is chosen for the first label of each. Once one is split, it's chosen for all of the section's labels.
+- A label in the middle of a row is never wrapped. Its field moves to the next row instead.
+- Every field keeps room for its help and for an error (`min_help_width`, `min_error_width`), so narrow inputs that share a row may stand apart, and a lack of that room also moves labels above.
+- Messages start at their input's left edge. Help comes first and stays when an error shows below it.
+- A field has one error at a time, and showing an empty one hides it.
+- Empty text, groups and sections take no room.
+- Text is trimmed, and its own line breaks are kept. It wraps at spaces, zero-width spaces, hyphens and soft hyphens, and between Chinese or Japanese letters. Thai and similar scripts need zero-width spaces between words.
+- A word that's wider than a whole line is split between letters, with no hyphen.
