@@ -61,3 +61,14 @@ test "an error for an unknown field is refused" {
   expect layout.hide_error("Town") fails :unknown_id("Town")
   expect layout == form()
 }
+
+test "a long error keeps every line, and its row makes room for them all" {
+  numbers = List.filled_by(each(1, 5, 300), number => "{number}")
+  var layout = form()
+  layout.show_error("Street", text(numbers.join("\n")))
+
+  error = layout.field("Street")?.error else panic("the field is there")
+  expect error.lines.map(line => line.text) == numbers
+  expect error.rect.y == 34 and error.rect.height == 20 * numbers.size
+  expect layout.sections[0].rows[1].top == error.rect.bottom() + 12
+}

@@ -1,5 +1,5 @@
-import reflow { Column, Field, Input, Section, lay_out }
-import ../src/helpers { field, rows_of, ungrouped }
+import reflow { Column, Field, Font, Input, Section, lay_out }
+import ../src/helpers { field, rows_of, ungrouped, width_of }
 
 fn address() -> Section {
   Section { groups: [[field("Street", 240)], [field("City", 150), field("Postcode", 100)]] }
@@ -17,6 +17,13 @@ test "a group that doesn't fit is split, and the column suits the label that joi
   layout = lay_out([address()], each(332, 429))
   expect rows_of(layout) == "Street | City | Postcode"
   expect layout.fields().map(placed => placed.input.x) == [92, 92, 92]
+}
+
+test "a section of any size splits a group before it moves its labels above" {
+  more: List<List<Field>> = List.filled_by(each(0, 3, 200), number => [field("{number}", 100)])
+  section = lay_out([Section { groups: address().groups + more }], 429).sections[0]
+  expect section.labels == :beside(Column { width: 80, input_x: 92 })
+  expect section.rows.size == 3 + more.size
 }
 
 test "a group shares a row with its labels above too" {
@@ -44,6 +51,17 @@ test "inputs of different heights share a baseline" {
   [_, day, note] = layout.fields() else panic("there are three fields")
   expect day.baseline == note.baseline and day.input.y == note.input.y + 6
   expect day.label.baseline() == note.label.baseline()
+}
+
+test "labels above a shared row have one baseline, whatever their fonts" {
+  large = Font { line_height: 40, baseline: 32 }.measure("Month", width_of)
+  group = [field("Day", 100), Field { ..field("Month", 100), label: large }]
+  layout = lay_out([Section { groups: [[field("Wide", 300)], group] }], 300)
+  [_, day, month] = layout.fields() else panic("there are three fields")
+
+  expect layout.sections[0].labels is :above
+  expect day.label.baseline() == 98 and month.label.baseline() == 98
+  expect day.input.y == 110 and month.input.y == 110
 }
 
 test "help text keeps the next field at a distance" {
