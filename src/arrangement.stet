@@ -28,8 +28,12 @@ fn column_for(rows: [List<Field>], width: Int, style: Style) -> Column? {
 
   no_column = Labels.beside(Column { width: 0, input_x: 0 })
   needed = rows.map(row => row_width(row, no_column, style)).max() else 0
+  if needed > width { return none }
+
+  // An empty column has no gap after it, so it fits even where the gap wouldn't.
+  room = max(width - needed - style.label_gap, 0)
   labels = rows.filter_map(row => row.first()?.label)
-  column_of(try column_width(labels, width - needed - style.label_gap, style), style)
+  column_of(try column_width(labels, room, style), style)
 }
 
 // Splits each group into rows, with as many fields as fit, and always at least one.

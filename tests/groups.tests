@@ -35,6 +35,14 @@ test "a group shares a row with its labels above too" {
   expect rows_of(lay_out([address()], 265)) == "Street | City | Postcode"
 }
 
+test "a group whose first label is empty needs no room for a column or its gap" {
+  range = Section { groups: [[field("", 100), field("to", 100)]] }
+  layout = lay_out([range], each(248, 259, 260))
+  expect layout.sections[0].labels == :beside(Column { width: 0, input_x: 0 })
+  expect layout.fields().map(placed => placed.input.x) == [0, 148]
+  expect lay_out([range], 247).sections[0].rows.size == 2
+}
+
 test "a long group fills each row in turn" {
   group = ["a", "b", "c", "d", "e"].map(label => field(label, 100))
   expect rows_of(lay_out([Section { groups: [group] }], 300)) == "a b | c d | e"
