@@ -1,72 +1,7 @@
 // Tries the rules in NOTES.md on generated forms, judging only by what a caller would draw.
 
-import reflow {
-  Block, Field, Font, Input, Layout, Passage, PlacedField, Rect, Section, Style, Word, lay_out,
-}
-
-// Generated lengths would mostly be too large for any two things to share a row.
-type Small = Int where 0 <= it <= 40
-type Width = Int where 0 <= it <= 700
-
-data Phrase { ascent: Small, descent: Small, words: List<Small> } where words.size <= 5
-data Sample { label: Phrase, help: Phrase, input: [Small; 3], stretches: Bool, joins_group: Bool }
-data Part { title: Phrase, samples: List<Sample> } where samples.size <= 7
-data Form { parts: List<Part>, lengths: [Small; 8] } where parts.size <= 3
-data Change { pick: u8, message: Phrase }
-
-fn Phrase.passage(self) -> Passage {
-  space = reflow.Piece { text: " ", width: 3 }
-  words = @words.map(width => Word { text: "w", width, space, ends_line: width == 13 })
-  Passage { font: Font { line_height: @ascent + @descent, baseline: @ascent }, words }
-}
-
-fn Sample.field(self, id: Str) -> Field {
-  [width, ascent, descent] = @input
-  input = Input {
-    width: 4 * width,
-    height: ascent + descent,
-    baseline: ascent,
-    stretches: @stretches,
-  }
-
-  Field { id, label: @label.passage(), input, help: @help.passage() }
-}
-
-fn Form.sections(self) -> List<Section> {
-  var sections = List<Section>()
-  for part_number, part in @parts {
-    var groups: List<List<Field>> = [[]]
-    for number, sample in part.samples {
-      if not sample.joins_group { groups.push([]) }
-      groups[groups.size - 1].push(sample.field("{part_number}.{number}"))
-    }
-
-    sections.push(Section { title: part.title.passage(), groups })
-  }
-
-  sections
-}
-
-fn Form.style(self) -> Style {
-  Style {
-    label_gap: @lengths[0],
-    field_gap: @lengths[1],
-    stack_gap: @lengths[2],
-    row_gap: @lengths[3],
-    section_gap: @lengths[4],
-    short_label_width: @lengths[5],
-    min_error_width: @lengths[6],
-    min_help_width: @lengths[7],
-  }
-}
-
-fn Change.apply(self, edit layout: Layout) -> Text? {
-  fields = layout.fields()
-  if fields.is_empty() { return none }
-  id = fields[Int(@pick) % fields.size].id
-  layout.show_error(id, @message.passage())
-  id
-}
+import reflow { Block, Field, Layout, Passage, PlacedField, Rect, Section, Style, lay_out }
+import ./forms { Change, Form, Small, Width }
 
 fn parts_of(field: PlacedField) -> List<Rect> {
   [field.label.rect, field.input, field.help.rect, field.error.rect]
@@ -117,12 +52,34 @@ test "inputs keep their size, and no text is lost" (form: Form, width: Width) {
     expect field.input.stretches or placed.input.width <= field.input.width
     expect placed.input.height == field.input.height
     expect placed.baseline == placed.input.y + field.input.baseline
-    expect word_count(placed.label) == field.label.words.size
-    expect word_count(placed.help) == field.help.words.size
+    expect_shown(placed.label, field.label)
+    expect_shown(placed.help, field.help)
+    expect placed.error.is_empty()
   }
+
+  for at, section in form.sections() { expect_shown(layout.sections[at].title, section.title) }
 }
 
-fn word_count(block: Block) -> Int { block.lines.sum(line => line.text.count("w")) }
+// The block has all of the passage's text, and its rectangle is just tall enough for it.
+fn expect_shown(block: Block, passage: Passage) {
+  drawn = block.lines.map(line => line.text).join("")
+  expect drawn.replace(" ", "").replace("-", "") == passage.words.map(word => word.text).join("")
+  expect block.font == passage.font
+  expect block.rect.height == block.lines.size * passage.font.line_height
+}
+
+test "each field shows all of its latest error" (form: Form, width: Width, changes: List<Change>) {
+  var layout = lay_out(form.sections(), width, form.style())
+  var latest = Map<Text, Passage>()
+  for change in changes {
+    id = change.apply(edit layout) else return
+    latest[id] = change.error()
+  }
+
+  for placed in layout.fields() {
+    expect_shown(placed.error, latest.get(placed.id) else Passage {})
+  }
+}
 
 test "labels beside their inputs line up, and most aren't wrapped" (form: Form, width: Width) {
   sections = form.sections()
@@ -139,12 +96,20 @@ test "labels beside their inputs line up, and most aren't wrapped" (form: Form, 
 
       words = sections[at].fields()[number].label.words
       own_lines = 1 + words[..words.size - 1].count(word => word.ends_line)
-      expect placed.label.lines.size <= max(3, own_lines)
+      expect placed.label.lines.size <= max(form.max_label_lines, own_lines)
       labels += 1
       if placed.label.lines.size > own_lines { wrapped += 1 }
     }
 
     expect 3 * wrapped <= labels
+  }
+}
+
+test "the labels in a row share a baseline" (form: Form, width: Width) {
+  layout = lay_out(form.sections(), width, form.style())
+  for row in layout.sections.flat_map(section => section.rows) {
+    labels = row.fields.map(placed => placed.label).filter(label => not label.is_empty())
+    expect labels.all(label => label.baseline() == labels[0].baseline())
   }
 }
 

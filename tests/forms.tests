@@ -1,0 +1,101 @@
+// Builds forms from values that a test can generate.
+
+import reflow { Field, Font, Input, Layout, Passage, Piece, Section, Style, Word }
+
+// Generated lengths would mostly be too large for any two things to share a row.
+pub type Small = Int where 0 <= it <= 40
+pub type Width = Int where 0 <= it <= 700
+pub type FewLines = Int where 1 <= it <= 6
+
+pub type Joint = space | nothing | soft_hyphen | line_break
+
+pub data Term { width: Small, joint: Joint, can_split: Bool }
+pub data Phrase { ascent: Small, descent: Small, terms: List<Term> } where terms.size <= 9
+
+pub data Sample {
+  label: Phrase,
+  help: Phrase,
+  input: [Small; 3],
+  stretches: Bool,
+  joins_group: Bool,
+}
+
+pub data Part { title: Phrase, samples: List<Sample> } where samples.size <= 12
+
+pub data Form { parts: List<Part>, lengths: [Small; 8], max_label_lines: FewLines }
+  where parts.size <= 3
+
+pub data Change { pick: u8, message: Phrase }
+
+// A word's two letters are its passage's name and its own number, so no two words are alike.
+fn Term.word(self, name: Str, number: Int) -> Word {
+  first = Piece { text: name, width: @width / 2 }
+  second = Piece { text: "{number}", width: @width - first.width }
+  Word {
+    text: first.text + second.text,
+    width: @width,
+    space: if @joint is :space | :line_break { Piece { text: " ", width: 3 } } else { Piece {} },
+    hyphen: if @joint is :soft_hyphen { Piece { text: "-", width: 4 } } else { Piece {} },
+    ends_line: @joint is :line_break,
+    letters: if @can_split { [first, second] } else { [] },
+  }
+}
+
+pub fn Phrase.passage(self, name: Str) -> Passage {
+  Passage {
+    font: Font { line_height: @ascent + @descent, baseline: @ascent },
+    words: List.filled_by(@terms.size, at => @terms[at].word(name, at)),
+  }
+}
+
+fn Sample.field(self, id: Str) -> Field {
+  [width, ascent, descent] = @input
+  input = Input {
+    width: 4 * width,
+    height: ascent + descent,
+    baseline: ascent,
+    stretches: @stretches,
+  }
+
+  Field { id, label: @label.passage("{id}L"), input, help: @help.passage("{id}H") }
+}
+
+pub fn Form.sections(self) -> List<Section> {
+  var sections = List<Section>()
+  for part_number, part in @parts {
+    var groups: List<List<Field>> = [[]]
+    for number, sample in part.samples {
+      if not sample.joins_group { groups.push([]) }
+      groups[groups.size - 1].push(sample.field("{part_number}.{number}"))
+    }
+
+    sections.push(Section { title: part.title.passage("{part_number}T"), groups })
+  }
+
+  sections
+}
+
+pub fn Form.style(self) -> Style {
+  Style {
+    label_gap: @lengths[0],
+    field_gap: @lengths[1],
+    stack_gap: @lengths[2],
+    row_gap: @lengths[3],
+    section_gap: @lengths[4],
+    short_label_width: @lengths[5],
+    max_label_lines: @max_label_lines,
+    min_error_width: @lengths[6],
+    min_help_width: @lengths[7],
+  }
+}
+
+pub fn Change.error(self) -> Passage { @message.passage("E") }
+
+// Shows the error on one of the fields, and returns its id.
+pub fn Change.apply(self, edit layout: Layout) -> Text? {
+  fields = layout.fields()
+  if fields.is_empty() { return none }
+  id = fields[Int(@pick) % fields.size].id
+  layout.show_error(id, @error())
+  id
+}
