@@ -1,5 +1,6 @@
 // Builds forms from values that a test can generate.
 
+import random
 import reflow { Field, Font, Input, Layout, Passage, Piece, Section, Style, Word }
 
 // Generated lengths would mostly be too large for any two things to share a row.
@@ -98,4 +99,39 @@ pub fn Change.apply(self, edit layout: Layout) -> Text? {
   id = fields[Int(@pick) % fields.size].id
   layout.show_error(id, @error())
   id
+}
+
+// Generated forms are mostly sparse. This one has many fields, with labels of very different
+// lengths, so that each arrangement is common.
+pub fn crowded(edit rng: random.Rng) -> Form {
+  var parts = List<Part>()
+  for _ in 0..2 {
+    var samples = List<Sample>()
+    for _ in 0..rng.below(13) {
+      most_terms = if rng.below(4) == 0 { 9 } else { 2 }
+      samples.push(Sample {
+        label: random_phrase(edit rng, most_terms),
+        help: random_phrase(edit rng, most_terms),
+        input: [rng.below(41), rng.below(41), rng.below(41)],
+        stretches: rng.below(3) == 0,
+        joins_group: rng.below(2) == 0,
+      })
+    }
+
+    parts.push(Part { title: random_phrase(edit rng, 2), samples })
+  }
+
+  var lengths: [Small; 8] = [0; 8]
+  for edit length in lengths { length = rng.below(41) }
+  Form { parts, lengths, max_label_lines: 1 + rng.below(6) }
+}
+
+fn random_phrase(edit rng: random.Rng, most_terms: Int) -> Phrase {
+  var terms = List<Term>()
+  for _ in 0..rng.below(most_terms + 1) {
+    joint = if rng.below(2) == 0 { Joint.space } else { Joint.all[rng.below(4)] }
+    terms.push(Term { width: rng.below(41), joint, can_split: rng.below(4) != 0 })
+  }
+
+  Phrase { ascent: rng.below(41), descent: rng.below(41), terms }
 }

@@ -1,0 +1,139 @@
+// Compares lay_out with a slow, plain model of the rules in README.md and NOTES.md. The model calls
+// none of the package's code, and it finds a column by trying every width.
+
+import random
+import reflow { Column, Field, Labels, Passage, Section, Style, lay_out }
+import ./forms { Form, Width }
+
+// How many lines a passage takes, or none if one of its words doesn't fit.
+fn lines_in(passage: Passage, room: Int) -> Int? {
+  var lines = 0, next_x: Int? = none
+  for word in passage.words {
+    needed = word.width + word.hyphen.width
+    if needed > room { return none }
+
+    var x = 0
+    if next_x is some(next) and next + needed <= room { x = next } else { lines += 1 }
+    next_x = if word.ends_line { none } else { x + word.width + word.space.width }
+  }
+
+  lines
+}
+
+fn own_lines(passage: Passage) -> Int? { lines_in(passage, 1_000_000) }
+
+fn unwrapped_width(passage: Passage) -> Int {
+  own = own_lines(passage)
+  var room = 0
+  while lines_in(passage, room) != own { room += 1 }
+  room
+}
+
+// The room for a field's input and messages.
+fn body_width(field: Field, style: Style) -> Int {
+  help = min(unwrapped_width(field.help), style.min_help_width)
+  max(field.input.width, max(help, style.min_error_width))
+}
+
+fn with_gap(label_width: Int, style: Style) -> Int {
+  if label_width == 0 { 0 } else { label_width + style.label_gap }
+}
+
+// How far the input of a row's field is from its label's left edge.
+fn indent(row: [Field], at: Int, labels: Labels, style: Style) -> Int {
+  match labels {
+    :above => 0
+    :beside(column) if at == 0 => column.input_x
+    :beside(_) => with_gap(unwrapped_width(row[at].label), style)
+  }
+}
+
+fn least_width(row: [Field], at: Int, labels: Labels, style: Style) -> Int {
+  label = if labels is :above { unwrapped_width(row[at].label) } else { 0 }
+  max(label, indent(row, at, labels, style) + body_width(row[at], style))
+}
+
+fn row_width(row: [Field], labels: Labels, style: Style) -> Int {
+  var total = style.field_gap * (row.size - 1)
+  for at in 0..row.size { total += least_width(row, at, labels, style) }
+  total
+}
+
+fn fits_two_thirds(widths: [Int], column: Int) -> Bool {
+  3 * widths.count(width => width <= column) >= 2 * widths.size
+}
+
+fn wraps_well(label: Passage, column: Int, style: Style) -> Bool {
+  lines = lines_in(label, column) else return false
+  lines <= style.max_label_lines or own_lines(label) == lines
+}
+
+// The column for these rows, if any leaves room for them.
+fn column_for(rows: [List<Field>], width: Int, style: Style) -> Labels? {
+  labels = rows.map(row => row[0].label).filter(label => not label.is_empty())
+  widths = labels.map(unwrapped_width)
+  no_column = Labels.beside(Column { width: 0, input_x: 0 })
+  rest = rows.map(row => row_width(row, no_column, style)).max() else 0
+
+  var typical = 0
+  while not fits_two_thirds(widths, typical) { typical += 1 }
+
+  var chosen: Int? = none
+  for column in typical..=width {
+    if with_gap(column, style) + rest > width { break }
+
+    is_outlier = column > style.short_label_width and 2 * column > 3 * typical
+    if (chosen is none and labels.all(label => wraps_well(label, column, style)))
+        or (chosen is not none and widths.has(column) and not is_outlier) {
+      chosen = column
+    }
+  }
+
+  column = try chosen
+  :beside(Column { width: column, input_x: with_gap(column, style) })
+}
+
+fn labels_for(section: Section, width: Int, style: Style) -> Labels {
+  whole = section.groups.filter(group => not group.is_empty())
+  apart: List<List<Field>> = whole.flat_map(group => group).map(field => [field])
+  column_for(whole, width, style) else column_for(apart, width, style) else :above
+}
+
+fn rows_for(section: Section, labels: Labels, width: Int, style: Style) -> List<List<Field>> {
+  var rows = List<List<Field>>()
+  for group in section.groups {
+    var row = List<Field>()
+    for field in group {
+      if not row.is_empty() and row_width(row + [field], labels, style) > width {
+        rows.push(replace(edit row, []))
+      }
+
+      row.push(field)
+    }
+
+    if not row.is_empty() { rows.push(row) }
+  }
+
+  rows
+}
+
+fn expect_as_modeled(form: Form, width: Width) {
+  sections = form.sections()
+  style = form.style()
+  for at, placed in lay_out(sections, width, style).sections {
+    labels = labels_for(sections[at], width, style)
+    rows = rows_for(sections[at], labels, width, style)
+    expect placed.labels == labels
+    expect placed.rows.map(row => row.fields.map(field => field.id))
+      == rows.map(row => row.map(field => field.id))
+  }
+}
+
+test "a generated form is laid out as the model says" (form: Form, width: Width) {
+  expect_as_modeled(form, width)
+}
+
+test "a crowded form is laid out as the model says" {
+  var rng = random.new(each(0..150))
+  expect_as_modeled(forms.crowded(edit rng), rng.below(500))
+}
