@@ -85,14 +85,17 @@ pub fn place_form(sections: [Section], width: Length, style: Style) -> Layout fa
 
   if first_repeat(ids_of(sections)) is some(id) { fail :duplicate_id(id) }
 
-  var placed = List<PlacedSection>(), y = 0
+  var placed = List<PlacedSection>(), y = 0, has_content = false
   for at, section in sections {
     invariant y >= 0 and placed.size == at
     invariant every done in placed {
       done.title.rect.y >= 0 and done.bottom_edge() <= y and done.is_within(width)
     }
 
-    gap = if y == 0 or section.is_empty() { 0 } else { style.section_gap }
+    // A section of no height still needs its gap, since an error could make it grow.
+    gap = if has_content and not section.is_empty() { style.section_gap } else { 0 }
+    if not section.is_empty() { has_content = true }
+
     next = place_section(section, y + gap, width, style)
     y = next.bottom()
     placed.push(next)

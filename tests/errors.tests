@@ -1,4 +1,4 @@
-import reflow { Layout, Rect, Section, lay_out }
+import reflow { Field, Input, Layout, Rect, Section, lay_out }
 import ../src/helpers { field, rows_of, text, ungrouped }
 
 fn form() -> Layout {
@@ -71,4 +71,11 @@ test "a long error keeps every line, and its row makes room for them all" {
   expect error.lines.map(line => line.text) == numbers
   expect error.rect.y == 34 and error.rect.height == 20 * numbers.size
   expect layout.sections[0].rows[1].top == error.rect.bottom() + 12
+}
+
+test "an error in a section of no height is set apart from the next section" {
+  hidden = Field { id: "token", label: text(""), input: Input { width: 0, height: 0, baseline: 0 } }
+  var layout = lay_out([ungrouped([hidden]), ungrouped([field("Name", 100)])], 400)
+  layout.show_error("token", text("Expired"))
+  expect layout.sections[0].bottom() == 24 and layout.sections[1].top() == 52
 }

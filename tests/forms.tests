@@ -126,6 +126,15 @@ pub fn crowded(edit rng: random.Rng) -> Form {
   Form { parts, lengths, max_label_lines: 1 + rng.below(6) }
 }
 
+pub fn random_changes(edit rng: random.Rng) -> List<Change> {
+  var changes = List<Change>()
+  for _ in 0..rng.below(5) {
+    changes.push(Change { pick: u8(rng.below(256)), message: random_phrase(edit rng, 9) })
+  }
+
+  changes
+}
+
 fn random_phrase(edit rng: random.Rng, most_terms: Int) -> Phrase {
   var terms = List<Term>()
   for _ in 0..rng.below(most_terms + 1) {

@@ -2,8 +2,8 @@
 // none of the package's code, and it finds a column by trying every width.
 
 import random
-import reflow { Column, Field, Labels, Passage, Section, Style, lay_out }
-import ./forms { Form, Width }
+import reflow { Block, Column, Field, Labels, Passage, Row, Section, Style, lay_out }
+import ./forms { Change, Form, Width }
 
 // How many lines a passage takes, or none if one of its words doesn't fit.
 fn lines_in(passage: Passage, room: Int) -> Int? {
@@ -117,23 +117,119 @@ fn rows_for(section: Section, labels: Labels, width: Int, style: Style) -> List<
   rows
 }
 
-fn expect_as_modeled(form: Form, width: Width) {
+// Each field starts a gap after the last, and the inputs that stretch share the spare width.
+fn expect_across(placed: Row, row: [Field], labels: Labels, width: Int, style: Style) {
+  spare = max(width - row_width(row, labels, style), 0)
+  stretching = row.count(field => field.input.stretches)
+
+  var left = 0
+  for at, field in placed.fields {
+    expect field.left == left and field.label.rect.x == left
+    expect field.input.x == left + indent(row, at, labels, style)
+    expect field.help.rect.x == field.input.x and field.error.rect.x == field.input.x
+
+    extra = field.right - left - min(least_width(row, at, labels, style), width)
+    if row[at].input.stretches {
+      expect field.input.right() == field.right and (extra - spare / stretching) is 0 | 1
+    } else {
+      expect field.input.width == min(row[at].input.width, width)
+      expect extra == if stretching == 0 and at == row.size - 1 { spare } else { 0 }
+    }
+
+    label_room = if at == 0 and labels is :beside(column) {
+      column.width
+    } else {
+      field.right - left
+    }
+
+    expect_wrapped(field.label, row[at].label, label_room)
+    expect_wrapped(field.help, row[at].help, field.right - field.input.x)
+    left = field.right + style.field_gap
+  }
+
+  expect left - style.field_gap == width
+}
+
+// A block uses all of its room before it takes another line, and is as wide as its longest.
+fn expect_wrapped(block: Block, passage: Passage, room: Int) {
+  if lines_in(passage, room) is some(lines) { expect block.lines.size == lines }
+  expect block.rect.width == min(block.lines.map(line => line.width).max() else 0, room)
+}
+
+// A row is no taller than what it holds, with the style's gaps between the parts.
+fn expect_down(row: Row, labels: Labels, style: Style) {
+  label_top = row.fields.map(field => field.label.rect.y).min() else panic("a row has a field")
+  input_top = row.fields.map(field => field.input.y).min() else panic("a row has a field")
+  expect row.top == min(label_top, input_top)
+
+  if labels is :above {
+    shown = row.fields.filter(field => not field.label.is_empty())
+    expect input_top
+      == (shown.map(field => field.label.rect.bottom() + style.stack_gap).max() else row.top)
+  }
+
+  for field in row.fields {
+    expect field.help.rect.y == field.input.bottom() + gap_for(field.help, style.stack_gap)
+    expect field.error.rect.y == field.help.rect.bottom() + gap_for(field.error, style.stack_gap)
+  }
+
+  expect row.fields.map(field => max(field.label.rect.bottom(), field.error.rect.bottom())).max()
+    == row.bottom
+}
+
+fn gap_for(block: Block, gap: Int) -> Int {
+  if block.is_empty() { 0 } else { gap }
+}
+
+fn has_content(section: reflow.PlacedSection) -> Bool {
+  not section.rows.is_empty() or not section.title.is_empty()
+}
+
+fn expect_as_modeled(form: Form, width: Width, changes: [Change]) {
   sections = form.sections()
   style = form.style()
-  for at, placed in lay_out(sections, width, style).sections {
+  var layout = lay_out(sections, width, style)
+  for change in changes {
+    id = change.apply(edit layout) else break
+    field = layout.field(id) else panic("the field is still there")
+    expect_wrapped(field.error, change.error(), field.right - field.input.x)
+  }
+
+  var y = 0
+  for at, placed in layout.sections {
     labels = labels_for(sections[at], width, style)
     rows = rows_for(sections[at], labels, width, style)
     expect placed.labels == labels
     expect placed.rows.map(row => row.fields.map(field => field.id))
       == rows.map(row => row.map(field => field.id))
+
+    if has_content(placed) and layout.sections[..at].any(has_content) { y += style.section_gap }
+    expect placed.title.rect.x == 0 and placed.title.rect.y == y
+    expect_wrapped(placed.title, sections[at].title, width)
+    y += placed.title.rect.height
+
+    for number, row in placed.rows {
+      if number > 0 or not placed.title.is_empty() { y += style.row_gap }
+      expect row.top == y
+      expect_across(row, rows[number], labels, width, style)
+      expect_down(row, labels, style)
+      y = row.bottom
+    }
   }
+
+  expect layout.height() == y
 }
 
-test "a generated form is laid out as the model says" (form: Form, width: Width) {
-  expect_as_modeled(form, width)
+test "a generated form is laid out as the model says" (
+  form: Form,
+  width: Width,
+  changes: List<Change>,
+) {
+  expect_as_modeled(form, width, changes)
 }
 
 test "a crowded form is laid out as the model says" {
-  var rng = random.new(each(0..150))
-  expect_as_modeled(forms.crowded(edit rng), rng.below(500))
+  var rng = random.new(each(0..300))
+  form = forms.crowded(edit rng)
+  expect_as_modeled(form, rng.below(500), forms.random_changes(edit rng))
 }
