@@ -10,7 +10,7 @@
 3. Showing an error moves only what lies below it, and never changes the section's arrangement.
 4. My inputs aren't squeezed: each gets the width that I expect, unless the whole form is narrower than that.
 5. Nothing overlaps, and nothing sticks out of the form.
-6. The inputs in a row, and the labels beside them, sit on one baseline.
+6. The inputs in a row, and the labels beside them, sit on one baseline. Labels above a row share one of their own.
 7. Wrapping loses none of my text.
 
 ## Other rules

@@ -41,6 +41,7 @@ pub type FormError = layout.FormError
 // Lays out a form at one width, however narrow. It fails only if two fields have the same id.
 pub fn lay_out(sections: [Section], width: Length, style: Style = Style {}) -> Layout
     fails FormError {
+  claim succeeds == layout.have_distinct_ids(sections)
   claim if succeeds { result.width == width and result.matches(sections) }
 
   layout.place_form(sections, width, style)

@@ -39,6 +39,9 @@ pub fn Layout.height(self) -> Int { @sections.last()?.bottom() else 0 }
 pub fn Layout.fields(self) -> List<PlacedField> { @sections.flat_map(section => section.fields()) }
 
 pub fn Layout.field(self, id: Str) -> read PlacedField? {
+  claim (result is not none) == @has_field(id)
+  claim if result is some(field) { field.id == id }
+
   place = try @find(id)
   @sections[place.section].rows[place.row].fields[place.field]
 }
@@ -80,7 +83,7 @@ pub fn Layout.find(self, id: Str) -> Place? {
 }
 
 pub fn place_form(sections: [Section], width: Length, style: Style) -> Layout fails FormError {
-  claim succeeds == are_distinct(ids_of(sections))
+  claim succeeds == have_distinct_ids(sections)
   claim if succeeds { result.width == width and result.matches(sections) }
 
   if first_repeat(ids_of(sections)) is some(id) { fail :duplicate_id(id) }
@@ -124,6 +127,13 @@ fn first_repeat(ids: [Text]) -> Text? {
 }
 
 // The rest of this file defines terms for claims.
+
+// This lists the ids for itself, so that a slip in ids_of can't change it too.
+pub spec fn have_distinct_ids(sections: [Section]) -> Bool {
+  are_distinct(
+    sections.flat_map(section => section.groups.flat_map(group => group.map(field => field.id)))
+  )
+}
 
 spec fn are_distinct(ids: [Text]) -> Bool {
   every later in 0..ids.size {

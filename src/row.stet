@@ -161,7 +161,10 @@ pub spec fn PlacedField.is_between(self, top: Int, bottom: Int) -> Bool {
 // The row's labels really are where the section says.
 pub spec fn Row.follows(self, labels: Labels) -> Bool {
   match labels {
-    :above => every field in @fields { is_above(field.label.rect, field.input) }
+    :above => every field in @fields {
+      is_above(field.label.rect, field.input)
+        and every other in @fields { share_a_baseline(field.label, other.label) }
+    }
     :beside(column) => @fields.size > 0
       and @fields[0].input.x == column.input_x
       and every field in @fields {
@@ -170,6 +173,10 @@ pub spec fn Row.follows(self, labels: Labels) -> Bool {
             or field.label.rect.y + field.label.font.baseline == field.baseline)
       }
   }
+}
+
+spec fn share_a_baseline(a: Block, b: Block) -> Bool {
+  a.is_empty() or b.is_empty() or a.rect.y + a.font.baseline == b.rect.y + b.font.baseline
 }
 
 pub spec fn Row.is_within(self, width: Int) -> Bool {

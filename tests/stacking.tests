@@ -51,3 +51,8 @@ test "two fields can't have the same id" {
     "Name"
   )
 }
+
+test "a failure's message names the id" {
+  expect "{reflow.FormError.duplicate_id("zip")}" == `two fields have the id "zip"`
+  expect "{reflow.FormError.unknown_id("zip")}" == `no field has the id "zip"`
+}
