@@ -35,6 +35,7 @@ pub type Row {
 }
   claim @fields.size > 0 and @top <= @bottom
   claim every field in @fields { field.is_in_order() and field.is_between(@top, @bottom) }
+  claim every field in @fields { field.is_tall_enough() }
   claim every field in @fields { field.baseline == @fields[0].baseline }
   claim every later in 0..@fields.size {
     every earlier in 0..later { @fields[earlier].right <= @fields[later].left }
@@ -151,6 +152,10 @@ pub spec fn PlacedField.is_in_order(self) -> Bool {
     and (is_left_of(@label.rect, @input) or is_above(@label.rect, @input))
     and is_above(@input, @help.rect)
     and is_above(@help.rect, @error.rect)
+}
+
+pub spec fn PlacedField.is_tall_enough(self) -> Bool {
+  @label.is_tall_enough() and @help.is_tall_enough() and @error.is_tall_enough()
 }
 
 pub spec fn PlacedField.is_between(self, top: Int, bottom: Int) -> Bool {

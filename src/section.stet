@@ -15,6 +15,7 @@ pub type PlacedSection {
   pub readonly rows: List<Row>,
 }
   claim every row in @rows { row.follows(@labels) }
+  claim @title.is_tall_enough()
   claim @title.rect.height >= 0
     and every row in @rows { @title.rect.y + @title.rect.height <= row.top }
   claim every later in 0..@rows.size {
