@@ -1,10 +1,16 @@
 // This file is only here for its proofs. The claims in src/ describe rows and sections, and these
 // say what follows for the rectangles that somebody sees.
 
+part proofs/text
+
+import ./src/block { Line }
 import ./src/geometry { Rect, is_above, is_left_of, spans }
 import ./src/layout { Layout, Place }
-import ./src/passage { Passage }
+import ./src/passage { Passage, Word }
 import ./src/row { PlacedField }
+import ./src/wrapping {
+  are_lines_of, is_line_of, is_wrapping, spaced_text, split_word, split_words,
+}
 
 pub type Part = label | input | help | error
 
@@ -63,4 +69,34 @@ pub fn show_error_and_watch(
 
 spec fn stays_or_is_below(after: Rect, before: Rect, error: Rect) -> Bool {
   after == before or (after.is_moved(before, after.y - before.y) and is_above(error, after))
+}
+
+// Leave out the bytes that spaces and hyphens are made of, and the lines spell what the words do.
+pub proof fn wrapping_loses_no_text(lines: [Line], words: [Word], marks: [u8]) {
+  require is_wrapping(lines, words)
+  require every word in words { has_only(word, marks) and is_spelled_by_its_letters(word) }
+  claim without(text_of_lines(lines), marks) == without(text_of_words(words), marks)
+
+  prove every room: Int {
+    if are_lines_of(lines, split_words(words, room)) {
+      without(text_of_lines(lines), marks) == without(text_of_words(words), marks)
+    }
+  } by {
+    splitting_keeps_text(words, room, marks)
+    filling_keeps_text(lines, split_words(words, room), marks)
+  }
+}
+
+spec fn text_of_lines(lines: [Line]) -> [u8] { lines.flat_map(line => line.text.bytes) }
+spec fn text_of_words(words: [Word]) -> [u8] { words.flat_map(word => word.text.bytes) }
+spec fn without(text: [u8], marks: [u8]) -> [u8] { text.filter(byte => not marks.has(byte)) }
+
+// The word's space and hyphen are made of these bytes.
+spec fn has_only(word: Word, marks: [u8]) -> Bool {
+  without(word.space.text.bytes, marks).is_empty()
+    and without(word.hyphen.text.bytes, marks).is_empty()
+}
+
+spec fn is_spelled_by_its_letters(word: Word) -> Bool {
+  word.letters.is_empty() or word.letters.flat_map(letter => letter.text.bytes) == word.text.bytes
 }

@@ -2,6 +2,10 @@
 
 import ./geometry { Rect }
 import ./passage { Font, Passage, Piece, Word }
+import ./wrapping {
+  add_line, are_lines_of, can_split_to, can_wrap_to, is_line_of, is_wrapping, spaced_text,
+  spaced_width, split_word, split_words, words_fit,
+}
 
 pub data Line { text: Text, width: Size }
 
@@ -27,9 +31,7 @@ pub fn Block.overflows(self) -> Bool {
 pub fn wrap(passage: Passage, x: Int, y: Int, room: Int) -> Block {
   claim result.rect.x == x and if room >= 0 { 0 <= result.rect.width <= room }
   claim result.rect.y == y and result.rect.height >= 0
-  claim result.font == passage.font and result.is_tall_enough()
-  claim result.is_empty() == passage.is_empty()
-  claim if can_wrap_to(passage, room) { result.is_wide_enough() }
+  claim result.shows(passage, room) and result.is_tall_enough()
 
   lines = break_lines(passage.words, room)
   width = min(lines.map(line => line.width).max() else 0, room)
@@ -72,6 +74,7 @@ pub fn narrowest_width(passage: Passage, at_least: Int, max_lines: Int) -> Int {
 }
 
 fn break_lines(words: [Word], room: Int) -> List<Line> {
+  claim are_lines_of(result, split_words(words, room))
   claim result.is_empty() == words.is_empty()
   claim if every word in words { can_split_to(word, room) } {
     every line in result { line.width <= room }
@@ -85,6 +88,7 @@ fn break_lines(words: [Word], room: Int) -> List<Line> {
 fn room_for(word: Word) -> Int { word.width + word.hyphen.width }
 
 fn split_to_fit(word: Word, room: Int) -> List<Word> {
+  claim result == split_word(word, room)
   claim result.size > 0 and if can_split_to(word, room) { words_fit(result, room) }
 
   if room_for(word) <= room or word.letters.is_empty() { return [word] }
@@ -98,13 +102,20 @@ fn split_to_fit(word: Word, room: Int) -> List<Word> {
 
 // Puts as many words on each line as fit, and always at least one.
 fn fill_lines(words: [Word], room: Int) -> List<Line> {
+  claim are_lines_of(result, words)
   claim result.is_empty() == words.is_empty()
   claim if words_fit(words, room) {
     every line in result { line.width <= room }
   }
 
   var lines = List<Line>(), line = Line { text: "", width: 0 }
+  spec var start = 0
   for at, word in words {
+    invariant 0 <= start <= at and are_lines_of(lines, words[..start])
+    invariant if at == words.size { start == at }
+    invariant line.text.bytes == spaced_text(words[start..at])
+      and line.width == spaced_width(words[start..at])
+    invariant every each in words[start..at] { not each.ends_line }
     invariant if words_fit(words, room) {
       (every done in lines { done.width <= room })
         and if at < words.size { line.width + room_for(words[at]) <= room }
@@ -120,7 +131,12 @@ fn fill_lines(words: [Word], room: Int) -> List<Line> {
       line.add(word.space)
     } else {
       line.add(word.hyphen)
+      prove is_line_of(line, words[start..at + 1])
+      spec before = lines
+      spec done = line
       lines.push(replace(edit line, Line { text: "", width: 0 }))
+      proof add_line(before, done, words[..at + 1], start)
+      spec start = at + 1
     }
   }
 
@@ -141,19 +157,13 @@ pub spec fn Block.is_wide_enough(self) -> Bool {
   every line in @lines { line.width <= @rect.width }
 }
 
-// No word has to be split.
-pub spec fn words_fit(words: [Word], room: Int) -> Bool {
-  every word in words { word.width + word.hyphen.width <= room }
-}
-
-// Nothing that can't be split is wider than the room.
-pub spec fn can_wrap_to(passage: Passage, room: Int) -> Bool {
-  every word in passage.words { can_split_to(word, room) }
-}
-
-spec fn can_split_to(word: Word, room: Int) -> Bool {
-  word.width + word.hyphen.width <= room
-    or (word.letters.size > 0 and every letter in word.letters { letter.width <= room })
+// The block has all of the passage's text, in its font. Its rectangle is wide enough for that,
+// unless something that can't be split is wider than the room.
+pub spec fn Block.shows(self, passage: Passage, room: Int) -> Bool {
+  @font == passage.font
+    and @lines.is_empty() == passage.words.is_empty()
+    and is_wrapping(@lines, passage.words)
+    and if can_wrap_to(passage, room) { @is_wide_enough() } else { true }
 }
 
 pub spec fn Block.is_moved(self, before: Block, distance: Int) -> Bool {
