@@ -64,6 +64,13 @@ pub fn show_error_and_watch(
     }
   }
 
+  // The field that was asked for really shows the message.
+  claim if succeeds and (old form).find(id) is some(own) {
+    field_at(form, own) is some(shown)
+      and shown.id == id
+      and shown.error.shows(message, shown.right - shown.input.x)
+  }
+
   form.show_error(id, message)
 }
 

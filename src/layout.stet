@@ -54,6 +54,7 @@ pub fn Layout.mirror(self, rect: Rect) -> Rect { Rect { ..rect, x: @width - rect
 pub fn Layout.show_error(edit self, id: Str, message: Passage) fails FormError {
   claim fails == not (old self).has_field(id)
   claim if fails { self == old self } else { @differs_only_below(old self, id) }
+  claim if (old self).find(id) is some(own) { @shows_error_at(own, message) }
 
   place = @find(id) else fail :unknown_id(id)
 
@@ -64,7 +65,13 @@ pub fn Layout.show_error(edit self, id: Str, message: Passage) fails FormError {
 }
 
 // Takes a field's error away, if it has one.
-pub fn Layout.hide_error(edit self, id: Str) fails FormError { @show_error(id, Passage {}) }
+pub fn Layout.hide_error(edit self, id: Str) fails FormError {
+  claim fails == not (old self).has_field(id)
+  claim if fails { self == old self } else { @differs_only_below(old self, id) }
+  claim if (old self).find(id) is some(own) { @shows_error_at(own, Passage {}) }
+
+  @show_error(id, Passage {})
+}
 
 // Which section and row a field is in.
 pub fn Layout.find(self, id: Str) -> Place? {
@@ -161,10 +168,18 @@ pub spec fn Layout.has_field_at(self, place: Place, id: Str) -> Bool {
     and field.id == id
 }
 
+pub spec fn Layout.shows_error_at(self, place: Place, message: Passage) -> Bool {
+  @sections.get(place.section) is some(section)
+    and section.rows.get(place.row) is some(row)
+    and row.fields.get(place.field) is some(field)
+    and field.shows_error(message, @style)
+}
+
 // Only this field's error differs, and what comes after its row has moved by as much as that grew.
 pub spec fn Layout.differs_only_below(self, before: Layout, id: Str) -> Bool {
   place = before.find(id) else return false
-  if @width != before.width or @sections.size != before.sections.size { return false }
+  if @width != before.width or @style != before.style { return false }
+  if @sections.size != before.sections.size { return false }
 
   own = place.section
   growth = @sections[own].bottom_edge() - before.sections[own].bottom_edge()

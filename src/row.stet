@@ -35,6 +35,7 @@ pub type Row {
 }
   claim @fields.size > 0 and @top <= @bottom
   claim every field in @fields { field.is_in_order() and field.is_between(@top, @bottom) }
+  claim any field in @fields { field.is_at_edge(@bottom) }
   claim every field in @fields { field.is_tall_enough() }
   claim every field in @fields { field.baseline == @fields[0].baseline }
   claim every later in 0..@fields.size {
@@ -52,6 +53,7 @@ internal fn Row.move_down(edit self, distance: Int) {
 // Replaces one field's error, and moves the row's bottom edge to fit.
 internal fn Row.set_error(edit self, at: Int, message: Passage, style: Style) {
   claim @top == old @top and @has_same_fields(old self, at)
+  claim @fields[at].shows_error(message, style)
 
   edit field = @fields[at]
   field.error = place_message(message, field.help.rect, field.right, style)
@@ -161,6 +163,19 @@ pub spec fn PlacedField.is_tall_enough(self) -> Bool {
 pub spec fn PlacedField.is_between(self, top: Int, bottom: Int) -> Bool {
   top <= min(@label.rect.y, @input.y)
     and max(@label.rect.y + @label.rect.height, @error.rect.y + @error.rect.height) <= bottom
+}
+
+// The field's label or its last message ends at this height.
+pub spec fn PlacedField.is_at_edge(self, bottom: Int) -> Bool {
+  @label.rect.y + @label.rect.height == bottom or @error.rect.y + @error.rect.height == bottom
+}
+
+// The message shows in full, just below the help and at the input's left edge.
+pub spec fn PlacedField.shows_error(self, message: Passage, style: Style) -> Bool {
+  gap = if message.words.is_empty() { 0 } else { style.stack_gap }
+  @error.shows(message, @right - @input.x)
+    and @error.rect.x == @input.x
+    and @error.rect.y == @help.rect.y + @help.rect.height + gap
 }
 
 // The row's labels really are where the section says.

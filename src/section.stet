@@ -39,6 +39,7 @@ internal fn PlacedSection.move_down(edit self, distance: Int) {
 // Replaces one field's error, and moves the later rows by as much as its own row grew.
 internal fn PlacedSection.set_error(edit self, row: Int, at: Int, message: Passage, style: Style) {
   claim @has_grown_at(old self, row, at, @bottom_edge() - (old self).bottom_edge())
+  claim @rows[row].fields[at].shows_error(message, style)
 
   bottom = @rows[row].bottom
   @rows[row].set_error(at, message, style)
