@@ -3,8 +3,9 @@
 import ./geometry { Rect }
 import ./passage { Font, Passage, Piece, Word }
 import ./wrapping {
-  add_line, are_lines_of, can_split_to, can_wrap_to, is_line_of, is_wrapping, spaced_text,
-  spaced_width, split_word, split_words, words_fit,
+  add_line, filling, goes_on, unwrapped_width, unwrapped_x, wraps_well, are_lines_of, can_split_to,
+  can_wrap_to, is_line_of, is_wrapping, spaced_text, spaced_width, split_word, split_words,
+  words_fit,
 }
 
 pub data Line { text: Text, width: Size }
@@ -32,6 +33,9 @@ pub fn wrap(passage: Passage, x: Int, y: Int, room: Int) -> Block {
   claim result.rect.x == x and if room >= 0 { 0 <= result.rect.width <= room }
   claim result.rect.y == y and result.rect.height >= 0
   claim result.shows(passage, room) and result.is_tall_enough()
+  claim if words_fit(passage.words, room) {
+    result.lines.size == filling(passage.words, room).lines
+  }
 
   lines = break_lines(passage.words, room)
   width = min(lines.map(line => line.width).max() else 0, room)
@@ -41,11 +45,12 @@ pub fn wrap(passage: Passage, x: Int, y: Int, room: Int) -> Block {
 
 // The least room in which a passage breaks only where it says to.
 pub fn natural_width(passage: Passage) -> Int {
-  claim result >= 0 and words_fit(passage.words, result)
+  claim result >= 0 and result == unwrapped_width(passage.words)
 
   var widest = 0, x = 0
   for at, word in passage.words {
-    invariant x >= 0 and words_fit(passage.words[..at], widest)
+    invariant x == unwrapped_x(passage.words[..at])
+      and widest == unwrapped_width(passage.words[..at])
 
     widest = max(widest, x + room_for(word))
     x = if word.ends_line { 0 } else { x + word.width + word.space.width }
@@ -57,11 +62,28 @@ pub fn natural_width(passage: Passage) -> Int {
 // The least room, from `at_least` up, in which a passage splits no word and takes at most
 // max_lines. If its own line breaks make more lines than that, it may not wrap at all.
 pub fn narrowest_width(passage: Passage, at_least: Int, max_lines: Int) -> Int {
-  claim result >= at_least and words_fit(passage.words, result)
+  proved require at_least >= 0
+  claim result >= at_least
+  claim every room: Int {
+    if room >= at_least {
+      wraps_well(passage.words, room, max_lines) == (room >= result)
+    }
+  }
 
   var low = max(at_least, passage.words.map(word => room_for(word)).max() else 0)
   var high = natural_width(passage)
   while low < high {
+    invariant low >= at_least
+      and words_fit(passage.words, low)
+      and high <= unwrapped_width(passage.words)
+    invariant every room: Int {
+      if at_least <= room < low { not wraps_well(passage.words, room, max_lines) }
+    }
+
+    invariant every room: Int {
+      if room >= max(low, high) { wraps_well(passage.words, room, max_lines) }
+    }
+
     middle = low + (high - low) / 2
     if fill_lines(passage.words, middle).size <= max_lines {
       high = middle
@@ -75,6 +97,7 @@ pub fn narrowest_width(passage: Passage, at_least: Int, max_lines: Int) -> Int {
 
 fn break_lines(words: [Word], room: Int) -> List<Line> {
   claim are_lines_of(result, split_words(words, room))
+  claim if words_fit(words, room) { result.size == filling(words, room).lines }
   claim result.is_empty() == words.is_empty()
   claim if every word in words { can_split_to(word, room) } {
     every line in result { line.width <= room }
@@ -102,7 +125,7 @@ fn split_to_fit(word: Word, room: Int) -> List<Word> {
 
 // Puts as many words on each line as fit, and always at least one.
 fn fill_lines(words: [Word], room: Int) -> List<Line> {
-  claim are_lines_of(result, words)
+  claim are_lines_of(result, words) and result.size == filling(words, room).lines
   claim result.is_empty() == words.is_empty()
   claim if words_fit(words, room) {
     every line in result { line.width <= room }
@@ -113,6 +136,13 @@ fn fill_lines(words: [Word], room: Int) -> List<Line> {
   for at, word in words {
     invariant 0 <= start <= at and are_lines_of(lines, words[..start])
     invariant if at == words.size { start == at }
+    invariant filling(words[..at], room).lines == lines.size + Int(start < at)
+    invariant if start < at { line.width == filling(words[..at], room).x }
+    invariant if at < words.size {
+      (start < at)
+        == (goes_on(words[..at]) and filling(words[..at], room).x + room_for(words[at]) <= room)
+    }
+
     invariant line.text.bytes == spaced_text(words[start..at])
       and line.width == spaced_width(words[start..at])
     invariant every each in words[start..at] { not each.ends_line }

@@ -3,30 +3,93 @@
 import ./block { natural_width, narrowest_width }
 import ./form { Style }
 import ./passage { Passage }
+import ./wrapping { unwrapped_width, wraps_well }
 
 // Returns a width of at most `room` in which two thirds of the labels need no wrapping, and the
 // rest wrap between words to a few lines. Returns none if there's no such width.
 pub fn column_width(labels: [Passage], room: Int, style: Style) -> Int? {
-  claim if result is some(column) { 0 <= column <= room }
+  claim if result is some(column) { 0 <= column <= room and suits_labels(column, labels, style) }
+  claim if result is none {
+    every column in 0..=room { not suits_labels(column, labels, style) }
+  }
 
-  widths = labels.filter(label => not label.is_empty()).map(label => natural_width(label)).sorted()
-  typical = if widths.is_empty() { 0 } else { widths[(2 * widths.size - 1) / 3] }
+  widths = labels.filter(label => not label.is_empty()).map(label => natural_width(label))
+  prove widths == widths_of(labels)
+  typical = typical_width(widths)
 
   var column = typical
-  for label in labels {
+  for at, label in labels {
+    invariant column >= typical
+    invariant every other: Int {
+      if other >= typical {
+        all_wrap_well(labels[..at], other, style) == (other >= column)
+      }
+    }
+
     column = narrowest_width(label, column, style.max_label_lines)
   }
 
   if column > room { return none }
 
   // Only an outlier is worth wrapping, so the column grows for the others while there's room.
+  spec least = column
   for width in widths {
+    invariant least <= column <= room
+
     if width <= room and not is_outlier(width, typical, style) { column = max(column, width) }
   }
 
   column
 }
 
+// The least width that fits two thirds of these.
+fn typical_width(widths: [Int]) -> Int {
+  proved require every width in widths { width >= 0 }
+  claim result >= 0
+  claim every column: Int {
+    if column >= 0 { fits_two_thirds(column, widths) == (column >= result) }
+  }
+
+  if widths.is_empty() { return 0 }
+
+  in_order = widths.sorted()
+  at = (2 * widths.size - 1) / 3
+  prove every column: Int { fits_two_thirds(column, widths) == (column >= in_order[at]) } by {
+    prove widths.count(width => width > column) == in_order.count(width => width > column)
+    count_wider(in_order, at, column)
+  }
+
+  in_order[at]
+}
+
 fn is_outlier(width: Int, typical: Int, style: Style) -> Bool {
   width > style.short_label_width and width > typical + typical / 2
+}
+
+// The rest of this file defines terms for claims.
+
+// At most a third of the labels wrap, and those wrap between words to a few lines.
+pub spec fn suits_labels(column: Int, labels: [Passage], style: Style) -> Bool {
+  opaque
+  fits_two_thirds(column, widths_of(labels)) and all_wrap_well(labels, column, style)
+}
+
+spec fn widths_of(labels: [Passage]) -> [Int] {
+  labels.filter(label => label.words.size > 0).map(label => unwrapped_width(label.words))
+}
+
+spec fn fits_two_thirds(column: Int, widths: [Int]) -> Bool {
+  3 * widths.count(width => width > column) <= widths.size
+}
+
+spec fn all_wrap_well(labels: [Passage], column: Int, style: Style) -> Bool {
+  every label in labels { wraps_well(label.words, column, style.max_label_lines) }
+}
+
+proof fn count_wider(in_order: [Int], at: Int, column: Int) {
+  require in_order.is_sorted(), 0 <= at < in_order.size
+  claim (in_order.count(width => width > column) < in_order.size - at) == (column >= in_order[at])
+
+  count_join(in_order[..at], in_order[at..], width => width > column)
+  count_join(in_order[..at + 1], in_order[at + 1..], width => width > column)
 }

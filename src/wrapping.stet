@@ -68,3 +68,83 @@ pub spec fn can_split_to(word: Word, room: Int) -> Bool {
   word.width + word.hyphen.width <= room
     or (word.letters.size > 0 and every letter in word.letters { letter.width <= room })
 }
+
+// How far filling has got: the lines that it has begun, and where the last word's space ends.
+pub spec data Filling { lines: Int, x: Int }
+
+// Puts as many words on each line as fit.
+pub spec fn filling(words: [Word], room: Int) -> Filling {
+  claim result.x >= 0 and result.lines >= own_line_count(words)
+
+  last = words.last() else return Filling { lines: 0, x: 0 }
+  others = words[..words.size - 1]
+  before = filling(others, room)
+  if goes_on(others) and before.x + last.width + last.hyphen.width <= room {
+    Filling { lines: before.lines, x: before.x + last.width + last.space.width }
+  } else {
+    Filling { lines: before.lines + 1, x: last.width + last.space.width }
+  }
+}
+
+// Another word could join the line that these end on.
+pub spec fn goes_on(words: [Word]) -> Bool {
+  words.size > 0 and not words[words.size - 1].ends_line
+}
+
+// How many lines the words take with no wrapping.
+pub spec fn own_line_count(words: [Word]) -> Int {
+  if words.size == 0 { 0 } else { 1 + words[..words.size - 1].count(word => word.ends_line) }
+}
+
+// No word is split, and wrapping makes no more than max_lines.
+pub spec fn wraps_well(words: [Word], room: Int, max_lines: Int) -> Bool {
+  words_fit(words, room) and filling(words, room).lines <= max(max_lines, own_line_count(words))
+}
+
+// The least room in which the words need no wrapping, as unwrapped_width_is_least shows.
+pub spec fn unwrapped_width(words: [Word]) -> Int {
+  claim result >= 0
+
+  last = words.last() else return 0
+  others = words[..words.size - 1]
+  max(unwrapped_width(others), unwrapped_x(others) + last.width + last.hyphen.width)
+}
+
+// Where the next word would start, with no wrapping.
+pub spec fn unwrapped_x(words: [Word]) -> Int {
+  claim result >= 0
+
+  if not goes_on(words) { return 0 }
+  last = words[words.size - 1]
+  unwrapped_x(words[..words.size - 1]) + last.width + last.space.width
+}
+
+pub proof fn unwrapped_width_is_least(words: [Word], room: Int) {
+  about unwrapped_width(words), filling(words, room)
+
+  require room >= 0
+
+  claim (unwrapped_width(words) <= room)
+    == (words_fit(words, room) and filling(words, room).lines == own_line_count(words))
+  claim if unwrapped_width(words) <= room and goes_on(words) {
+    filling(words, room).x == unwrapped_x(words)
+  }
+
+  if words.size > 0 { unwrapped_width_is_least(words[..words.size - 1], room) }
+}
+
+// This is why a binary search can find the narrowest width.
+pub proof fn more_room_never_adds_lines(words: [Word], narrow: Int, wide: Int) {
+  about filling(words, narrow), filling(words, wide)
+
+  require narrow <= wide
+
+  claim filling(words, wide).lines <= filling(words, narrow).lines
+  claim if filling(words, wide).lines == filling(words, narrow).lines {
+    filling(words, wide).x <= filling(words, narrow).x
+  }
+
+  if words.size > 0 {
+    more_room_never_adds_lines(words[..words.size - 1], narrow, wide)
+  }
+}
