@@ -42,7 +42,7 @@ pub type FormError = layout.FormError
 pub fn lay_out(sections: [Section], width: Length, style: Style = Style {}) -> Layout
     fails FormError {
   claim succeeds == layout.have_distinct_ids(sections)
-  claim if succeeds { result.width == width and result.matches(sections) }
+  claim if succeeds { result.width == width and result.matches(sections, style) }
 
   layout.place_form(sections, width, style)
 }

@@ -2,6 +2,7 @@
 
 import ./block { natural_width }
 import ./form { Field, Style }
+import ./wrapping { unwrapped_width }
 
 // Where a section's labels sit.
 pub type Labels = beside(Column) | above
@@ -27,6 +28,8 @@ pub fn row_width(fields: [Field], labels: Labels, style: Style) -> Int {
 
 // How much wider a row gets when a field joins the end of it.
 pub fn added_width(field: Field, labels: Labels, style: Style) -> Int {
+  claim result == room_to_join(field, labels, style)
+
   style.field_gap + cell_width(field, within_row(field, labels, style), style)
 }
 
@@ -39,6 +42,8 @@ fn within_row(field: Field, labels: Labels, style: Style) -> Labels {
 }
 
 fn cell_width(field: Field, labels: Labels, style: Style) -> Int {
+  claim result == room_for_cell(field, labels, style)
+
   match labels {
     :beside(column) => column.input_x + body_width(field, style)
     :above => max(natural_width(field.label), body_width(field, style))
@@ -55,7 +60,7 @@ fn body_width(field: Field, style: Style) -> Int {
 // are none, it goes to the last field's messages.
 pub fn divide_row(fields: [Field], labels: Labels, width: Int, style: Style) -> List<Cell> {
   proved require width >= 0 and is_sound(labels) and can_be_row(fields, labels, width, style)
-  claim divides(result, fields, labels, width)
+  claim divides(result, fields, labels, width, style)
 
   var cells = List<Cell>(), left = 0
   var spare = max(width - row_width(fields, labels, style), 0)
@@ -67,13 +72,13 @@ pub fn divide_row(fields: [Field], labels: Labels, width: Int, style: Style) -> 
     }
 
     invariant if 0 < at < fields.size {
-      left - style.field_gap + spare + fields[at..].sum(field => added_width(field, labels, style))
+      left - style.field_gap + spare + fields[at..].sum(field => room_to_join(field, labels, style))
         <= width
     }
 
     invariant stretching == fields[at..].count(field => field.input.stretches)
     invariant every done in 0..at {
-      suits(cells[done], fields[done], labels, width) and cells[done].right <= left
+      suits(cells[done], fields[done], labels, width, style) and cells[done].right <= left
     }
 
     invariant every later in 0..at {
@@ -115,10 +120,37 @@ pub spec fn is_sound(labels: Labels) -> Bool {
   if labels is :beside(column) { 0 <= column.width <= column.input_x } else { true }
 }
 
-// What row_width returns, in arithmetic that can't overflow.
+// The width of a row. These terms call none of the code above, so that a slip there can't change
+// them.
 pub spec fn needed_width(fields: [Field], labels: Labels, style: Style) -> Int {
   first = fields.first() else return 0
-  cell_width(first, labels, style) + fields[1..].sum(field => added_width(field, labels, style))
+  room_for_cell(first, labels, style) + fields[1..].sum(field => room_to_join(field, labels, style))
+}
+
+spec fn room_for_cell(field: Field, labels: Labels, style: Style) -> Int {
+  match labels {
+    :beside(column) => column.input_x + room_for_body(field, style)
+    :above => max(unwrapped_width(field.label.words), room_for_body(field, style))
+  }
+}
+
+spec fn room_to_join(field: Field, labels: Labels, style: Style) -> Int {
+  style.field_gap + match labels {
+    :beside(_) =>
+      indent_for(unwrapped_width(field.label.words), style) + room_for_body(field, style)
+    :above => room_for_cell(field, :above, style)
+  }
+}
+
+// How far an input is from the start of a label that's this wide.
+pub spec fn indent_for(label_width: Int, style: Style) -> Int {
+  if label_width == 0 { 0 } else { label_width + style.label_gap }
+}
+
+// A field needs room for its input, its help and an error.
+pub spec fn room_for_body(field: Field, style: Style) -> Int {
+  help = min(unwrapped_width(field.help.words), style.min_help_width)
+  max(field.input.width, max(help, style.min_error_width))
 }
 
 // Only a field that's alone, with its label above, may have less room than it needs.
@@ -128,20 +160,27 @@ pub spec fn can_be_row(fields: [Field], labels: Labels, width: Int, style: Style
 }
 
 // There's a cell for each field, from left to right, and the first input is at the column's edge.
-pub spec fn divides(cells: [Cell], fields: [Field], labels: Labels, width: Int) -> Bool {
+pub spec fn divides(
+  cells: [Cell],
+  fields: [Field],
+  labels: Labels,
+  width: Int,
+  style: Style,
+) -> Bool {
   cells.size == fields.size
     and cells.size > 0
-    and (every at in 0..cells.size { suits(cells[at], fields[at], labels, width) })
+    and (every at in 0..cells.size { suits(cells[at], fields[at], labels, width, style) })
     and (every later in 0..cells.size {
       every earlier in 0..later { cells[earlier].right <= cells[later].left }
     })
     and (if labels is :beside(column) { cells[0].input_x == column.input_x } else { true })
 }
 
-pub spec fn suits(cell: Cell, field: Field, labels: Labels, width: Int) -> Bool {
+pub spec fn suits(cell: Cell, field: Field, labels: Labels, width: Int, style: Style) -> Bool {
   label_limit = if labels is :above { cell.right } else { cell.input_x }
   0 <= cell.left <= cell.input_x
     and cell.input_x + cell.input_width <= cell.right <= width
     and cell.left <= cell.left + cell.label_room <= label_limit
     and cell.input_width >= min(field.input.width, width) >= 0
+    and cell.right - cell.input_x >= min(room_for_body(field, style), width)
 }

@@ -91,7 +91,7 @@ pub fn Layout.find(self, id: Str) -> Place? {
 
 pub fn place_form(sections: [Section], width: Length, style: Style) -> Layout fails FormError {
   claim succeeds == have_distinct_ids(sections)
-  claim if succeeds { result.width == width and result.matches(sections) }
+  claim if succeeds { result.width == width and result.matches(sections, style) }
 
   if first_repeat(ids_of(sections)) is some(id) { fail :duplicate_id(id) }
 
@@ -148,9 +148,10 @@ spec fn are_distinct(ids: [Text]) -> Bool {
   }
 }
 
-pub spec fn Layout.matches(self, sections: [Section]) -> Bool {
-  @sections.size == sections.size
-    and every at in 0..sections.size { @sections[at].matches(sections[at], @width) }
+pub spec fn Layout.matches(self, sections: [Section], style: Style) -> Bool {
+  @style == style
+    and @sections.size == sections.size
+    and every at in 0..sections.size { @sections[at].matches(sections[at], @width, style) }
 }
 
 pub spec fn Layout.has_field(self, id: Str) -> Bool {

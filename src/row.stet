@@ -1,7 +1,7 @@
 // Places the fields of one row vertically, so that their baselines line up.
 
 import ./block { Block, wrap }
-import ./cells { Cell, Labels, can_be_row, divide_row, is_sound }
+import ./cells { Cell, Labels, can_be_row, divide_row, is_sound, room_for_body }
 import ./form { Field, Style }
 import ./geometry { Rect, is_above, is_left_of, spans }
 import ./passage { Passage }
@@ -63,7 +63,7 @@ internal fn Row.set_error(edit self, at: Int, message: Passage, style: Style) {
 pub fn place_row(fields: [Field], labels: Labels, top: Int, width: Int, style: Style) -> Row {
   proved require width >= 0 and is_sound(labels) and can_be_row(fields, labels, width, style)
   claim result.top == top and result.follows(labels) and result.is_within(width)
-  claim match_declared(result.fields, fields, width)
+  claim match_declared(result.fields, fields, width, style)
 
   cells = divide_row(fields, labels, width, style)
   label_baseline = top + match labels {
@@ -203,15 +203,28 @@ pub spec fn Row.is_within(self, width: Int) -> Bool {
   every field in @fields { field.right <= width }
 }
 
-// These are the declared fields in the same order, and no input is squeezed unless it fills the
-// form.
-pub spec fn match_declared(placed: [PlacedField], fields: [Field], width: Int) -> Bool {
-  placed.size == fields.size and every at in 0..fields.size {
-    placed[at].id == fields[at].id
-      and placed[at].input.width >= min(fields[at].input.width, width)
-      and placed[at].input.height == fields[at].input.height
-      and placed[at].baseline == placed[at].input.y + fields[at].input.baseline
-  }
+// These are the declared fields in the same order.
+pub spec fn match_declared(
+  placed: [PlacedField],
+  fields: [Field],
+  width: Int,
+  style: Style,
+) -> Bool {
+  placed.size == fields.size
+    and every at in 0..fields.size { placed[at].matches(fields[at], width, style) }
+}
+
+// The field shows its help and no error. Its input and messages aren't squeezed, unless they fill
+// the form.
+pub spec fn PlacedField.matches(self, field: Field, width: Int, style: Style) -> Bool {
+  opaque
+  @id == field.id
+    and @input.width >= min(field.input.width, width)
+    and @input.height == field.input.height
+    and @baseline == @input.y + field.input.baseline
+    and @right - @input.x >= min(room_for_body(field, style), width)
+    and @help.shows(field.help, @right - @input.x)
+    and @error.lines.is_empty()
 }
 
 // Nothing differs but the error of the field at `changed`.

@@ -48,7 +48,9 @@ internal fn PlacedSection.set_error(edit self, row: Int, at: Int, message: Passa
 }
 
 pub fn place_section(section: Section, top: Int, width: Length, style: Style) -> PlacedSection {
-  claim result.title.rect.y == top and result.is_within(width) and result.matches(section, width)
+  claim result.title.rect.y == top
+    and result.is_within(width)
+    and result.matches(section, width, style)
 
   labels = choose_labels(section, width, style)
   title = wrap(section.title, 0, top, width)
@@ -61,6 +63,7 @@ pub fn place_section(section: Section, top: Int, width: Length, style: Style) ->
       rows.flat_map(row => row.fields),
       planned[..at].flat_map(row => row),
       width,
+      style,
     )
 
     row = place_row(fields, labels, y, width, style)
@@ -82,9 +85,15 @@ pub spec fn PlacedSection.is_within(self, width: Int) -> Bool {
   spans(@title.rect, 0, width) and every row in @rows { row.is_within(width) }
 }
 
-// Read row by row, the fields are those that were declared.
-pub spec fn PlacedSection.matches(self, section: Section, width: Int) -> Bool {
-  match_declared(@rows.flat_map(row => row.fields), section.groups.flat_map(group => group), width)
+// The title shows, and read row by row, the fields are those that were declared.
+pub spec fn PlacedSection.matches(self, section: Section, width: Int, style: Style) -> Bool {
+  @title.shows(section.title, width)
+    and match_declared(
+      @rows.flat_map(row => row.fields),
+      section.groups.flat_map(group => group),
+      width,
+      style,
+    )
 }
 
 // Everything is lower by `distance`, and otherwise the same.
