@@ -3,13 +3,17 @@
 
 part proofs/text
 
+import ./reflow { lay_out }
+import ./src/arrangement
 import ./src/block { Line }
-import ./src/geometry { Rect, is_above, is_left_of, spans }
+import ./src/cells { room_for_body }
+import ./src/form { Section, Style }
+import ./src/geometry { Length, Rect, is_above, is_left_of, spans }
 import ./src/layout { Layout, Place }
 import ./src/passage { Passage, Word }
 import ./src/row { PlacedField }
 import ./src/wrapping {
-  are_lines_of, is_line_of, is_wrapping, spaced_text, split_word, split_words,
+  are_lines_of, is_line_of, is_wrapping, spaced_text, split_word, split_words, unwrapped_width,
 }
 
 pub type Part = label | input | help | error
@@ -45,6 +49,28 @@ pub proof fn nothing_sticks_out(form: Layout, place: Place, part: Part) {
       and rect_of(field, part).y >= 0
       and rect_of(field, part).y + rect_of(field, part).height <= form.height()
   }
+}
+
+// However many fields a section has, its labels are beside if there's room for its longest label
+// next to its widest input.
+pub proof fn labels_are_beside_if_they_fit(
+  sections: [Section],
+  width: Length,
+  style: Style,
+  at: Int,
+  longest: Length,
+) {
+  require 0 <= at < sections.size, longest + style.label_gap <= width
+  require every group in sections[at].groups {
+    every field in group {
+      unwrapped_width(field.label.words) <= longest
+        and longest + style.label_gap + room_for_body(field, style) <= width
+    }
+  }
+
+  claim if lay_out(sections, width, style) returns form { form.sections[at].labels is :beside(_) }
+
+  arrangement.longest_label_suits(sections[at], width, style, longest)
 }
 
 // Apart from the error itself, whatever moves goes straight up or down, and ends up below the

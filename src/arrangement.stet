@@ -1,29 +1,49 @@
 // Chooses whether a section's labels sit beside or above, and which of its fields share a row.
 
 import ./cells {
-  Column, Labels, added_width, can_be_row, column_of, is_sound, needed_width, row_width,
+  Column, Labels, added_width, can_be_row, column_of, holds_label, indent_for, is_sound,
+  needed_width, room_for_body, row_width,
 }
-import ./column { column_width }
+import ./column { column_width, suits_labels }
 import ./form { Field, Section, Style }
+import ./passage { Passage }
+import ./wrapping { unwrapped_width }
 
 // Labels go beside if every group then fits in one row, or failing that, if every field fits in a
 // row of its own.
 pub fn choose_labels(section: Section, width: Int, style: Style) -> Labels {
+  proved require width >= 0
   claim is_sound(result)
-  claim every group in section.groups { each_fits(group, result, width, style) }
+  claim every group in section.groups { can_be_rows(group, result, width, style) }
+  claim is_best_choice(result, section, width, style)
+  claim if has_column(section.groups, width, style) {
+    all_fit(section.groups, result, width, style)
+  }
 
   if column_for(section.groups, width, style) is some(column) { return :beside(column) }
 
   // Once groups may be split, any label could end up in the column, so it has to suit them all.
   apart: List<List<Field>> = section.fields().map(field => [field])
+  prove apart == each_alone(section)
+  prove every group in section.groups {
+    every field in group { apart.has([field]) }
+  }
+
   if column_for(apart, width, style) is some(column) { :beside(column) } else { :above }
 }
 
 // A column that leaves room for each of these rows, if there is one.
 fn column_for(rows: [List<Field>], width: Int, style: Style) -> Column? {
+  proved require width >= 0
+  claim (result is not none) == has_column(rows, width, style)
   claim if result is some(column) {
-    is_sound(:beside(column))
-      and every row in rows { each_fits(row, :beside(column), width, style) }
+    is_sound(:beside(column)) and is_column_for(column, rows, width, style)
+  }
+
+  claim if result is some(column) {
+    every row in rows {
+      row.is_empty() or can_be_row(row, :beside(column), width, style)
+    }
   }
 
   no_column = Labels.beside(Column { width: 0, input_x: 0 })
@@ -33,6 +53,7 @@ fn column_for(rows: [List<Field>], width: Int, style: Style) -> Column? {
   // An empty column has no gap after it, so it fits even where the gap wouldn't.
   room = max(width - needed - style.label_gap, 0)
   labels = rows.filter_map(row => row.first()?.label)
+  prove labels == first_labels(rows)
   column_of(try column_width(labels, room, style), style)
 }
 
@@ -43,18 +64,26 @@ pub fn split_groups(
   width: Int,
   style: Style,
 ) -> List<[Field]> {
-  proved require every group in groups { each_fits(group, labels, width, style) }
+  proved require every group in groups { can_be_rows(group, labels, width, style) }
   claim every row in result { can_be_row(row, labels, width, style) }
   claim result.flat_map(row => row) == groups.flat_map(group => group)
+  claim if all_fit(groups, labels, width, style) { result.map(row => row.size) == sizes_of(groups) }
 
   var rows = List<[Field]>()
   for at, group in groups {
     invariant rows.flat_map(row => row) == groups[..at].flat_map(each_group => each_group)
+    invariant if all_fit(groups, labels, width, style) {
+      rows.map(row => row.size) == sizes_of(groups[..at])
+    }
 
     var start = 0
     while start < group.size {
       invariant rows.flat_map(row => row)
         == groups[..at].flat_map(each_group => each_group) + group[..start]
+      invariant start == 0 or start == group.size or needed_width(group, labels, style) > width
+      invariant if all_fit(groups, labels, width, style) {
+        rows.map(row => row.size) == sizes_of(groups[..at]) + if start == 0 { [] } else { [start] }
+      }
 
       end = start + count_that_fit(group[start..], labels, width, style)
       rows.push(group[start..end])
@@ -69,6 +98,7 @@ fn count_that_fit(fields: [Field], labels: Labels, width: Int, style: Style) -> 
   proved require fields.size > 0
   claim 1 <= result <= fields.size
   claim result == 1 or needed_width(fields[..result], labels, style) <= width
+  claim if needed_width(fields, labels, style) <= width { result == fields.size }
 
   var used = row_width(fields[..1], labels, style)
   for count in 1..fields.size {
@@ -81,6 +111,77 @@ fn count_that_fit(fields: [Field], labels: Labels, width: Int, style: Style) -> 
   fields.size
 }
 
-spec fn each_fits(fields: [Field], labels: Labels, width: Int, style: Style) -> Bool {
-  every field in fields { can_be_row([field], labels, width, style) }
+// The rest of this file defines terms for claims.
+
+// Labels are above only if no column at all would do, whether groups are whole or split. A column
+// is chosen for split groups only if none would do for whole ones.
+pub spec fn is_best_choice(labels: Labels, section: Section, width: Int, style: Style) -> Bool {
+  opaque
+  rows = if has_column(section.groups, width, style) {
+    section.groups[..]
+  } else {
+    each_alone(section)
+  }
+
+  match labels {
+    :beside(column) => is_column_for(column, rows, width, style)
+    :above => not has_column(rows, width, style)
+  }
+}
+
+spec fn each_alone(section: Section) -> [List<Field>] {
+  section.groups.flat_map(group => group).map(field => [field])
+}
+
+pub spec fn has_column(rows: [List<Field>], width: Int, style: Style) -> Bool {
+  any column in 0..=width { suits_rows(column, rows, width, style) }
+}
+
+spec fn is_column_for(column: Column, rows: [List<Field>], width: Int, style: Style) -> Bool {
+  suits_rows(column.width, rows, width, style) and column.input_x == indent_for(column.width, style)
+}
+
+// A column of this width suits the first label of each row, and leaves every row the room that it
+// needs.
+spec fn suits_rows(column: Int, rows: [List<Field>], width: Int, style: Style) -> Bool {
+  no_column = Labels.beside(Column { width: 0, input_x: 0 })
+  suits_labels(column, first_labels(rows), style) and every row in rows {
+    indent_for(column, style) + needed_width(row, no_column, style) <= width
+  }
+}
+
+spec fn first_labels(rows: [List<Field>]) -> [Passage] {
+  rows.filter(row => row.size > 0).map(row => row[0].label)
+}
+
+// The group fits in one row, or else any of its fields could start one.
+spec fn can_be_rows(group: [Field], labels: Labels, width: Int, style: Style) -> Bool {
+  (can_be_row(group, labels, width, style) and needed_width(group, labels, style) <= width)
+    or every field in group { can_be_row([field], labels, width, style) }
+}
+
+spec fn all_fit(groups: [List<Field>], labels: Labels, width: Int, style: Style) -> Bool {
+  every group in groups { needed_width(group, labels, style) <= width }
+}
+
+// How many fields each group has, leaving out those with none.
+pub spec fn sizes_of(groups: [List<Field>]) -> [Int] {
+  groups.map(group => group.size).filter(size => size > 0)
+}
+
+pub proof fn longest_label_suits(section: Section, width: Int, style: Style, longest: Int) {
+  require 0 <= longest <= width
+  require every group in section.groups {
+    every field in group {
+      unwrapped_width(field.label.words) <= longest
+        and longest + style.label_gap + room_for_body(field, style) <= width
+    }
+  }
+
+  claim not is_best_choice(:above, section, width, style)
+
+  rows = each_alone(section)
+  prove every label in first_labels(rows) { unwrapped_width(label.words) <= longest }
+  prove suits_labels(longest, first_labels(rows), style)
+  prove suits_rows(longest, rows, width, style)
 }

@@ -2,7 +2,7 @@
 
 import ./block { natural_width }
 import ./form { Field, Style }
-import ./wrapping { unwrapped_width }
+import ./wrapping { unwrapped_width, wraps_well }
 
 // Where a section's labels sit.
 pub type Labels = beside(Column) | above
@@ -153,10 +153,18 @@ pub spec fn room_for_body(field: Field, style: Style) -> Int {
   max(field.input.width, max(help, style.min_error_width))
 }
 
-// Only a field that's alone, with its label above, may have less room than it needs.
+// Only a field that's alone, with its label above, may have less room than it needs. A label that's
+// in the column wraps well there.
 pub spec fn can_be_row(fields: [Field], labels: Labels, width: Int, style: Style) -> Bool {
   fields.size > 0
     and (needed_width(fields, labels, style) <= width or (fields.size == 1 and labels is :above))
+    and if labels is :beside(column) { holds_label(column.width, fields[0], style) } else { true }
+}
+
+// The field's label fits in this room with no word split, and takes only a few lines.
+pub spec fn holds_label(room: Int, field: Field, style: Style) -> Bool {
+  opaque
+  wraps_well(field.label.words, room, style.max_label_lines)
 }
 
 // There's a cell for each field, from left to right, and the first input is at the column's edge.

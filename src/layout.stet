@@ -149,9 +149,10 @@ spec fn are_distinct(ids: [Text]) -> Bool {
 }
 
 pub spec fn Layout.matches(self, sections: [Section], style: Style) -> Bool {
-  @style == style
-    and @sections.size == sections.size
-    and every at in 0..sections.size { @sections[at].matches(sections[at], @width, style) }
+  @style == style and @sections.size == sections.size and every at in 0..sections.size {
+    @sections[at].matches(sections[at], @width, style)
+      and @sections[at].is_arranged(sections[at], @width, style)
+  }
 }
 
 pub spec fn Layout.has_field(self, id: Str) -> Bool {

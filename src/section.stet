@@ -1,6 +1,6 @@
 // Stacks a section's title and rows.
 
-import ./arrangement { choose_labels, split_groups }
+import ./arrangement { choose_labels, has_column, is_best_choice, sizes_of, split_groups }
 import ./block { Block, wrap }
 import ./cells { Labels }
 import ./form { Section, Style }
@@ -51,6 +51,7 @@ pub fn place_section(section: Section, top: Int, width: Length, style: Style) ->
   claim result.title.rect.y == top
     and result.is_within(width)
     and result.matches(section, width, style)
+  claim result.is_arranged(section, width, style)
 
   labels = choose_labels(section, width, style)
   title = wrap(section.title, 0, top, width)
@@ -65,6 +66,8 @@ pub fn place_section(section: Section, top: Int, width: Length, style: Style) ->
       width,
       style,
     )
+
+    invariant rows.map(row => row.fields.size) == planned[..at].map(row => row.size)
 
     row = place_row(fields, labels, y, width, style)
     y = row.bottom + style.row_gap
@@ -94,6 +97,15 @@ pub spec fn PlacedSection.matches(self, section: Section, width: Int, style: Sty
       width,
       style,
     )
+}
+
+// The section has the first arrangement that fits. If that's the very first, each group has one
+// row.
+pub spec fn PlacedSection.is_arranged(self, section: Section, width: Int, style: Style) -> Bool {
+  opaque
+  is_best_choice(@labels, section, width, style)
+    and (not has_column(section.groups, width, style)
+      or @rows.map(row => row.fields.size) == sizes_of(section.groups))
 }
 
 // Everything is lower by `distance`, and otherwise the same.
