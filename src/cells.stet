@@ -96,7 +96,11 @@ pub fn divide_row(fields: [Field], labels: Labels, width: Int, style: Style) -> 
 
     own = if at == 0 { labels } else { within_row(field, labels, style) }
     right = if at == fields.size - 1 { width } else { left + cell_width(field, own, style) + share }
-    cells.push(cell_between(left, right, field, own))
+    cell = cell_between(left, right, field, own)
+
+    // This step makes the proof several times quicker.
+    prove suits(cell, field, labels, width, style)
+    cells.push(cell)
     left = right + style.field_gap
   }
 
@@ -191,4 +195,19 @@ pub spec fn suits(cell: Cell, field: Field, labels: Labels, width: Int, style: S
     and cell.left <= cell.left + cell.label_room <= label_limit
     and cell.input_width >= min(field.input.width, width) >= 0
     and cell.right - cell.input_x >= min(room_for_body(field, style), width)
+    and is_room_for_label(cell.label_room, field, labels, width, style)
+}
+
+// A label that has to wrap has the whole column, or if it's above, the whole form.
+pub spec fn is_room_for_label(
+  room: Int,
+  field: Field,
+  labels: Labels,
+  width: Int,
+  style: Style,
+) -> Bool {
+  room >= unwrapped_width(field.label.words) or match labels {
+    :beside(column) => room == column.width and holds_label(room, field, style)
+    :above => room == width
+  }
 }

@@ -1,10 +1,11 @@
 // Places the fields of one row vertically, so that their baselines line up.
 
 import ./block { Block, wrap }
-import ./cells { Cell, Labels, can_be_row, divide_row, is_sound, room_for_body }
+import ./cells { Cell, Labels, can_be_row, divide_row, is_room_for_label, is_sound, room_for_body }
 import ./form { Field, Style }
 import ./geometry { Rect, is_above, is_left_of, spans }
 import ./passage { Passage }
+import ./wrapping { own_line_count, unwrapped_width }
 
 // All of a field lies between `left` and `right`, and no other field of its row does.
 pub data PlacedField {
@@ -63,7 +64,7 @@ internal fn Row.set_error(edit self, at: Int, message: Passage, style: Style) {
 pub fn place_row(fields: [Field], labels: Labels, top: Int, width: Int, style: Style) -> Row {
   proved require width >= 0 and is_sound(labels) and can_be_row(fields, labels, width, style)
   claim result.top == top and result.follows(labels) and result.is_within(width)
-  claim match_declared(result.fields, fields, width, style)
+  claim match_declared(result.fields, fields, labels, width, style)
 
   cells = divide_row(fields, labels, width, style)
   label_baseline = top + match labels {
@@ -72,6 +73,10 @@ pub fn place_row(fields: [Field], labels: Labels, top: Int, width: Int, style: S
   }
 
   blocks = place_labels(fields, cells, label_baseline)
+  prove every at in 0..fields.size {
+    shows_label(blocks[at], fields[at].label, labels, width, style)
+  }
+
   baseline = match labels {
     :beside(_) => label_baseline
     :above => below_labels(blocks, top, style) + input_ascent(fields)
@@ -207,24 +212,51 @@ pub spec fn Row.is_within(self, width: Int) -> Bool {
 pub spec fn match_declared(
   placed: [PlacedField],
   fields: [Field],
+  labels: Labels,
   width: Int,
   style: Style,
 ) -> Bool {
   placed.size == fields.size
-    and every at in 0..fields.size { placed[at].matches(fields[at], width, style) }
+    and every at in 0..fields.size { placed[at].matches(fields[at], labels, width, style) }
 }
 
-// The field shows its help and no error. Its input and messages aren't squeezed, unless they fill
-// the form.
-pub spec fn PlacedField.matches(self, field: Field, width: Int, style: Style) -> Bool {
+// The field shows its label, its help and no error. Its input and messages aren't squeezed, unless
+// they fill the form.
+pub spec fn PlacedField.matches(
+  self,
+  field: Field,
+  labels: Labels,
+  width: Int,
+  style: Style,
+) -> Bool {
   opaque
   @id == field.id
     and @input.width >= min(field.input.width, width)
     and @input.height == field.input.height
     and @baseline == @input.y + field.input.baseline
     and @right - @input.x >= min(room_for_body(field, style), width)
+    and shows_label(@label, field.label, labels, width, style)
     and @help.shows(field.help, @right - @input.x)
     and @error.lines.is_empty()
+}
+
+// A label wraps only if it's wider than the column, and then to a few lines that fit. One that's
+// above wraps only if it's wider than the form.
+spec fn shows_label(
+  block: Block,
+  label: Passage,
+  labels: Labels,
+  width: Int,
+  style: Style,
+) -> Bool {
+  opaque
+  own_lines = own_line_count(label.words)
+  block.shows(label, width) and match labels {
+    :beside(column) => block.is_wide_enough()
+      and block.lines.size <= max(style.max_label_lines, own_lines)
+      and (block.lines.size == own_lines or unwrapped_width(label.words) > column.width)
+    :above => block.lines.size == own_lines or unwrapped_width(label.words) > width
+  }
 }
 
 // Nothing differs but the error of the field at `changed`.

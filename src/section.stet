@@ -63,6 +63,7 @@ pub fn place_section(section: Section, top: Int, width: Length, style: Style) ->
     invariant match_declared(
       rows.flat_map(row => row.fields),
       planned[..at].flat_map(row => row),
+      labels,
       width,
       style,
     )
@@ -94,6 +95,7 @@ pub spec fn PlacedSection.matches(self, section: Section, width: Int, style: Sty
     and match_declared(
       @rows.flat_map(row => row.fields),
       section.groups.flat_map(group => group),
+      @labels,
       width,
       style,
     )
