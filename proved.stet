@@ -5,7 +5,7 @@ part proofs/text
 
 import ./reflow { lay_out }
 import ./src/arrangement
-import ./src/block { Line }
+import ./src/block { Block, Line }
 import ./src/cells { room_for_body }
 import ./src/form { Section, Style }
 import ./src/geometry { Length, Rect, is_above, is_left_of, spans }
@@ -49,6 +49,23 @@ pub proof fn nothing_sticks_out(form: Layout, place: Place, part: Part) {
       and rect_of(field, part).y >= 0
       and rect_of(field, part).y + rect_of(field, part).height <= form.height()
   }
+}
+
+// A line that's drawn on the baseline that its block gives lies between the block's top and bottom.
+// So text overlaps no more than rectangles do.
+pub proof fn lines_lie_in_their_rectangle(form: Layout, place: Place, block: Block, line: Int) {
+  require 0 <= line < block.lines.size
+  require is_text_of(form, place, block)
+  claim block.rect.y <= block.baseline(line) - block.font.baseline
+  claim block.baseline(line) - block.font.baseline + block.font.line_height
+    <= block.rect.y + block.rect.height
+}
+
+// The block belongs to the field at this place, or is its section's title.
+spec fn is_text_of(form: Layout, place: Place, block: Block) -> Bool {
+  (form.sections.get(place.section) is some(section) and block == section.title)
+    or (field_at(form, place) is some(field)
+      and (block == field.label or block == field.help or block == field.error))
 }
 
 // However many fields a section has, its labels are beside if there's room for its longest label
