@@ -1,4 +1,4 @@
-import ./helpers { text }
+import ./helpers { text, width_of }
 
 fn words_of(words: Str) -> List<Text> { text(words).words.map(word => word.text) }
 
@@ -28,4 +28,22 @@ test "a line break ends a line, and isn't drawn" {
 
 test "an accent stays with its letter" {
   expect text("e\u{301}t").words[0].letters.map(letter => letter.text) == ["e\u{301}", "t"]
+}
+
+fn is_visible(c: Char) -> Bool { not c.is_space() and c is not '\u{ad}' | '\u{200b}' }
+
+// The proof that wrapping loses no text starts from words like these.
+test "measuring keeps all the text, and a word's letters spell it" (source: Text, repeats: u8) {
+  long = source.first_bytes(40).repeat(Int(repeats))
+  words = text(long).words
+  expect words.map(word => word.text).join("").chars.filter(is_visible)
+    == long.chars.filter(is_visible)
+
+  for word in words {
+    expect word.letters.map(letter => letter.text).join("") == word.text
+    expect word.width == width_of(word.text) and word.space.text.chars.all(c => c.is_space())
+    expect (word.letters + [word.space, word.hyphen]).all(
+      piece => piece.width == width_of(piece.text)
+    )
+  }
 }

@@ -44,6 +44,20 @@ fn try_form(name: Str, sections: [Section]) {
   }
 }
 
+fn try_long_text() {
+  essay = text("word ".repeat(100_000))
+  field = Field { ..numbered_field(0), label: essay, help: essay }
+  var layout = lay_out([Section { title: essay, groups: [[field]] }], 200)
+  layout.show_error("0", essay)
+
+  placed = layout.fields()[0]
+  for block in [layout.sections[0].title, placed.label, placed.help, placed.error] {
+    if block.lines.sum(line => line.text.count("word")) != 100_000 {
+      fail WrongLayout { what: "a long text lost some of its words" }
+    }
+  }
+}
+
 fn main() {
   fields = List.filled_by(field_count, numbered_field)
   try_form("one group", [Section { groups: [fields] }])
@@ -53,4 +67,6 @@ fn main() {
   var essay = copy fields
   essay[0].label = text("word ".repeat(100_000))
   try_form("a long label", [Section { groups: [essay] }])
+
+  try_long_text()
 }
