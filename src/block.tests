@@ -30,6 +30,10 @@ test "a word is split only if it's wider than a whole line" {
   expect lines_of("in Hausnummer 5", 80) == ["in Hausn", "ummer 5"]
 }
 
+test "a line break after a split word is kept" {
+  expect lines_of("abcde\nf", 40) == ["abcd", "e", "f"]
+}
+
 test "what can't be split overflows, and the block says so" {
   block = wrap(Passage { words: [Word { text: "logo", width: 80 }] }, 0, 0, 50)
   expect block.rect.width == 50 and block.overflows()

@@ -10,6 +10,52 @@ test "a line may break after a hyphen, but not in a number" {
   expect split("well-known 10-20 -5") == "well-|known|10-20|-5"
 }
 
+test "a line may break after any kind of dash" {
+  dash = each("-", "\u{2010}", "–", "—")
+  expect split("in{dash}out") == "in{dash}|out"
+}
+
+test "no line starts with a mark that ends a phrase" {
+  mark = each(
+    "!",
+    "?",
+    ":",
+    ";",
+    ",",
+    ".",
+    "%",
+    "…",
+    ")",
+    "、",
+    "。",
+    "，",
+    "．",
+    "：",
+    "；",
+    "！",
+    "？",
+    "・",
+    "ー",
+    "々",
+  )
+  expect split("a {mark} b") == "a {mark}|b"
+}
+
+test "a line never breaks at a no-break space" {
+  space = each("\u{a0}", "\u{2007}", "\u{202f}")
+  expect split("10{space}kg") == "10{space}kg"
+}
+
+test "every kind of line break ends a line" {
+  line_break = each("\n", "\u{b}", "\u{c}", "\r", "\r\n", "\u{85}", "\u{2028}", "\u{2029}")
+  expect segments("a{line_break}b").map(segment => (segment.text, segment.ending))
+    == [("a", :line_break), ("b", :line_break)]
+}
+
+test "a line may break on either side of a Japanese letter" {
+  expect split("ID番PIN") == "ID|番|PIN"
+}
+
 test "Korean breaks at spaces, and Thai at zero-width spaces" {
   expect split("우편 번호") == "우편|번호"
   expect split("รหัส\u{200b}ผ่าน") == "รหัส|ผ่าน"

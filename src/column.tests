@@ -17,6 +17,7 @@ test "a third of the labels may wrap to leave room for the inputs" {
   labels = ["First name", "Family name", "Name at birth"]
   expect column_for(labels, each(110, 129)) == 110
   expect column_for(labels, 109) is none
+  expect column_for(labels, 130) == 130
 }
 
 test "the column grows until an outlier fits in a few lines" {
