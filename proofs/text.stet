@@ -40,7 +40,6 @@ proof fn filling_keeps_text(lines: [Line], words: [Word], marks: [u8]) {
     } by {
       filling_keeps_text(earlier, words[..start], marks)
       spaces_add_no_text(words[start..words.size - 1], marks)
-      prove without(last.text.bytes, marks) == without(text_of_words(words[start..]), marks)
       prove text_of_words(words) == text_of_words(words[..start]) + text_of_words(words[start..])
     }
   }

@@ -24,7 +24,6 @@ pub fn choose_labels(section: Section, width: Int, style: Style) -> Labels {
 
   // Once groups may be split, any label could end up in the column, so it has to suit them all.
   apart: List<List<Field>> = section.fields().map(field => [field])
-  prove apart == each_alone(section)
   prove every group in section.groups {
     every field in group { apart.has([field]) }
   }

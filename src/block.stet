@@ -3,9 +3,8 @@
 import ./geometry { Rect }
 import ./passage { Font, Passage, Piece, Word }
 import ./wrapping {
-  add_line, filling, goes_on, unwrapped_width, unwrapped_x, wraps_well, are_lines_of, can_split_to,
-  can_wrap_to, is_line_of, is_wrapping, spaced_text, spaced_width, split_word, split_words,
-  words_fit,
+  filling, goes_on, unwrapped_width, unwrapped_x, wraps_well, are_lines_of, can_split_to,
+  can_wrap_to, is_wrapping, spaced_text, spaced_width, split_word, split_words, words_fit,
 }
 
 pub data Line { text: Text, width: Size }
@@ -76,6 +75,8 @@ pub fn narrowest_width(passage: Passage, at_least: Int, max_lines: Int) -> Int {
     invariant low >= at_least
       and words_fit(passage.words, low)
       and high <= unwrapped_width(passage.words)
+
+    // Everything below `low` is too narrow, and everything from `high` up will do.
     invariant every room: Int {
       if at_least <= room < low { not wraps_well(passage.words, room, max_lines) }
     }
@@ -132,7 +133,7 @@ fn fill_lines(words: [Word], room: Int) -> List<Line> {
   }
 
   var lines = List<Line>(), line = Line { text: "", width: 0 }
-  spec var start = 0
+  spec var start = 0  // The first word of the line that's being filled.
   for at, word in words {
     invariant 0 <= start <= at and are_lines_of(lines, words[..start])
     invariant if at == words.size { start == at }
@@ -146,12 +147,6 @@ fn fill_lines(words: [Word], room: Int) -> List<Line> {
     invariant line.text.bytes == spaced_text(words[start..at])
       and line.width == spaced_width(words[start..at])
     invariant every each in words[start..at] { not each.ends_line }
-    invariant if words_fit(words, room) {
-      (every done in lines { done.width <= room })
-        and if at < words.size { line.width + room_for(words[at]) <= room }
-    }
-
-    invariant if at == words.size { lines.is_empty() == words.is_empty() }
 
     line.add(Piece { text: word.text, width: word.width })
 
@@ -161,11 +156,7 @@ fn fill_lines(words: [Word], room: Int) -> List<Line> {
       line.add(word.space)
     } else {
       line.add(word.hyphen)
-      prove is_line_of(line, words[start..at + 1])
-      spec before = lines
-      spec done = line
       lines.push(replace(edit line, Line { text: "", width: 0 }))
-      proof add_line(before, done, words[..at + 1], start)
       spec start = at + 1
     }
   }

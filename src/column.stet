@@ -32,10 +32,7 @@ pub fn column_width(labels: [Passage], room: Int, style: Style) -> Int? {
   if column > room { return none }
 
   // Only an outlier is worth wrapping, so the column grows for the others while there's room.
-  spec least = column
   for width in widths {
-    invariant least <= column <= room
-
     if width <= room and not is_outlier(width, typical, style) { column = max(column, width) }
   }
 
@@ -55,7 +52,6 @@ fn typical_width(widths: [Int]) -> Int {
   in_order = widths.sorted()
   at = (2 * widths.size - 1) / 3
   prove every column: Int { fits_two_thirds(column, widths) == (column >= in_order[at]) } by {
-    prove widths.count(width => width > column) == in_order.count(width => width > column)
     count_wider(in_order, at, column)
   }
 
@@ -90,6 +86,5 @@ proof fn count_wider(in_order: [Int], at: Int, column: Int) {
   require in_order.is_sorted(), 0 <= at < in_order.size
   claim (in_order.count(width => width > column) < in_order.size - at) == (column >= in_order[at])
 
-  count_join(in_order[..at], in_order[at..], width => width > column)
   count_join(in_order[..at + 1], in_order[at + 1..], width => width > column)
 }

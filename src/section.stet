@@ -68,6 +68,7 @@ pub fn place_section(section: Section, top: Int, width: Length, style: Style) ->
       style,
     )
 
+    // The prover can find this one, but only after a long search.
     invariant rows.map(row => row.fields.size) == planned[..at].map(row => row.size)
 
     row = place_row(fields, labels, y, width, style)

@@ -47,13 +47,6 @@ pub spec fn spaced_text(words: [Word]) -> [u8] {
 
 pub spec fn spaced_width(words: [Word]) -> Int { words.sum(word => word.width + word.space.width) }
 
-pub proof fn add_line(lines: [Line], line: Line, words: [Word], start: Int) {
-  require 0 <= start < words.size,
-    are_lines_of(lines, words[..start]),
-    is_line_of(line, words[start..])
-  claim are_lines_of(lines + [line], words)
-}
-
 // No word has to be split.
 pub spec fn words_fit(words: [Word], room: Int) -> Bool {
   every word in words { word.width + word.hyphen.width <= room }
