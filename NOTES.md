@@ -9,9 +9,11 @@
 2. Within a section, labels beside their fields leave the first inputs starting at exactly the same position.
 3. Showing an error moves only what lies below it, and never changes the section's arrangement.
 4. My inputs aren't squeezed: each gets the width that I expect, unless the whole form is narrower than that.
-5. Nothing overlaps, and nothing sticks out of the form.
+5. Nothing overlaps, and nothing sticks out of the form. Text stays inside its rectangle, unless a piece that can't be split is wider than its room.
 6. The inputs in a row, and the labels beside them, sit on one baseline. Labels above a row share one of their own.
-7. Wrapping loses none of my text.
+7. Wrapping loses none of my text, and an error that I show appears in full.
+8. My labels go above only when they have to.
+9. A label that's beside its input wraps to no more lines than my style allows.
 
 ## Other rules
 - A label is an outlier if it's wider than `short_label_width`, and more than half as wide again as the width that fits two thirds of the labels. So with only one or two labels, none is wrapped. Empty labels don't count.
@@ -21,6 +23,6 @@
 - Every field keeps room for its help and for an error (`min_help_width`, `min_error_width`), so narrow inputs that share a row may stand apart, and a lack of that room also moves labels above.
 - Messages start at their input's left edge. Help comes first and stays when an error shows below it.
 - A field has one error at a time, and showing an empty one hides it.
-- Empty text, groups and sections take no room.
+- Empty text, groups and sections take no room, and an empty label column has no gap after it. A section whose fields have no height isn't empty, and keeps its gaps.
 - Text is trimmed, and its own line breaks are kept. It wraps at spaces, zero-width spaces, hyphens and soft hyphens, and between Chinese or Japanese letters. Thai and similar scripts need zero-width spaces between words.
 - A word that's wider than a whole line is split between letters, with no hyphen.

@@ -78,15 +78,36 @@ Each section takes the first of these that squeezes no input and leaves room for
 The label column fits at least two thirds of the labels without wrapping, and grows for the others while there's room, unless they're outliers. Those wrap between words, to at most three lines by default.
 
 ## What's proved
-These hold for every layout, whichever errors show, in calls that return.
-- Only repeated ids make `lay_out` fail, and only an unknown id makes `show_error` fail, which then changes nothing.
+These hold for every form, width and style, in calls that return.
+
+**Order and position**
+- `lay_out` fails exactly when two fields have the same id. `field` and `find` find a field by its id whenever there is one.
 - A section's rows hold the declared fields in the declared order. Every part of a field is to the right of all the earlier fields in its row, and below all those in earlier rows and sections.
 - In a section whose labels are beside, the first input of every row starts at exactly the same position.
-- Showing an error changes only that field's error, and moves the later rows and sections vertically, all by as much as its row grew. Whatever moves ends up below the error.
-- An input has its declared height, and at least its expected width, unless the whole form is narrower than that.
+- An input has its declared height, and at least its expected width. Its help and error have the room that the style keeps for them. Either is narrower only if the whole form is.
 - A field's rectangles don't overlap each other or another field's, and they all lie inside the form.
-- The inputs in a row share a baseline, and so does the first line of each label that's beside them.
+- The inputs in a row share a baseline, and so does the first line of each label that's beside them. Labels above a row share a baseline of their own.
 
-The rest is only tested, by examples and on generated forms: which of the three arrangements is chosen, the column's width, which fields share a row, the gaps and stretching, that a block holds the right text and loses none of it, that a row grows no more than it has to and shrinks back when its error is hidden, `fields`, `field` and `mirror`. Overflow and indexes are checked at run time where they aren't proved, as are the range of a length and that a baseline lies within its line or input.
+**Text**
+- Each title, label and help text shows every word of its `Passage`, once and in order, in its font. No line runs on past one of the passage's own line breaks, and a line's width is the sum of its pieces'.
+- A block's rectangle is exactly as tall as its lines, and `block.baseline` puts each line inside it.
+- The rectangle is as wide as its lines too, unless a letter, or a `Word` that has no `letters`, is wider than the room. For a title or a label above, that room is the whole form. A label that's beside its input always fits.
 
-test/large.stet lays out forms of 20,000 fields, which take about a tenth of a second each.
+**Arrangement**
+- Labels go above only if no width of column would do, either with all the groups whole or with every field in a row of its own. If one would do for whole groups, the labels are beside and each group has one row.
+- The column fits every word of the labels that it's chosen for, and two thirds of those labels without wrapping.
+- A label wraps only if it's wider than the column, or when it's above, than the form. One that's beside its input takes at most `max_label_lines`, unless its own line breaks make more.
+
+**Errors**
+- A new layout has no errors. `show_error` shows the whole message, as under Text, just below the field's help and at its input's left edge. `hide_error` takes it away.
+- They fail exactly when no field has that id, and then change nothing.
+- They change only that field's error, and move the later rows and sections vertically, all by as much as its row grew or shrank. Whatever moves ends up below the error. A row always ends where its lowest label or message does.
+
+## What's only tested
+The proofs start from measured words. A word that's split is shown as its `letters`, so if you build `Word`s yourself, those have to spell it. That `font.measure` keeps all the text, spells each word and finds the right places to break is tested by examples and on generated text.
+
+tests/model.tests compares generated forms with a slow, plain model. That's what checks which of the columns that would do is chosen, what counts as an outlier, which fields share a row when groups are split, that lines are filled, where labels and help sit within their fields, the other gaps, and stretching. Other tests check that a word is split only when it has to be, that hiding every error gives back the first layout, `fields` and `mirror`.
+
+test/large.stet lays out forms of 20,000 fields, which take about a tenth of a second each, and texts of 100,000 words.
+
+Overflow and indexes are checked at run time where they aren't proved, as are the range of a length and that a baseline lies within its line or input.
