@@ -101,7 +101,7 @@ These hold for every form, width and style, in calls that return.
 **Errors**
 - A new layout has no errors. `show_error` shows the whole message, as under Text, just below the field's help and at its input's left edge. `hide_error` takes it away.
 - They fail exactly when no field has that id, and then change nothing.
-- They change only that field's error, and move the later rows and sections vertically, all by as much as its row grew or shrank. Whatever moves ends up below the error. A row always ends where its lowest label or message does.
+- They change only that field's error, and move the later rows and sections vertically, all by as much as its row grew or shrank. Whatever moves ends up below the error. A row always ends where its lowest label, input or message does.
 
 ## What's only tested
 The proofs start from measured words. A word that's split is shown as its `letters`, so if you build `Word`s yourself, those have to spell it. That `font.measure` keeps all the text, spells each word and finds the right places to break is tested by examples and on generated text.
