@@ -1,3 +1,4 @@
+import tasks
 import ./helpers { text, width_of }
 
 fn words_of(words: Str) -> List<Text> { text(words).words.map(word => word.text) }
@@ -28,6 +29,19 @@ test "a line break ends a line, and isn't drawn" {
 
 test "an accent stays with its letter" {
   expect text("e\u{301}t").words[0].letters.map(letter => letter.text) == ["e\u{301}", "t"]
+}
+
+fn can_spell_no_with(letters: [Str]) -> Bool {
+  pieces = letters.map(letter => Piece { text: letter, width: 10 })
+  _ = tasks.isolated(() => Word { text: "No", width: 20, letters: pieces }) catch _ { return false }
+  true
+}
+
+test "a word's letters have to spell it, if it has any" {
+  expect can_spell_no_with(["N", "o"]) and can_spell_no_with([])
+  expect not can_spell_no_with(["N"])
+  expect not can_spell_no_with(["o", "N"])
+  expect not can_spell_no_with(["N", "o", "t"])
 }
 
 fn is_visible(c: Char) -> Bool { not c.is_space() and c is not '\u{ad}' | '\u{200b}' }
