@@ -124,7 +124,7 @@ spec fn stays_or_is_below(after: Rect, before: Rect, error: Rect) -> Bool {
 // Leave out the bytes that spaces and hyphens are made of, and the lines spell what the words do.
 pub proof fn wrapping_loses_no_text(lines: [Line], words: [Word], marks: [u8]) {
   require is_wrapping(lines, words)
-  require every word in words { has_only(word, marks) and is_spelled_by_its_letters(word) }
+  require every word in words { has_only(word, marks) }
   claim without(text_of_lines(lines), marks) == without(text_of_words(words), marks)
 
   prove every room: Int {
@@ -145,8 +145,4 @@ spec fn without(text: [u8], marks: [u8]) -> [u8] { text.filter(byte => not marks
 spec fn has_only(word: Word, marks: [u8]) -> Bool {
   without(word.space.text.bytes, marks).is_empty()
     and without(word.hyphen.text.bytes, marks).is_empty()
-}
-
-spec fn is_spelled_by_its_letters(word: Word) -> Bool {
-  word.letters.is_empty() or word.letters.flat_map(letter => letter.text.bytes) == word.text.bytes
 }

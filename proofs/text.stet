@@ -3,7 +3,6 @@
 part of proved
 
 proof fn letters_keep_text(word: Word, room: Int) {
-  require is_spelled_by_its_letters(word)
   claim text_of_words(split_word(word, room)) == word.text.bytes
 
   if word.letters.size > 0 and word.width + word.hyphen.width > room {
@@ -17,7 +16,7 @@ proof fn letters_keep_text(word: Word, room: Int) {
 }
 
 proof fn splitting_keeps_text(words: [Word], room: Int, marks: [u8]) {
-  require every word in words { has_only(word, marks) and is_spelled_by_its_letters(word) }
+  require every word in words { has_only(word, marks) }
   claim text_of_words(split_words(words, room)) == text_of_words(words)
   claim every word in split_words(words, room) { has_only(word, marks) }
 
