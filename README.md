@@ -52,7 +52,7 @@ When the window's width changes, call `lay_out` again and show the errors again.
 
 | Call | What it does |
 |-|-|
-| `font.measure(text, width_of)` | Makes a `Passage`. If your toolkit measures words for you, build one from `Word`s instead. |
+| `font.measure(text, width_of)` | Makes a `Passage`. If your toolkit measures words for you, build one from a `Font` and `Word`s instead. A word's `letters`, if it has any, have to spell it. |
 | `lay_out(sections, width, style)` | Returns a `Layout`, and fails only if two fields have the same id. `Style` is optional, and its defaults suit pixels. |
 | `layout.show_error(id, message)`, `layout.hide_error(id)` | Change one field's error. They fail if no field has that id. |
 | `layout.sections`, `layout.height()` | Each section has a `title`, its `rows`, and `labels`, which is `:beside(column)` or `:above`. |
@@ -104,10 +104,10 @@ These hold for every form, width and style, in calls that return.
 - They change only that field's error, and move the later rows and sections vertically, all by as much as its row grew or shrank. Whatever moves ends up below the error. A row always ends where its lowest label, input or message does.
 
 ## What's only tested
-The proofs start from measured words. A word that's split is shown as its `letters`, so if you build `Word`s yourself, those have to spell it. That `font.measure` keeps all the text, spells each word and finds the right places to break is tested by examples and on generated text.
+The proofs start from measured words. That `font.measure` keeps all the text and finds the right places to break is tested by examples and on generated text.
 
 tests/model.tests compares generated forms with a slow, plain model. That's what checks which of the columns that would do is chosen, what counts as an outlier, which fields share a row when groups are split, that lines are filled, where labels and help sit within their fields, the other gaps, and stretching. Other tests check that a word is split only when it has to be, that hiding every error gives back the first layout, `fields` and `mirror`.
 
 test/large.stet lays out forms of 20,000 fields, which take about a tenth of a second each, and texts of 100,000 words.
 
-Overflow and indexes are checked at run time where they aren't proved, as are the range of a length and that a baseline lies within its line or input.
+Overflow and indexes are checked at run time where they aren't proved, as are the range of a length, that a baseline lies within its line or input, and that a word's `letters` spell it. A value that breaks one of those rules panics where it's built.

@@ -19,6 +19,8 @@ pub data Word {
   ends_line: Bool = false,
   letters: List<Piece> = [],  // What to split the word into if it's wider than a whole line.
 }
+  where letters.is_empty() or letters.flat_map(letter => copy letter.text.bytes) == text.bytes,
+    "a word's letters have to spell it"
 
 // A label, a title or a message. One with no words takes no room.
 pub data Passage { font: Font = Font { line_height: 0, baseline: 0 }, words: List<Word> = [] }

@@ -1,3 +1,4 @@
+import sim
 import tasks
 import ./helpers { text, width_of }
 
@@ -38,6 +39,7 @@ fn can_spell_no_with(letters: [Str]) -> Bool {
 }
 
 test "a word's letters have to spell it, if it has any" {
+  sim.allow_panics(3)
   expect can_spell_no_with(["N", "o"]) and can_spell_no_with([])
   expect not can_spell_no_with(["N"])
   expect not can_spell_no_with(["o", "N"])
