@@ -46,6 +46,10 @@ test "a line never breaks at a no-break space" {
   expect split("10{space}kg") == "10{space}kg"
 }
 
+test "a no-break space keeps a number with its Japanese unit" {
+  expect split("送料 500\u{a0}円") == "送|料|500\u{a0}円"
+}
+
 test "every kind of line break ends a line" {
   line_break = each("\n", "\u{b}", "\u{c}", "\r", "\r\n", "\u{85}", "\u{2028}", "\u{2029}")
   expect segments("a{line_break}b").map(segment => (segment.text, segment.ending))
