@@ -46,6 +46,16 @@ test "a line never breaks at a no-break space" {
   expect split("10{space}kg") == "10{space}kg"
 }
 
+// One letter of each kind that the rules might treat differently.
+const letters = ["a", "7", "я", "ب", "क", "ก", "우", "郵", "の", "カ", "ｶ", "５", "✅"]
+
+test "a line never breaks beside a character that's there to prevent it" {
+  glue = each("\u{a0}", "\u{2007}", "\u{202f}", "\u{2011}", "\u{2060}", "\u{feff}")
+  for before in letters {
+    for after in letters { expect segments("{before}{glue}{after}").size == 1 }
+  }
+}
+
 test "a no-break space keeps a number with its Japanese unit" {
   expect split("送料 500\u{a0}円") == "送|料|500\u{a0}円"
 }
