@@ -46,15 +46,19 @@ pub fn segments(text: Str) -> List<Segment> {
   done
 }
 
-fn is_breaking_space(c: Char) -> Bool {
-  c.is_space() and c is not '\u{a0}' | '\u{2007}' | '\u{202f}'
+fn is_breaking_space(c: Char) -> Bool { c.is_space() and not is_glue(c) }
+
+// The no-break spaces, the non-breaking hyphen and the word joiners.
+fn is_glue(c: Char) -> Bool {
+  c is '\u{a0}' | '\u{2007}' | '\u{202f}' | '\u{2011}' | '\u{2060}' | '\u{feff}'
 }
 
 fn may_break(before: Char, after: Char, has_space: Bool) -> Bool {
   if unicode.category(before) is :open_punctuation or must_not_start_line(after) { return false }
+  if has_space { return true }
+  if is_glue(before) or is_glue(after) { return false }
 
-  has_space
-    or is_written_without_spaces(before)
+  is_written_without_spaces(before)
     or is_written_without_spaces(after)
     or (before is '-' | '\u{2010}' | '–' | '—' and unicode.is_letter(after))
 }
