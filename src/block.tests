@@ -30,6 +30,10 @@ test "a word is split only if it's wider than a whole line" {
   expect lines_of("in Hausnummer 5", 80) == ["in Hausn", "ummer 5"]
 }
 
+test "a list of file types wraps at its spaces" {
+  expect lines_of("Use .png .jpg .webp", 110) == ["Use .png", ".jpg .webp"]
+}
+
 test "a line break after a split word is kept" {
   expect lines_of("abcde\nf", 40) == ["abcd", "e", "f"]
 }
