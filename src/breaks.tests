@@ -49,6 +49,19 @@ test "a line never breaks at a no-break space" {
 // One letter of each kind that the rules might treat differently.
 const letters = ["a", "7", "я", "ب", "क", "ก", "우", "郵", "の", "カ", "ｶ", "５", "✅"]
 
+test "a line may break at the space before any word, whatever marks it starts with" {
+  marks = "{Char(each(u8('!')..=u8('~')))}".repeat(each(0, 1, 3))
+  for letter in letters.filter(letter => letter != "✅") {
+    expect segments("one {marks}{letter} two")[0] == Segment { text: "one", space: " " }
+  }
+}
+
+test "a line may break between any two Chinese or Japanese letters" {
+  before = each("郵", "の", "カ", "ｶ")
+  after = each("郵", "の", "カ", "ｶ")
+  expect split(before + after) == "{before}|{after}"
+}
+
 test "a line never breaks beside a character that's there to prevent it" {
   glue = each("\u{a0}", "\u{2007}", "\u{202f}", "\u{2011}", "\u{2060}", "\u{feff}")
   for before in letters {
