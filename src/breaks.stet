@@ -10,6 +10,7 @@ pub data Segment { text: Text = "", space: Text = "", ending: Ending = :plain }
 
 pub fn segments(text: Str) -> List<Segment> {
   var done = List<Segment>(), segment = Segment {}, previous = ' ', is_marked = false
+  var rest = text  // From the current letter on.
   for letter in unicode.graphemes(text) {
     c = letter.chars.first() else panic("a grapheme has at least one character")
     match c {
@@ -27,8 +28,7 @@ pub fn segments(text: Str) -> List<Segment> {
         segment.ending = :plain
       }
       else => {
-        has_space = not segment.space.is_empty()
-        if not segment.text.is_empty() and (is_marked or may_break(previous, c, has_space)) {
+        if not segment.text.is_empty() and (is_marked or may_break(segment, previous, c, rest)) {
           done.push(replace(edit segment, Segment {}))
         }
 
@@ -37,6 +37,8 @@ pub fn segments(text: Str) -> List<Segment> {
         is_marked = false
       }
     }
+
+    rest = rest[letter.size..]
   }
 
   if not segment.text.is_empty() {
@@ -53,22 +55,44 @@ fn is_glue(c: Char) -> Bool {
   c is '\u{a0}' | '\u{2007}' | '\u{202f}' | '\u{2011}' | '\u{2060}' | '\u{feff}'
 }
 
-fn may_break(before: Char, after: Char, has_space: Bool) -> Bool {
-  if unicode.category(before) is :open_punctuation or must_not_start_line(after) { return false }
-  if has_space { return true }
-  if is_glue(before) or is_glue(after) { return false }
+// Whether a line may break between a segment that ends in `before`, and the rest of the text, which
+// starts with `after`.
+fn may_break(segment: Segment, before: Char, after: Char, rest: Str) -> Bool {
+  if unicode.category(before) is :open_punctuation { return false }
+
+  // French puts a space before some closing marks, but in ".png" the mark closes nothing.
+  if not segment.space.is_empty() {
+    return not is_closing_mark(after) or starts_word(after, rest)
+  }
+
+  if is_closing_mark(after) or is_glue(before) or is_glue(after) { return false }
 
   is_written_without_spaces(before)
     or is_written_without_spaces(after)
     or (before is '-' | '\u{2010}' | '–' | '—' and unicode.is_letter(after))
 }
 
-// This holds even after a space, which French puts before some of these.
-fn must_not_start_line(c: Char) -> Bool {
-  unicode.category(c) is :close_punctuation or "!?:;,.%…、。，．：；！？・ー々".chars.has(c)
+// A mark that stays with the word before it.
+fn is_closing_mark(c: Char) -> Bool {
+  unicode.category(c) is :close_punctuation or "!?:;,.%…、。，．：；！？・ー々｡､･ｰ".chars.has(c)
+}
+
+// Whether the mark at the start of this text leads into a word. A wide one never does, since
+// Chinese and Japanese put no space after theirs.
+fn starts_word(mark: Char, text: Str) -> Bool {
+  unicode.char_width(mark) < 2
+    and has_letter(unicode.split_prefix_where(text, c => not c.is_space()).0)
+}
+
+fn has_letter(text: Str) -> Bool {
+  text.chars.any(c => unicode.is_letter(c) or unicode.is_digit(c))
 }
 
 // Chinese and Japanese may break between any two letters. Korean is as wide, but has spaces.
 fn is_written_without_spaces(c: Char) -> Bool {
-  unicode.char_width(c) == 2 and unicode.script(c) is not :hangul
+  match unicode.script(c) {
+    :hangul => false
+    :katakana => true  // Some of these are narrow.
+    else => unicode.char_width(c) == 2
+  }
 }

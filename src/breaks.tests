@@ -41,6 +41,12 @@ test "no line starts with a mark that ends a phrase" {
   expect split("a {mark} b") == "a {mark}|b"
 }
 
+test "a Japanese mark stays with the word before it, even if another follows at once" {
+  expect split("住所 、郵便") == "住|所 、|郵|便"
+  mark = each("｡", "､", "･", "ｰ")
+  expect split("ｶ{mark}ｶ") == "ｶ{mark}|ｶ"
+}
+
 test "a line never breaks at a no-break space" {
   space = each("\u{a0}", "\u{2007}", "\u{202f}")
   expect split("10{space}kg") == "10{space}kg"
