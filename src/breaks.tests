@@ -6,6 +6,17 @@ test "punctuation stays with its word" {
   expect split("Name & #tag") == "Name|&|#tag"
 }
 
+test "quotation marks stay with what they quote" {
+  expect split("点击“保存”按钮") == "点|击|“保|存”|按|钮"
+  expect split("sur « Valider » ici") == "sur|« Valider »|ici"
+  expect split("auf »Weiter« oder „Zurück“ gehen") == "auf|»Weiter«|oder|„Zurück“|gehen"
+}
+
+test "a hyphen that starts a word stays with it" {
+  expect split("Geburtsdatum und -ort") == "Geburtsdatum|und|-ort"
+  expect split("use --force") == "use|--force"
+}
+
 test "a line may break after a hyphen, but not in a number" {
   expect split("well-known 10-20 -5") == "well-|known|10-20|-5"
 }
