@@ -73,6 +73,32 @@ test "a line may break at the space before any word, whatever marks it starts wi
   }
 }
 
+test "a mark is never parted from the letter that it opens or closes" {
+  soft_hyphen = each("", "\u{ad}")
+  for letter in letters {
+    for mark in "([\{「（“‘«‹„\"'-–—".chars {
+      expect split("one {mark}{soft_hyphen}{letter}") == "one|{mark}{letter}"
+    }
+
+    for mark in ")]}」）”’»›\"'!?.,%％。؟،؛।॥".chars {
+      expect split("{letter}{soft_hyphen}{mark} two") == "{letter}{mark}|two"
+    }
+  }
+}
+
+test "a mark that's set off by a space still stays with its word" {
+  soft_hyphen = each("", "\u{ad}")
+  for letter in letters {
+    for mark in "([«‹".chars {
+      expect split("one {mark} {soft_hyphen}{letter}") == "one|{mark} {letter}"
+    }
+
+    for mark in ")]»›!?:;%؟،؛।॥".chars {
+      expect split("{letter}{soft_hyphen} {mark} two") == "{letter} {mark}|two"
+    }
+  }
+}
+
 test "a line may break between any two Chinese or Japanese letters" {
   before = each("郵", "の", "カ", "ｶ")
   after = each("郵", "の", "カ", "ｶ")
