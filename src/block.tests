@@ -25,6 +25,14 @@ test "a soft hyphen shows only where the line breaks" {
   expect lines_of("Post\u{ad}leit\u{ad}zahl", 89) == ["Post-", "leitzahl"]
 }
 
+test "a soft hyphen adds nothing to a real one" {
+  expect lines_of("E-\u{ad}Mail", 40) == ["E-", "Mail"]
+}
+
+test "a soft hyphen where the line can't break never shows" {
+  expect lines_of("(ab\u{ad})\u{200b}cd", 50) == ["(ab)", "cd"]
+}
+
 test "a word is split only if it's wider than a whole line" {
   expect lines_of("in Hausnummer 5", 100) == ["in", "Hausnummer", "5"]
   expect lines_of("in Hausnummer 5", 80) == ["in Hausn", "ummer 5"]

@@ -18,9 +18,10 @@ pub fn segments(text: Str) -> List<Segment> {
         done.push(Segment { text: segment.text, ending: :line_break })
         segment = Segment {}
       }
-      '\u{ad}' => if segment.space.is_empty() and not segment.text.is_empty() {
+      '\u{ad}' => if segment.space.is_empty()
+          and not segment.text.is_empty()
+          and not is_dash(previous) {
         segment.ending = :soft_hyphen
-        is_marked = true
       }
       '\u{200b}' => is_marked = true  // A zero-width space.
       _ if letter.chars.all(is_breaking_space) => {
@@ -33,6 +34,7 @@ pub fn segments(text: Str) -> List<Segment> {
         }
 
         segment.text.add(replace(edit segment.space, "") + letter)
+        segment.ending = :plain
         previous = c
         is_marked = false
       }
@@ -60,21 +62,31 @@ fn is_glue(c: Char) -> Bool {
 fn may_break(segment: Segment, before: Char, after: Char, rest: Str) -> Bool {
   if unicode.category(before) is :open_punctuation { return false }
 
-  // French puts a space before some closing marks, but in ".png" the mark closes nothing.
+  // French puts a space inside its quotation marks, and before some other closing marks. But in
+  // ".png" the mark closes nothing.
   if not segment.space.is_empty() {
+    if segment.text == "«" or segment.text == "‹" { return false }
     return not is_closing_mark(after) or starts_word(after, rest)
   }
 
-  if is_closing_mark(after) or is_glue(before) or is_glue(after) { return false }
+  if unicode.category(before) is :initial_punctuation or is_closing_mark(after) { return false }
+  if [before, after].any(c => is_glue(c) or c is '"' | '\'') { return false }
 
-  is_written_without_spaces(before)
+  // A line may break in "well-known", but not in "10-20" or "-ort".
+  if is_dash(before) { return unicode.is_letter(after) and has_letter(segment.text) }
+
+  segment.ending is :soft_hyphen
+    or is_written_without_spaces(before)
     or is_written_without_spaces(after)
-    or (before is '-' | '\u{2010}' | '–' | '—' and unicode.is_letter(after))
 }
+
+fn is_dash(c: Char) -> Bool { c is '-' | '\u{2010}' | '–' | '—' }
 
 // A mark that stays with the word before it.
 fn is_closing_mark(c: Char) -> Bool {
-  unicode.category(c) is :close_punctuation or "!?:;,.%…、。，．：；！？・ー々｡､･ｰ".chars.has(c)
+  unicode.category(c) is :close_punctuation | :final_punctuation
+    or "!?:;,.%…、。，．：；！？％・ー々｡､･ｰ।॥".chars.has(c)
+    or c is '\u{60c}' | '\u{61b}' | '\u{61f}'  // The Arabic comma, semicolon and question mark.
 }
 
 // Whether the mark at the start of this text leads into a word. A wide one never does, since
