@@ -13,6 +13,11 @@ test "text is split where a line may break" {
 
 test "blank text has no words" { expect words_of(each("", " ", "\n", "\u{3000}")).is_empty() }
 
+test "a zero-width space doesn't keep blank text from being empty" {
+  expect words_of("\u{200b}\n\u{200b}").is_empty()
+  expect words_of("\u{200b} Name") == ["Name"]
+}
+
 test "words and the spaces after them are measured apart" {
   word = text("Postal  code").words[0]
   expect word.width == 60 and word.space == Piece { text: "  ", width: 20 }
