@@ -18,6 +18,24 @@ test "a zero-width space doesn't keep blank text from being empty" {
   expect words_of("\u{200b} Name") == ["Name"]
 }
 
+table Blank   | source: Str {
+  space       | " "
+  no_break    | "\u{a0}"
+  newline     | "\n"
+  zero_width  | "\u{200b}"
+  soft_hyphen | "\u{ad}"
+}
+
+test "nothing blank around a text changes it" (
+  before: List<Blank>,
+  middle: Text,
+  after: List<Blank>,
+) {
+  padded =
+    before.map(blank => blank.source).join("") + middle + after.map(blank => blank.source).join("")
+  expect text(padded) == text(middle)
+}
+
 test "words and the spaces after them are measured apart" {
   word = text("Postal  code").words[0]
   expect word.width == 60 and word.space == Piece { text: "  ", width: 20 }
