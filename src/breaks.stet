@@ -50,6 +50,9 @@ pub fn segments(text: Str) -> List<Segment> {
   done
 }
 
+// A space, a line break, or one of the invisible marks that control breaks.
+pub fn is_blank(c: Char) -> Bool { c.is_space() or c is '\u{ad}' | '\u{200b}' }
+
 fn is_breaking_space(c: Char) -> Bool { c.is_space() and not is_glue(c) }
 
 // The no-break spaces, the non-breaking hyphen and the word joiners.

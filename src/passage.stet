@@ -34,7 +34,7 @@ internal fn Passage.ascent(self) -> Int {
 
 // Splits text wherever a line may break, and measures the parts with width_of.
 pub fn Font.measure(self, text: Str, width_of: fn(Str) -> Length) -> Passage {
-  words = breaks.segments(unicode.trim(text)).map(segment => Word {
+  words = breaks.segments(unicode.trim_where(text, breaks.is_blank)).map(segment => Word {
     text: segment.text,
     width: measured(segment.text, width_of).width,
     space: measured(segment.space, width_of),
