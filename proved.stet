@@ -61,6 +61,12 @@ pub proof fn lines_lie_in_their_rectangle(form: Layout, place: Place, block: Blo
     <= block.rect.y + block.rect.height
 }
 
+// No line is drawn over another.
+pub proof fn lines_keep_apart(block: Block, earlier: Int, later: Int) {
+  require 0 <= earlier < later < block.lines.size
+  claim block.baseline(earlier) + block.font.line_height <= block.baseline(later)
+}
+
 // The block belongs to the field at this place, or is its section's title.
 spec fn is_text_of(form: Layout, place: Place, block: Block) -> Bool {
   (form.sections.get(place.section) is some(section) and block == section.title)

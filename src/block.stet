@@ -13,7 +13,11 @@ pub data Line { text: Text, width: Size }
 // no size if there are no lines.
 pub data Block { rect: Rect, font: Font, lines: List<Line> }
 
-pub fn Block.is_empty(self) -> Bool { @lines.is_empty() }
+pub fn Block.is_empty(self) -> Bool {
+  claim result == (@lines.size == 0)
+
+  @lines.is_empty()
+}
 
 // The y of a line's baseline, counting lines from 0.
 pub fn Block.baseline(self, line: Int = 0) -> Int {

@@ -36,6 +36,7 @@ test "a soft hyphen where the line can't break never shows" {
 test "a word is split only if it's wider than a whole line" {
   expect lines_of("in Hausnummer 5", 100) == ["in", "Hausnummer", "5"]
   expect lines_of("in Hausnummer 5", 80) == ["in Hausn", "ummer 5"]
+  expect lines_of("in Postfach Hausnummer", 80) == ["in", "Postfach", "Hausnumm", "er"]
 }
 
 test "a list of file types wraps at its spaces" {

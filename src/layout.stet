@@ -33,10 +33,19 @@ pub type Layout {
 // Where a field is, by the positions of its section, its row and itself.
 pub data Place { section: Int, row: Int, field: Int }
 
-pub fn Layout.height(self) -> Int { @sections.last()?.bottom() else 0 }
+// The form ends where its last section does.
+pub fn Layout.height(self) -> Int {
+  claim result == if @sections.last() is some(last) { last.bottom_edge() } else { 0 }
+
+  @sections.last()?.bottom() else 0
+}
 
 // All of the fields, in reading order.
-pub fn Layout.fields(self) -> List<PlacedField> { @sections.flat_map(section => section.fields()) }
+pub fn Layout.fields(self) -> List<PlacedField> {
+  claim result == @sections.flat_map(section => section.rows.flat_map(row => row.fields))
+
+  @sections.flat_map(section => section.fields())
+}
 
 pub fn Layout.field(self, id: Str) -> read PlacedField? {
   claim (result is not none) == @has_field(id)
@@ -47,7 +56,12 @@ pub fn Layout.field(self, id: Str) -> read PlacedField? {
 }
 
 // Where to draw one of the layout's rectangles in a language that reads from right to left.
-pub fn Layout.mirror(self, rect: Rect) -> Rect { Rect { ..rect, x: @width - rect.right() } }
+pub fn Layout.mirror(self, rect: Rect) -> Rect {
+  // It's as far from the right edge as it was from the left, and otherwise the same.
+  claim @width - (result.x + result.width) == rect.x and Rect { ..result, x: rect.x } == rect
+
+  Rect { ..rect, x: @width - rect.right() }
+}
 
 // Shows a message below a field, in place of any error that it had. Only the rows below the field's
 // own can move. It takes time in proportion to the size of the form.
