@@ -42,6 +42,10 @@ pub type FormError = layout.FormError
 pub fn lay_out(sections: [Section], width: Length, style: Style = Style {}) -> Layout
     fails FormError {
   claim succeeds == layout.have_distinct_ids(sections)
+  claim if fails error {
+    error is :duplicate_id(id) and layout.is_repeated(id, sections)
+  }
+
   claim if succeeds { result.width == width and result.matches(sections, style) }
 
   layout.place_form(sections, width, style)

@@ -67,6 +67,7 @@ pub fn Layout.mirror(self, rect: Rect) -> Rect {
 // own can move. It takes time in proportion to the size of the form.
 pub fn Layout.show_error(edit self, id: Str, message: Passage) fails FormError {
   claim fails == not (old self).has_field(id)
+  claim if fails error { error == :unknown_id(id) }
   claim if fails { self == old self } else { @differs_only_below(old self, id) }
   claim if (old self).find(id) is some(own) { @shows_error_at(own, message) }
 
@@ -81,6 +82,7 @@ pub fn Layout.show_error(edit self, id: Str, message: Passage) fails FormError {
 // Takes a field's error away, if it has one.
 pub fn Layout.hide_error(edit self, id: Str) fails FormError {
   claim fails == not (old self).has_field(id)
+  claim if fails error { error == :unknown_id(id) }
   claim if fails { self == old self } else { @differs_only_below(old self, id) }
   claim if (old self).find(id) is some(own) { @shows_error_at(own, Passage {}) }
 
@@ -105,6 +107,7 @@ pub fn Layout.find(self, id: Str) -> Place? {
 
 pub fn place_form(sections: [Section], width: Length, style: Style) -> Layout fails FormError {
   claim succeeds == have_distinct_ids(sections)
+  claim if fails error { error is :duplicate_id(id) and is_repeated(id, sections) }
   claim if succeeds { result.width == width and result.matches(sections, style) }
 
   if first_repeat(ids_of(sections)) is some(id) { fail :duplicate_id(id) }
@@ -134,6 +137,7 @@ fn ids_of(sections: [Section]) -> List<Text> {
 
 fn first_repeat(ids: [Text]) -> Text? {
   claim (result is none) == are_distinct(ids)
+  claim if result is some(id) { appears_twice(id, ids) }
 
   var seen = Set<Text>()
   for at, id in ids {
@@ -149,11 +153,19 @@ fn first_repeat(ids: [Text]) -> Text? {
 
 // The rest of this file defines terms for claims.
 
+pub spec fn have_distinct_ids(sections: [Section]) -> Bool { are_distinct(declared_ids(sections)) }
+
+pub spec fn is_repeated(id: Text, sections: [Section]) -> Bool {
+  appears_twice(id, declared_ids(sections))
+}
+
 // This lists the ids for itself, so that a slip in ids_of can't change it too.
-pub spec fn have_distinct_ids(sections: [Section]) -> Bool {
-  are_distinct(
-    sections.flat_map(section => section.groups.flat_map(group => group.map(field => field.id)))
-  )
+spec fn declared_ids(sections: [Section]) -> [Text] {
+  sections.flat_map(section => section.groups.flat_map(group => group.map(field => field.id)))
+}
+
+spec fn appears_twice(id: Text, ids: [Text]) -> Bool {
+  any at in 0..ids.size { ids[at] == id and ids[..at].has(id) }
 }
 
 spec fn are_distinct(ids: [Text]) -> Bool {
