@@ -9,7 +9,8 @@ pub type Ending = plain | soft_hyphen | line_break
 pub data Segment { text: Text = "", space: Text = "", ending: Ending = :plain }
 
 pub fn segments(text: Str) -> List<Segment> {
-  var done = List<Segment>(), segment = Segment {}, previous = ' ', is_marked = false
+  var done = List<Segment>(), segment = Segment {}, previous = ' '
+  var has_zero_width_space = false
   var rest = text  // From the current letter on.
   for letter in unicode.graphemes(text) {
     c = letter.chars.first() else panic("a grapheme has at least one character")
@@ -23,20 +24,21 @@ pub fn segments(text: Str) -> List<Segment> {
           and not is_dash(previous) {
         segment.ending = :soft_hyphen
       }
-      '\u{200b}' => is_marked = true  // A zero-width space.
+      '\u{200b}' => has_zero_width_space = true
       _ if letter.chars.all(is_breaking_space) => {
         segment.space.add(letter)
         segment.ending = :plain
       }
       else => {
-        if not segment.text.is_empty() and (is_marked or may_break(segment, previous, c, rest)) {
+        if not segment.text.is_empty()
+            and (has_zero_width_space or may_break(segment, previous, c, rest)) {
           done.push(replace(edit segment, Segment {}))
         }
 
         segment.text.add(replace(edit segment.space, "") + letter)
         segment.ending = :plain
         previous = c
-        is_marked = false
+        has_zero_width_space = false
       }
     }
 
