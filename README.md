@@ -60,7 +60,7 @@ When the window's width changes, call `lay_out` again and show the errors again.
 | `layout.mirror(rect)` | Where to draw a rectangle in a right-to-left language. Align lines of text with its right edge. |
 | `block.overflows()` | Whether a letter, or a `Word` that has no `letters`, is too wide for its rectangle. |
 
-A `Field` may also have `help`, and an `Input` may say `stretches: true` to fill its row. Lengths are whole numbers below 2^31, in any unit. For fractions of a pixel, use a unit such as 1/64 of one. src/form.stet describes each setting of `Style`.
+A `Field` may also have `help`, and an `Input` may say `stretches: true` to fill its row. Lengths are whole numbers below 2^31, in any unit. For fractions of a pixel, use a unit such as 1/64 of one. Round the widths of text up, since a line's width is the sum of its pieces'. src/form.stet describes each setting of `Style`.
 
 demo/ draws a form in the terminal, in English or German:
 
@@ -81,32 +81,34 @@ The label column fits at least two thirds of the labels without wrapping, and gr
 These hold for every form, width and style, in calls that return.
 
 **Order and position**
-- `lay_out` fails exactly when two fields have the same id. `field` and `find` find a field by its id whenever there is one.
-- A section's rows hold the declared fields in the declared order. Every part of a field is to the right of all the earlier fields in its row, and below all those in earlier rows and sections.
+- `lay_out` fails exactly when two fields have the same id, and names that id. `field` and `find` find a field by its id whenever there is one.
+- A section's rows hold the declared fields in the declared order, and `fields` lists them all in that order. Every part of a field is to the right of all the earlier fields in its row, and below all those in earlier rows and sections.
 - In a section whose labels are beside, the first input of every row starts at exactly the same position.
 - An input has its declared height, and at least its expected width. Its help and error have the room that the style keeps for them. Either is narrower only if the whole form is.
-- A field's rectangles don't overlap each other or another field's, and they all lie inside the form.
+- A field's rectangles don't overlap each other or another field's, and they all lie inside the form. `height` is where the last section ends.
+- `mirror` puts a rectangle as far from the right edge as it was from the left, and changes nothing else.
 - The inputs in a row share a baseline, and so does the first line of each label that's beside them. Labels above a row share a baseline of their own.
 
 **Text**
 - Each title, label and help text shows every word of its `Passage`, once and in order, in its font. No line runs on past one of the passage's own line breaks, and a line's width is the sum of its pieces'.
-- A block's rectangle is exactly as tall as its lines, and `block.baseline` puts each line inside it.
+- A block's rectangle is exactly as tall as its lines, and `block.baseline` puts each line inside it, below the one before.
 - The rectangle is as wide as its lines too, unless a letter, or a `Word` that has no `letters`, is wider than the room. For a title or a label above, that room is the whole form. A label that's beside its input always fits.
 
 **Arrangement**
 - Labels go above only if no width of column would do, either with all the groups whole or with every field in a row of its own. If one would do for whole groups, the labels are beside and each group has one row.
 - The column fits every word of the labels that it's chosen for, and two thirds of those labels without wrapping.
 - A label wraps only if it's wider than the column, or when it's above, than the form. One that's beside its input takes at most `max_label_lines`, unless its own line breaks make more.
+- A label's width here includes room for each of its soft hyphens to show. So if a hyphen is wider than the text after it, the label may wrap where it would just have fitted.
 
 **Errors**
 - A new layout has no errors. `show_error` shows the whole message, as under Text, just below the field's help and at its input's left edge. `hide_error` takes it away.
-- They fail exactly when no field has that id, and then change nothing.
+- They fail exactly when no field has that id, and then name it and change nothing.
 - They change only that field's error, and move the later rows and sections vertically, all by as much as its row grew or shrank. Whatever moves ends up below the error. A row always ends where its lowest label, input or message does.
 
 ## What's only tested
 The proofs start from measured words. That `font.measure` keeps all the text and finds the right places to break is tested by examples and on generated text.
 
-tests/model.tests compares generated forms with a slow, plain model. That's what checks which of the columns that would do is chosen, what counts as an outlier, which fields share a row when groups are split, that lines are filled, where labels and help sit within their fields, the other gaps, and stretching. Other tests check that a word is split only when it has to be, that hiding every error gives back the first layout, `fields` and `mirror`.
+tests/model.tests compares generated forms with a slow, plain model. That's what checks which of the columns that would do is chosen, what counts as an outlier, which fields share a row when groups are split, that lines are filled, where labels and help sit within their fields, the other gaps, and stretching. Other tests check that a word is split only when it has to be, and that hiding every error gives back the first layout.
 
 test/large.stet lays out forms of 20,000 fields, which take about a tenth of a second each, and texts of 100,000 words.
 
