@@ -85,6 +85,4 @@ spec fn all_wrap_well(labels: [Passage], column: Int, style: Style) -> Bool {
 proof fn count_wider(in_order: [Int], at: Int, column: Int) {
   require in_order.is_sorted(), 0 <= at < in_order.size
   claim (in_order.count(width => width > column) < in_order.size - at) == (column >= in_order[at])
-
-  count_join(in_order[..at + 1], in_order[at + 1..], width => width > column)
 }
