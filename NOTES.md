@@ -1,11 +1,7 @@
 # Notes
 
 ## Open questions about the spec
-- **May short fields share a row when no group joins them?** The spec doesn't say. Here they don't, since unrelated fields side by side are easy to skip. A caller who wants that can put them in one group.
-- **Is the label column shared between sections?** The spec only promises alignment within a section, so each section has its own column.
-- **Once one group has to be split, should the others stay whole before the column grows?** Here the column grows first, to unwrap a label. So a window that gets one unit wider can split city from postal code, until it's wider still. The alternative is to leave that label wrapped, as happens while all groups are whole.
-- **Should help and errors get more room before one of their words is split?** Here only the last field of a row, or one that stretches, gets its spare width. So an e-mail address in the first field's help is split at `min_help_width`, even in a wide window. The alternative is to keep room for the help's longest word, which would split groups and move labels above sooner.
-- **Should a long label wrap in a section of only one or two?** Here it's never an outlier, so it widens the column or moves the labels above. The alternative is a widest column in `Style`.
+- **Should help get room for a shorter word when its longest doesn't fit?** Here it gets nothing, as the ticket says. So if a help has two words that are too wide, and the row could spare enough for only the shorter, both are cut. Rule 11 is read as being about the longest.
 
 ## Rules that must always hold
 1. I read the fields in the order that I declared them, and none is lost or repeated.
@@ -17,13 +13,20 @@
 7. Wrapping loses none of my text, and an error that I show appears in full.
 8. My labels go above only when they have to.
 9. A label that's beside its input wraps to no more lines than my style allows.
+10. While a section's labels stay beside, a wider window never gives one of its groups more rows.
+11. A word of my help is cut only if its row hasn't the width to spare for it.
 
 ## Other rules
-- A label is an outlier if it's wider than `short_label_width`, and more than half as wide again as the width that fits two thirds of the labels. So with only one or two labels, none is wrapped. Empty labels don't count.
+- Only fields of one group share a row, and each section has its own column.
+- The column has to fit the typical width of the labels that it's chosen for. That's the width that fits two thirds of them, or the shorter if there are exactly two. Empty labels don't count.
+- A label is an outlier if it's wider than `short_label_width`, and more than half as wide again as the typical width. So a lone label never is.
+- If one of its labels is an outlier, the column also grows to `short_label_width`, or as near to that as its rows leave room for.
 - The column never splits a word. If the longest word doesn't fit beside the inputs, the labels go above.
 - While groups are whole, the column is chosen for the first label of each. Once one is split, it's chosen for all of the section's labels.
+- The rows are chosen with the narrowest column that suits those labels. The column then grows only to a width at which every row still fits.
 - A label in the middle of a row is never wrapped. Its field moves to the next row instead.
 - Every field keeps room for its help and for an error (`min_help_width`, `min_error_width`), so narrow inputs that share a row may stand apart, and a lack of that room also moves labels above.
+- A row's spare width goes first to help, field by field in order. One whose help has a word wider than its room gets just enough more for its longest word, counting a soft hyphen, or nothing if that much isn't left. The rest is shared evenly by the inputs that stretch, or else goes to the last field's messages. An input grows only if it stretches.
 - Messages start at their input's left edge. Help comes first and stays when an error shows below it.
 - A field has one error at a time, and showing an empty one hides it.
 - Empty text, groups and sections take no room, and an empty label column has no gap after it. A section whose fields have no height isn't empty, and keeps its gaps.
