@@ -4,65 +4,84 @@ import ./cells {
   Column, Labels, added_width, can_be_row, column_of, holds_label, indent_for, is_sound,
   needed_width, room_for_body, row_width,
 }
-import ./column { column_width, suits_labels }
+import ./column { narrowest_column, widen_column, suits_labels }
 import ./form { Field, Section, Style }
 import ./passage { Passage }
 import ./wrapping { unwrapped_width }
 
+pub data Arrangement { labels: Labels, rows: List<[Field]> }
+
 // Labels go beside if every group then fits in one row, or failing that, if every field fits in a
 // row of its own.
-pub fn choose_labels(section: Section, width: Int, style: Style) -> Labels {
+pub fn arrange(section: Section, width: Int, style: Style) -> Arrangement {
   proved require width >= 0
-  claim is_sound(result)
-  claim every group in section.groups { can_be_rows(group, result, width, style) }
-  claim is_best_choice(result, section, width, style)
+  claim result.holds(section.groups, width, style)
+  claim is_best_choice(result.labels, section, width, style)
   claim if has_column(section.groups, width, style) {
-    all_fit(section.groups, result, width, style)
+    result.rows.map(row => row.size) == sizes_of(section.groups)
   }
 
-  if column_for(section.groups, width, style) is some(column) { return :beside(column) }
+  groups = section.groups
+  if arrange_beside(groups, groups, width, style) is some(whole) { return whole }
 
   // Once groups may be split, any label could end up in the column, so it has to suit them all.
   apart: List<List<Field>> = section.fields().map(field => [field])
-  prove every group in section.groups {
+  prove every group in groups {
     every field in group { apart.has([field]) }
   }
 
-  if column_for(apart, width, style) is some(column) { :beside(column) } else { :above }
+  if arrange_beside(groups, apart, width, style) is some(split) { return split }
+  Arrangement { labels: :above, rows: split_groups(groups, :above, width, style) }
 }
 
-// A column that leaves room for each of these rows, if there is one.
-fn column_for(rows: [List<Field>], width: Int, style: Style) -> Column? {
+// Arranges the groups beside a column that leaves room for each of `units` in one row, if there is
+// such a column. The units are the groups themselves, or else their single fields.
+fn arrange_beside(
+  groups: [List<Field>],
+  units: [List<Field>],
+  width: Int,
+  style: Style,
+) -> Arrangement? {
+  from groups
   proved require width >= 0
-  claim (result is not none) == has_column(rows, width, style)
-  claim if result is some(column) {
-    is_sound(:beside(column)) and is_column_for(column, rows, width, style)
+  proved require units == groups or every group in groups {
+    every field in group { units.has([field]) }
   }
 
-  claim if result is some(column) {
-    every row in rows {
-      row.is_empty() or can_be_row(row, :beside(column), width, style)
-    }
+  claim (result is not none) == has_column(units, width, style)
+  claim if result is some(found) {
+    found.holds(groups, width, style)
+      and found.labels is :beside(column)
+      and is_column_for(column, units, width, style)
+  }
+
+  claim if result is some(found) and units == groups {
+    found.rows.map(row => row.size) == sizes_of(groups)
   }
 
   no_column = Labels.beside(Column { width: 0, input_x: 0 })
-  needed = rows.map(row => row_width(row, no_column, style)).max() else 0
+  needed = units.map(unit => row_width(unit, no_column, style)).max() else 0
   if needed > width { return none }
 
-  // An empty column has no gap after it, so it fits even where the gap wouldn't.
-  room = max(width - needed - style.label_gap, 0)
-  labels = rows.filter_map(row => row.first()?.label)
-  prove labels == first_labels(rows)
-  column_of(try column_width(labels, room, style), style)
+  labels = units.filter_map(unit => unit.first()?.label)
+  prove labels == first_labels(units)
+  narrowest = narrowest_column(labels, style)
+  if narrowest > room_for_column(needed, width, style) { return none }
+
+  // A group comes before an unwrapped label, so the column only grows into what the rows leave.
+  rows = split_groups(groups, :beside(column_of(narrowest, style)), width, style)
+  widest = rows.map(row => row_width(row, no_column, style)).max() else 0
+  column = widen_column(narrowest, labels, room_for_column(widest, width, style), style)
+  Arrangement { labels: :beside(column_of(column, style)), rows }
+}
+
+// An empty column has no gap after it, so it fits even where the gap wouldn't.
+fn room_for_column(rest_of_row: Int, width: Int, style: Style) -> Int {
+  max(width - rest_of_row - style.label_gap, 0)
 }
 
 // Splits each group into rows, with as many fields as fit, and always at least one.
-pub fn split_groups(
-  groups: [List<Field>],
-  labels: Labels,
-  width: Int,
-  style: Style,
-) -> List<[Field]> {
+fn split_groups(groups: [List<Field>], labels: Labels, width: Int, style: Style) -> List<[Field]> {
   proved require every group in groups { can_be_rows(group, labels, width, style) }
   claim every row in result { can_be_row(row, labels, width, style) }
   claim result.flat_map(row => row) == groups.flat_map(group => group)
@@ -111,6 +130,13 @@ fn count_that_fit(fields: [Field], labels: Labels, width: Int, style: Style) -> 
 }
 
 // The rest of this file defines terms for claims.
+
+// The rows have the groups' fields in order, and each has the room that it needs.
+spec fn Arrangement.holds(self, groups: [List<Field>], width: Int, style: Style) -> Bool {
+  is_sound(@labels)
+    and @rows.flat_map(row => row) == groups.flat_map(group => group)
+    and every row in @rows { can_be_row(row, @labels, width, style) }
+}
 
 // Labels are above only if no column at all would do, whether groups are whole or split. A column
 // is chosen for split groups only if none would do for whole ones.

@@ -5,17 +5,15 @@ import ./form { Style }
 import ./passage { Passage }
 import ./wrapping { unwrapped_width, wraps_well }
 
-// Returns a width of at most `room` in which two thirds of the labels need no wrapping, and the
-// rest wrap between words to a few lines. Returns none if there's no such width.
-pub fn column_width(labels: [Passage], room: Int, style: Style) -> Int? {
-  claim if result is some(column) { 0 <= column <= room and suits_labels(column, labels, style) }
-  claim if result is none {
-    every column in 0..=room { not suits_labels(column, labels, style) }
+// The least width in which two thirds of the labels need no wrapping, and the rest wrap between
+// words to a few lines.
+pub fn narrowest_column(labels: [Passage], style: Style) -> Int {
+  claim result >= 0
+  claim every column: Int {
+    if column >= 0 { suits_labels(column, labels, style) == (column >= result) }
   }
 
-  widths = labels.filter(label => not label.is_empty()).map(label => natural_width(label))
-  prove widths == widths_of(labels)
-  typical = typical_width(widths)
+  typical = typical_width(label_widths(labels))
 
   var column = typical
   for at, label in labels {
@@ -29,14 +27,28 @@ pub fn column_width(labels: [Passage], room: Int, style: Style) -> Int? {
     column = narrowest_width(label, column, style.max_label_lines)
   }
 
-  if column > room { return none }
+  column
+}
 
-  // Only an outlier is worth wrapping, so the column grows for the others while there's room.
+// Only an outlier is worth wrapping, so the column grows for the others while there's room.
+pub fn widen_column(narrowest: Int, labels: [Passage], room: Int, style: Style) -> Int {
+  claim narrowest <= result <= max(narrowest, room)
+
+  widths = label_widths(labels)
+  typical = typical_width(widths)
+
+  var column = narrowest
   for width in widths {
     if width <= room and not is_outlier(width, typical, style) { column = max(column, width) }
   }
 
   column
+}
+
+fn label_widths(labels: [Passage]) -> List<Int> {
+  claim result == widths_of(labels)
+
+  labels.filter(label => not label.is_empty()).map(label => natural_width(label))
 }
 
 // The least width that fits two thirds of these.

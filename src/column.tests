@@ -1,7 +1,9 @@
 import ./helpers { text }
 
 fn column_for(labels: [Str], room: Int, style: Style = Style {}) -> Int? {
-  column_width(labels.map(label => text(label)), room, style)
+  passages = labels.map(label => text(label))
+  narrowest = narrowest_column(passages, style)
+  if narrowest > room { none } else { widen_column(narrowest, passages, room, style) }
 }
 
 test "the column fits the longest label, if that's much like the others" {

@@ -1,6 +1,6 @@
 // Stacks a section's title and rows.
 
-import ./arrangement { choose_labels, has_column, is_best_choice, sizes_of, split_groups }
+import ./arrangement { Arrangement, arrange, has_column, is_best_choice, sizes_of }
 import ./block { Block, wrap }
 import ./cells { Labels }
 import ./form { Section, Style }
@@ -53,12 +53,11 @@ pub fn place_section(section: Section, top: Int, width: Length, style: Style) ->
     and result.matches(section, width, style)
   claim result.is_arranged(section, width, style)
 
-  labels = choose_labels(section, width, style)
+  Arrangement { labels, rows: planned } = arrange(section, width, style)
   title = wrap(section.title, 0, top, width)
 
   var rows = List<Row>()
   var y = title.rect.bottom() + (if title.is_empty() { 0 } else { style.row_gap })
-  planned = split_groups(section.groups, labels, width, style)
   for at, fields in planned {
     invariant match_declared(
       rows.flat_map(row => row.fields),

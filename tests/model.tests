@@ -68,35 +68,46 @@ fn wraps_well(label: Passage, column: Int, style: Style) -> Bool {
   lines <= style.max_label_lines or own_lines(label) == lines
 }
 
-// The column for these rows, if any leaves room for them.
-fn column_for(rows: [List<Field>], width: Int, style: Style) -> Labels? {
-  labels = rows.map(row => row[0].label).filter(label => not label.is_empty())
+fn beside(column: Int, style: Style) -> Labels {
+  :beside(Column { width: column, input_x: with_gap(column, style) })
+}
+
+fn all_fit(rows: [List<Field>], column: Int, width: Int, style: Style) -> Bool {
+  rows.all(row => row_width(row, beside(column, style), style) <= width)
+}
+
+data Plan { labels: Labels, rows: List<List<Field>> }
+
+// The plan with a column for the first labels of these units, if any leaves room for them.
+fn plan_beside(section: Section, units: [List<Field>], width: Int, style: Style) -> Plan? {
+  labels = units.map(unit => unit[0].label).filter(label => not label.is_empty())
   widths = labels.map(unwrapped_width)
-  no_column = Labels.beside(Column { width: 0, input_x: 0 })
-  rest = rows.map(row => row_width(row, no_column, style)).max() else 0
 
   var typical = 0
   while not fits_two_thirds(widths, typical) { typical += 1 }
 
-  var chosen: Int? = none
-  for column in typical..=width {
-    if with_gap(column, style) + rest > width { break }
+  var narrowest = typical
+  while not labels.all(label => wraps_well(label, narrowest, style)) { narrowest += 1 }
+  if not all_fit(units, narrowest, width, style) { return none }
 
+  rows = rows_for(section, beside(narrowest, style), width, style)
+  var chosen = narrowest
+  for column in narrowest..=width {
     is_outlier = column > style.short_label_width and 2 * column > 3 * typical
-    if (chosen is none and labels.all(label => wraps_well(label, column, style)))
-        or (chosen is not none and widths.has(column) and not is_outlier) {
+    if widths.has(column) and not is_outlier and all_fit(rows, column, width, style) {
       chosen = column
     }
   }
 
-  column = try chosen
-  :beside(Column { width: column, input_x: with_gap(column, style) })
+  Plan { labels: beside(chosen, style), rows }
 }
 
-fn labels_for(section: Section, width: Int, style: Style) -> Labels {
+fn plan_for(section: Section, width: Int, style: Style) -> Plan {
   whole = section.groups.filter(group => not group.is_empty())
   apart: List<List<Field>> = whole.flat_map(group => group).map(field => [field])
-  column_for(whole, width, style) else column_for(apart, width, style) else :above
+  plan_beside(section, whole, width, style)
+    else plan_beside(section, apart, width, style)
+    else Plan { labels: :above, rows: rows_for(section, :above, width, style) }
 }
 
 fn rows_for(section: Section, labels: Labels, width: Int, style: Style) -> List<List<Field>> {
@@ -197,8 +208,7 @@ fn expect_as_modeled(form: Form, width: Width, changes: [Change]) {
 
   var y = 0
   for at, placed in layout.sections {
-    labels = labels_for(sections[at], width, style)
-    rows = rows_for(sections[at], labels, width, style)
+    Plan { labels, rows } = plan_for(sections[at], width, style)
     expect placed.labels == labels
     expect placed.rows.map(row => row.fields.map(field => field.id))
       == rows.map(row => row.map(field => field.id))

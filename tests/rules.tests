@@ -1,5 +1,6 @@
 // Tries the rules in NOTES.md on generated forms, judging only by what a caller would draw.
 
+import random
 import reflow { Block, Field, Layout, Passage, PlacedField, Rect, Section, Style, lay_out }
 import ./forms { Change, Form, Small, Width }
 
@@ -125,6 +126,31 @@ test "a wider window never moves labels above" (form: Form, width: Width, more: 
   wider = lay_out(form.sections(), width + more, form.style())
   for at, section in lay_out(form.sections(), width, form.style()).sections {
     expect section.labels is :above or wider.sections[at].labels is :beside(_)
+  }
+}
+
+fn rows_per_group(placed: reflow.PlacedSection, section: Section) -> List<Int> {
+  section.groups.map(group => {
+    placed.rows.count(row => group.any(field => field.id == row.fields[0].id))
+  })
+}
+
+test "while labels stay beside, a wider window never gives a group more rows" {
+  var rng = random.new(each(0..40))
+  form = forms.crowded(edit rng)
+  for section in form.sections() {
+    var narrower: List<Int>? = none
+    for width in 100..600 {
+      placed = lay_out([section], width, form.style()).sections[0]
+      if placed.labels is :above { continue }
+
+      counts = rows_per_group(placed, section)
+      if narrower is some(before) {
+        for at, count in counts { expect count <= before[at] }
+      }
+
+      narrower = counts
+    }
   }
 }
 
