@@ -5,7 +5,7 @@ import ./form { Style }
 import ./passage { Passage }
 import ./wrapping { unwrapped_width, wraps_well }
 
-// The least width in which two thirds of the labels need no wrapping, and the rest wrap between
+// The least width in which a typical label needs no wrapping, and the longer ones wrap between
 // words to a few lines.
 pub fn narrowest_column(labels: [Passage], style: Style) -> Int {
   claim result >= 0
@@ -51,19 +51,19 @@ fn label_widths(labels: [Passage]) -> List<Int> {
   labels.filter(label => not label.is_empty()).map(label => natural_width(label))
 }
 
-// The least width that fits two thirds of these.
+// The least width that fits two thirds of these, or the shorter of two.
 fn typical_width(widths: [Int]) -> Int {
   proved require every width in widths { width >= 0 }
   claim result >= 0
   claim every column: Int {
-    if column >= 0 { fits_two_thirds(column, widths) == (column >= result) }
+    if column >= 0 { fits_enough(column, widths) == (column >= result) }
   }
 
   if widths.is_empty() { return 0 }
 
   in_order = widths.sorted()
-  at = (2 * widths.size - 1) / 3
-  prove every column: Int { fits_two_thirds(column, widths) == (column >= in_order[at]) } by {
+  at = if widths.size == 2 { 0 } else { (2 * widths.size - 1) / 3 }
+  prove every column: Int { fits_enough(column, widths) == (column >= in_order[at]) } by {
     count_wider(in_order, at, column)
   }
 
@@ -76,18 +76,19 @@ fn is_outlier(width: Int, typical: Int, style: Style) -> Bool {
 
 // The rest of this file defines terms for claims.
 
-// At most a third of the labels wrap, and those wrap between words to a few lines.
+// At most a third of the labels wrap, or one of two, and those wrap between words to a few lines.
 pub spec fn suits_labels(column: Int, labels: [Passage], style: Style) -> Bool {
   opaque
-  fits_two_thirds(column, widths_of(labels)) and all_wrap_well(labels, column, style)
+  fits_enough(column, widths_of(labels)) and all_wrap_well(labels, column, style)
 }
 
 spec fn widths_of(labels: [Passage]) -> [Int] {
   labels.filter(label => label.words.size > 0).map(label => unwrapped_width(label.words))
 }
 
-spec fn fits_two_thirds(column: Int, widths: [Int]) -> Bool {
-  3 * widths.count(width => width > column) <= widths.size
+spec fn fits_enough(column: Int, widths: [Int]) -> Bool {
+  wrapped = widths.count(width => width > column)
+  if widths.size == 2 { wrapped <= 1 } else { 3 * wrapped <= widths.size }
 }
 
 spec fn all_wrap_well(labels: [Passage], column: Int, style: Style) -> Bool {

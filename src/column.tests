@@ -22,6 +22,12 @@ test "a third of the labels may wrap to leave room for the inputs" {
   expect column_for(labels, 130) == 130
 }
 
+test "the longer of two labels may wrap, and empty ones don't make them more" {
+  labels = ["", "Card number", "Name", ""]
+  expect column_for(labels, each(60, 109)) == 60 and column_for(labels, 110) == 110
+  expect column_for(["Name at birth", "Name on the card"], 129) is none
+}
+
 test "the column grows until an outlier fits in a few lines" {
   labels = ["Age", "Sex", "How did you first hear about us"]
   expect column_for(labels, 500) == 110

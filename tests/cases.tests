@@ -1,7 +1,7 @@
 // The owner's worked examples. They use the default style, and every character is 7 wide.
 
-import reflow { Field, Font, Input, Layout, Length, Passage, Section, lay_out }
-import ../src/helpers { rows_of }
+import reflow { Block, Field, Font, Input, Layout, Length, Passage, Section, lay_out }
+import ../src/helpers { rows_of, ungrouped }
 
 fn text(words: Str) -> Passage {
   Font { line_height: 20, baseline: 15 }.measure(words, part => 7 * part.char_count())
@@ -17,6 +17,8 @@ fn column_of(layout: Layout) -> Int? {
 }
 
 fn input_xs(layout: Layout) -> List<Int> { layout.fields().map(placed => placed.input.x) }
+
+fn lines_of(block: Block) -> List<Text> { block.lines.map(line => line.text) }
 
 fn contact() -> Section {
   Section {
@@ -39,4 +41,33 @@ test "the column grows once every row still fits" {
   layout = lay_out([contact()], 415)
   expect rows_of(layout) == "Street address | City Zip | Phone | Email"
   expect column_of(layout) == 98 and input_xs(layout) == [110, 110, 319, 110, 110]
+}
+
+fn question() -> Field {
+  field("How did you first hear about our company and its products?", 200)
+}
+
+test "a long label wraps in a section of two" {
+  section = ungrouped([field("Name", 200), question()])
+  layout = lay_out([section], each(366, 600, 1000))
+  expect column_of(layout) == 154 and input_xs(layout) == [166, 166]
+  expect lines_of(layout.fields()[1].label)
+    == ["How did you first hear", "about our company and", "its products?"]
+
+  expect column_of(lay_out([section], 365)) is none
+}
+
+test "a lone label is never an outlier" {
+  expect column_of(lay_out([ungrouped([question()])], 600)) is none
+  expect column_of(lay_out([ungrouped([question()])], 1000)) == 406
+}
+
+test "the longer of two short labels wraps only to stay beside" {
+  section = ungrouped([field("Name", 200), field("Card number", 200)])
+  (width, column, lines) = each((289, 77, 1), (260, 42, 2))
+  layout = lay_out([section], width)
+  expect column_of(layout) == column
+  expect layout.fields().map(placed => placed.label.lines.size) == [1, lines]
+
+  expect column_of(lay_out([section], 253)) is none
 }

@@ -85,6 +85,7 @@ fn plan_beside(section: Section, units: [List<Field>], width: Int, style: Style)
 
   var typical = 0
   while not fits_two_thirds(widths, typical) { typical += 1 }
+  if widths is [first, second] { typical = min(first, second) }
 
   var narrowest = typical
   while not labels.all(label => wraps_well(label, narrowest, style)) { narrowest += 1 }
