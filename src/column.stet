@@ -30,7 +30,8 @@ pub fn narrowest_column(labels: [Passage], style: Style) -> Int {
   column
 }
 
-// Only an outlier is worth wrapping, so the column grows for the others while there's room.
+// Only an outlier is worth wrapping, so the column grows for the others while there's room. An
+// outlier isn't crushed either, but gets as much of a short label's width as there's room for.
 pub fn widen_column(narrowest: Int, labels: [Passage], room: Int, style: Style) -> Int {
   claim narrowest <= result <= max(narrowest, room)
 
@@ -39,7 +40,11 @@ pub fn widen_column(narrowest: Int, labels: [Passage], room: Int, style: Style) 
 
   var column = narrowest
   for width in widths {
-    if width <= room and not is_outlier(width, typical, style) { column = max(column, width) }
+    if is_outlier(width, typical, style) {
+      column = max(column, min(style.short_label_width, room))
+    } else if width <= room {
+      column = max(column, width)
+    }
   }
 
   column

@@ -11,8 +11,10 @@ test "the column fits the longest label, if that's much like the others" {
   expect column_for(["Age", "Sex", "Middle name"], 500) == 110
 }
 
-test "an outlier doesn't widen the column" {
-  expect column_for(["First name", "Family name", "Name as it is on your card"], 500) == 110
+test "an outlier widens the column only to a short label's width" {
+  labels = ["First name", "Family name", "Name as it is on your card"]
+  expect column_for(labels, 500) == 120 and column_for(labels, 115) == 115
+  expect column_for(labels, 500, Style { short_label_width: 50 }) == 110
 }
 
 test "a third of the labels may wrap to leave room for the inputs" {
@@ -30,7 +32,7 @@ test "the longer of two labels may wrap, and empty ones don't make them more" {
 
 test "the column grows until an outlier fits in a few lines" {
   labels = ["Age", "Sex", "How did you first hear about us"]
-  expect column_for(labels, 500) == 110
+  expect column_for(labels, 110) == 110 and column_for(labels, 109) is none
   expect column_for(labels, 500, Style { max_label_lines: 2 }) == 170
   expect column_for(labels, 500, Style { max_label_lines: 1 }) == 310
 }

@@ -29,10 +29,13 @@ pub data Style {
   stack_gap: Length = 4,   // Between an input and the text above or below it.
   row_gap: Length = 12,    // Between two rows, and below a title.
   section_gap: Length = 28,
-  short_label_width: Length = 120,  // A label that's no wider than this is never an outlier.
-  max_label_lines: LineCount = 3,   // For a label that wraps in the column.
-  min_error_width: Length = 96,     // The room that every field keeps for an error.
-  min_help_width: Length = 200,     // The room that help text needs, unless it's shorter.
+
+  // A label that's no wider than this is never an outlier, and a column that has an outlier grows
+  // to this width if there's room.
+  short_label_width: Length = 120,
+  max_label_lines: LineCount = 3,  // For a label that wraps in the column.
+  min_error_width: Length = 96,    // The room that every field keeps for an error.
+  min_help_width: Length = 200,    // The room that help text needs, unless it's shorter.
 }
 
 pub type LineCount = Int where it >= 1

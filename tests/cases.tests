@@ -71,3 +71,12 @@ test "the longer of two short labels wraps only to stay beside" {
 
   expect column_of(lay_out([section], 253)) is none
 }
+
+test "an outlier gets a short label's width, or as much as the rows leave" {
+  section = ungrouped(["Name", "City", "Confirm email address"].map(label => field(label, 200)))
+  layout = lay_out([section], 2000)
+  expect column_of(layout) == 120 and input_xs(layout) == [132, 132, 132]
+  expect lines_of(layout.fields()[2].label) == ["Confirm email", "address"]
+
+  expect [300, 261, 260].map(width => column_of(lay_out([section], width))) == [88, 49, none]
+}

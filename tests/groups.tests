@@ -98,3 +98,15 @@ test "inputs that stretch share the spare width to the last unit" {
   expect lay_out([Section { groups: [group] }], 509).fields().map(placed => placed.input.width)
     == [103, 204, 104]
 }
+
+test "a column never splits a group to grow for an outlier" {
+  groups: List<List<Field>> = [
+    [field("Age", 100)],
+    [field("Name on the card", 100)],
+    [field("City", 150), field("Zip", 100)],
+  ]
+
+  layout = lay_out([Section { groups }], 400)
+  expect rows_of(layout) == "Age | Name on the card | City Zip"
+  expect layout.sections[0].labels == :beside(Column { width: 80, input_x: 92 })
+}

@@ -7,9 +7,9 @@ fn person() -> Section {
 
 test "labels sit beside their inputs, which start at one position" {
   layout = lay_out([person()], 600)
-  expect layout.sections[0].labels == :beside(Column { width: 100, input_x: 112 })
+  expect layout.sections[0].labels == :beside(Column { width: 120, input_x: 132 })
   expect layout.fields().map(placed => (placed.input.x, placed.input.width))
-    == [(112, 200), (112, 150), (112, 50)]
+    == [(132, 200), (132, 150), (132, 50)]
 }
 
 test "an outlier wraps, with its first line on the input's baseline" {
@@ -23,11 +23,12 @@ test "an outlier takes no more lines than the caller allows" {
   (max_label_lines, column) = each((1, 310), (2, 170), (3, 110), (4, 90), (5, 80))
   question = field("How did you first hear about us", 100)
   section = ungrouped([field("Age", 100), field("Sex", 100), question])
-  layout = lay_out([section], 600, Style { max_label_lines })
+  style = Style { max_label_lines, short_label_width: 50 }
+  layout = lay_out([section], 600, style)
 
   expect layout.sections[0].labels == :beside(Column { width: column, input_x: column + 12 })
   expect layout.fields()[2].label.lines.size <= max_label_lines
-  expect lay_out([section], column + 111, Style { max_label_lines }).sections[0].labels is :above
+  expect lay_out([section], column + 111, style).sections[0].labels is :above
 }
 
 test "an input moves down to meet a taller label's baseline" {
@@ -55,7 +56,7 @@ test "each section decides for itself" {
 
 test "mirrored for right-to-left text, the inputs all end at one position" {
   layout = lay_out([person()], 600)
-  expect layout.fields().all(placed => layout.mirror(placed.input).right() == 488)
+  expect layout.fields().all(placed => layout.mirror(placed.input).right() == 468)
   expect layout.mirror(layout.fields()[2].label.rect)
     == Rect { x: 570, y: 124, width: 30, height: 20 }
 }

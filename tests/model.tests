@@ -92,12 +92,12 @@ fn plan_beside(section: Section, units: [List<Field>], width: Int, style: Style)
   if not all_fit(units, narrowest, width, style) { return none }
 
   rows = rows_for(section, beside(narrowest, style), width, style)
+  outliers = widths.filter(label => label > style.short_label_width and 2 * label > 3 * typical)
   var chosen = narrowest
   for column in narrowest..=width {
-    is_outlier = column > style.short_label_width and 2 * column > 3 * typical
-    if widths.has(column) and not is_outlier and all_fit(rows, column, width, style) {
-      chosen = column
-    }
+    is_wanted = (widths.has(column) and not outliers.has(column))
+      or (not outliers.is_empty() and column <= style.short_label_width)
+    if is_wanted and all_fit(rows, column, width, style) { chosen = column }
   }
 
   Plan { labels: beside(chosen, style), rows }
