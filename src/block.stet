@@ -62,6 +62,16 @@ pub fn natural_width(passage: Passage) -> Int {
   widest
 }
 
+// The least room in which none of a passage's words is split.
+pub fn longest_word_width(passage: Passage) -> Int {
+  claim result >= 0
+  claim every room: Int {
+    if room >= 0 { words_fit(passage.words, room) == (room >= result) }
+  }
+
+  passage.words.map(word => room_for(word)).max() else 0
+}
+
 // The least room, from `at_least` up, in which a passage splits no word and takes at most
 // max_lines. If its own line breaks make more lines than that, it may not wrap at all.
 pub fn narrowest_width(passage: Passage, at_least: Int, max_lines: Int) -> Int {
@@ -73,7 +83,7 @@ pub fn narrowest_width(passage: Passage, at_least: Int, max_lines: Int) -> Int {
     }
   }
 
-  var low = max(at_least, passage.words.map(word => room_for(word)).max() else 0)
+  var low = max(at_least, longest_word_width(passage))
   var high = natural_width(passage)
   while low < high {
     invariant low >= at_least

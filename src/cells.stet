@@ -1,6 +1,6 @@
 // Divides the width of one row among its fields.
 
-import ./block { natural_width }
+import ./block { longest_word_width, natural_width }
 import ./form { Field, Style }
 import ./wrapping { unwrapped_width, wraps_well }
 
@@ -56,23 +56,55 @@ fn body_width(field: Field, style: Style) -> Int {
   max(field.input.width, max(help, style.min_error_width))
 }
 
-// Gives each field the width that it needs. Inputs that stretch share the rest evenly, and if there
-// are none, it goes to the last field's messages.
+// How much more width a field needs for no word of its help to be cut.
+fn help_shortfall(field: Field, labels: Labels, style: Style) -> Int {
+  room = if labels is :above { cell_width(field, :above, style) } else { body_width(field, style) }
+  max(longest_word_width(field.help) - room, 0)
+}
+
+// How much of a row's spare width goes to each field's help. In turn, each gets all that it lacks,
+// or nothing if that much isn't left.
+fn help_extras(fields: [Field], labels: Labels, spare: Int, style: Style) -> List<Int> {
+  proved require spare >= 0
+  claim result.size == fields.size and result.sum() <= spare
+  claim every extra in result { extra >= 0 }
+
+  var extras = List<Int>(), remaining = spare
+  for field in fields {
+    shortfall = help_shortfall(field, labels, style)
+    extra = if shortfall <= remaining { shortfall } else { 0 }
+    extras.push(extra)
+    remaining -= extra
+  }
+
+  extras
+}
+
+// Gives each field the width that it needs, and then more if that keeps its help's words whole.
+// Inputs that stretch share the rest evenly, and if there are none, it goes to the last field's
+// messages.
 pub fn divide_row(fields: [Field], labels: Labels, width: Int, style: Style) -> List<Cell> {
   proved require width >= 0 and is_sound(labels) and can_be_row(fields, labels, width, style)
   claim divides(result, fields, labels, width, style)
 
   var cells = List<Cell>(), left = 0
   var spare = max(width - row_width(fields, labels, style), 0)
+  extras = help_extras(fields, labels, spare, style)
+  spare -= extras.sum()
+
   var stretching = fields.count(field => field.input.stretches)
   for at, field in fields {
     invariant cells.size == at and left >= 0 and spare >= 0
     invariant if at == 0 {
-      left == 0 and spare == max(width - row_width(fields, labels, style), 0)
+      left == 0 and spare + extras.sum() == max(width - row_width(fields, labels, style), 0)
     }
 
     invariant if 0 < at < fields.size {
-      left - style.field_gap + spare + fields[at..].sum(field => room_to_join(field, labels, style))
+      left
+          - style.field_gap
+          + spare
+          + extras[at..].sum()
+          + fields[at..].sum(field => room_to_join(field, labels, style))
         <= width
     }
 
@@ -95,7 +127,8 @@ pub fn divide_row(fields: [Field], labels: Labels, width: Int, style: Style) -> 
     }
 
     own = if at == 0 { labels } else { within_row(field, labels, style) }
-    right = if at == fields.size - 1 { width } else { left + cell_width(field, own, style) + share }
+    least = cell_width(field, own, style) + extras[at]
+    right = if at == fields.size - 1 { width } else { left + least + share }
     cell = cell_between(left, right, field, own)
 
     // This step makes the proof several times quicker.

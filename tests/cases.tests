@@ -80,3 +80,32 @@ test "an outlier gets a short label's width, or as much as the rows leave" {
 
   expect [300, 261, 260].map(width => column_of(lay_out([section], width))) == [88, 49, none]
 }
+
+const address = "accounts.payable@northwind.example.com"
+
+fn invoice() -> Field {
+  Field { ..field("Invoice", 120), help: text("Write to {address}") }
+}
+
+test "help takes spare width to keep a word whole, and its input doesn't grow" {
+  layout = lay_out([Section { groups: [[invoice(), field("Year", 56)]] }], each(479, 2000))
+  [first, year] = layout.fields() else panic("there are two fields")
+  expect lines_of(first.help) == ["Write to", address]
+  expect first.input.x == 61 and first.input.width == 120
+  expect year.label.rect.x == 343 and year.input.x == 383
+}
+
+test "help gets nothing if the row can't spare enough" {
+  layout = lay_out([Section { groups: [[invoice(), field("Year", 56)]] }], 478)
+  expect lines_of(layout.fields()[0].help)
+    == ["Write to accounts.payable@no", "rthwind.example.com"]
+  expect input_xs(layout) == [61, 317]
+}
+
+test "help comes before an input that stretches" {
+  var name = field("Name", 120)
+  name.input.stretches = true
+  layout = lay_out([Section { groups: [[name, invoice()]] }], 600)
+  expect input_xs(layout) == [40, 334] and layout.fields()[0].input.width == 217
+  expect lines_of(layout.fields()[1].help) == ["Write to", address]
+}

@@ -126,6 +126,18 @@ pub fn crowded(edit rng: random.Rng) -> Form {
   Form { parts, lengths, max_label_lines: 1 + rng.below(6) }
 }
 
+// The same form with narrow inputs and little room for messages, so that many words of its help are
+// wider than their room.
+pub fn Form.cramped(self) -> Form {
+  var form = copy self
+  for edit part in form.parts {
+    for edit sample in part.samples { sample.input[0] /= 8 }
+  }
+
+  for at in 6..8 { form.lengths[at] /= 4 }
+  form
+}
+
 pub fn random_changes(edit rng: random.Rng) -> List<Change> {
   var changes = List<Change>()
   for _ in 0..rng.below(5) {

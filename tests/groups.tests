@@ -110,3 +110,23 @@ test "a column never splits a group to grow for an outlier" {
   expect rows_of(layout) == "Age | Name on the card | City Zip"
   expect layout.sections[0].labels == :beside(Column { width: 80, input_x: 92 })
 }
+
+test "fields take width for their help in order, and one that can't leaves it for the next" {
+  group = [
+    field("a", 100, help: "x".repeat(26)),
+    field("b", 100, help: "x".repeat(22)),
+    field("c", 100),
+  ]
+
+  (spare, rooms) = each((19, [200, 200]), (59, [200, 220]), (79, [260, 200]), (80, [260, 220]))
+  layout = lay_out([Section { groups: [group] }], 598 + spare)
+  expect layout.fields()[..2].map(placed => placed.right - placed.input.x) == rooms
+}
+
+test "under a label that's above, help takes only what the label's width doesn't give it" {
+  group = [field("The account to be billed", 100, help: "x".repeat(26)), field("Year", 100)]
+  (width, year_x, help_lines) = each((375, 256, 2), (376, 276, 1))
+  layout = lay_out([Section { groups: [[field("Wide", width)], group] }], width)
+  expect layout.sections[0].labels is :above and layout.fields()[2].input.x == year_x
+  expect layout.fields()[1].help.lines.size == help_lines
+}

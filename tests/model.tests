@@ -129,9 +129,26 @@ fn rows_for(section: Section, labels: Labels, width: Int, style: Style) -> List<
   rows
 }
 
+// The width of each field, once those that could have taken enough to keep their help's words
+// whole.
+fn widths_with_help(row: [Field], labels: Labels, width: Int, style: Style) -> List<Int> {
+  var widths = List<Int>(), spare = max(width - row_width(row, labels, style), 0)
+  for at, field in row {
+    least = least_width(row, at, labels, style)
+    var more = 0
+    while lines_in(field.help, least + more - indent(row, at, labels, style)) is none { more += 1 }
+    if more > spare { more = 0 }
+    spare -= more
+    widths.push(least + more)
+  }
+
+  widths
+}
+
 // Each field starts a gap after the last, and the inputs that stretch share the spare width.
 fn expect_across(placed: Row, row: [Field], labels: Labels, width: Int, style: Style) {
-  spare = max(width - row_width(row, labels, style), 0)
+  widths = widths_with_help(row, labels, width, style)
+  spare = max(width - widths.sum() - style.field_gap * (row.size - 1), 0)
   stretching = row.count(field => field.input.stretches)
 
   var left = 0
@@ -140,7 +157,7 @@ fn expect_across(placed: Row, row: [Field], labels: Labels, width: Int, style: S
     expect field.input.x == left + indent(row, at, labels, style)
     expect field.help.rect.x == field.input.x and field.error.rect.x == field.input.x
 
-    extra = field.right - left - min(least_width(row, at, labels, style), width)
+    extra = field.right - left - min(widths[at], width)
     if row[at].input.stretches {
       expect field.input.right() == field.right and (extra - spare / stretching) is 0 | 1
     } else {
@@ -243,4 +260,10 @@ test "a crowded form is laid out as the model says" {
   var rng = random.new(each(0..300))
   form = forms.crowded(edit rng)
   expect_as_modeled(form, rng.below(500), forms.random_changes(edit rng))
+}
+
+test "a form whose help is short of room is laid out as the model says" {
+  var rng = random.new(each(0..300))
+  form = forms.crowded(edit rng).cramped()
+  expect_as_modeled(form, rng.below(300), forms.random_changes(edit rng))
 }

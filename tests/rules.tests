@@ -154,6 +154,16 @@ test "while labels stay beside, a wider window never gives a group more rows" {
   }
 }
 
+test "with plenty of room, no word of any help is cut" (form: Form) {
+  sections = form.cramped().sections()
+  layout = lay_out(sections, 10_000, form.cramped().style())
+  for field in sections.flat_map(section => section.fields()) {
+    help = layout.field(field.id)?.help else panic("every field is placed")
+    expect field.help.words.all(word => help.lines.any(line => line.text.contains(word.text)))
+    expect not help.overflows()
+  }
+}
+
 test "with plenty of room, labels are beside and groups are whole" (form: Form) {
   for at, section in lay_out(form.sections(), 10_000, form.style()).sections {
     expect section.labels is :beside(_)
