@@ -109,3 +109,16 @@ test "help comes before an input that stretches" {
   expect input_xs(layout) == [40, 334] and layout.fields()[0].input.width == 217
   expect lines_of(layout.fields()[1].help) == ["Write to", address]
 }
+
+fn title_lines(title: Str, width: Length) -> List<(Text, Int)> {
+  layout = lay_out([Section { title: text(title), groups: [] }], width)
+  layout.sections[0].title.lines.map(line => (line.text, Int(line.width)))
+}
+
+test "a word that's cut at a space doesn't start the next line with it" {
+  expect title_lines("« Télécharger »", 96) == [("« Télécharger", 91), ("»", 7)]
+}
+
+test "a word that's cut at a space doesn't end its line with it" {
+  expect title_lines("Adresse :", each(56, 49)) == [("Adresse", 49), (":", 7)]
+}
