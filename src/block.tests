@@ -1,3 +1,4 @@
+import unicode
 import ./helpers { text }
 
 fn lines_of(words: Str, room: Int) -> List<Text> {
@@ -70,6 +71,42 @@ test "wrapping loses no text, and every line fits" (tokens: List<Token>, extra_r
   expect drawn.replace(" ", "").replace("-", "") == tokens.map(token => token.visible).join("")
   for line in block.lines {
     expect line.width == helpers.width_of(line.text) and line.width <= room
+  }
+}
+
+// Marks that join a word across a space, spaces of each kind, and text to put them beside.
+table Scrap | source: Str {
+  letter    | "a"
+  word      | "bcdef"
+  wide      | "郵"
+  opening   | "« "
+  closing   | " »"
+  bracket   | "("
+  colon     | ":"
+  space     | " "
+  thin      | "\u{2009}"
+  full      | "\u{3000}"
+  no_break  | "\u{a0}"
+  narrow    | "\u{202f}"
+  newline   | "\n"
+}
+
+fn is_ordinary_space(c: Char) -> Bool { c is ' ' | '\u{2009}' | '\u{3000}' }
+
+test "lines are the text with the ordinary spaces at each break left out, and nothing else" (
+  scraps: List<Scrap>,
+) {
+  source = "x" + scraps.map(scrap => scrap.source).join("") + "x"
+  for room in 0..=120 by 10 {
+    var rest: Str = source
+    for line in wrap(text(source), 0, 0, room).lines {
+      expect rest.starts_with(line.text) and line.width == helpers.width_of(line.text)
+      expect not (line.text.chars.last() is some(last) and is_ordinary_space(last))
+      rest =
+        unicode.split_prefix_where(rest[line.text.size..], is_ordinary_space).1.trim_prefix("\n")
+    }
+
+    expect rest.is_empty()
   }
 }
 
