@@ -6,14 +6,16 @@ part proofs/text
 import ./reflow { lay_out }
 import ./src/arrangement
 import ./src/block { Block, Line }
+import ./src/breaks { is_ordinary_space }
 import ./src/cells { room_for_body }
 import ./src/form { Section, Style }
 import ./src/geometry { Length, Rect, is_above, is_left_of, spans }
 import ./src/layout { Layout, Place }
-import ./src/passage { Passage, Word }
+import ./src/passage { Passage, Piece, Word }
 import ./src/row { PlacedField }
 import ./src/wrapping {
-  are_lines_of, is_line_of, is_wrapping, spaced_text, split_word, split_words, unwrapped_width,
+  are_lines_of, is_line_of, is_wrapping, parts_of, with_space, spaced_text, split_word, split_words,
+  unwrapped_width,
 }
 
 pub type Part = label | input | help | error
@@ -147,8 +149,15 @@ spec fn text_of_lines(lines: [Line]) -> [u8] { lines.flat_map(line => line.text.
 spec fn text_of_words(words: [Word]) -> [u8] { words.flat_map(word => word.text.bytes) }
 spec fn without(text: [u8], marks: [u8]) -> [u8] { text.filter(byte => not marks.has(byte)) }
 
-// The word's space and hyphen are made of these bytes.
+// The word's space and hyphen are made of these bytes, and so is any ordinary space inside it.
 spec fn has_only(word: Word, marks: [u8]) -> Bool {
   without(word.space.text.bytes, marks).is_empty()
     and without(word.hyphen.text.bytes, marks).is_empty()
+    and spaces_have_only(word.letters, marks)
+}
+
+spec fn spaces_have_only(letters: [Piece], marks: [u8]) -> Bool {
+  every letter in letters {
+    if is_ordinary_space(letter.text) { without(letter.text.bytes, marks).is_empty() }
+  }
 }

@@ -2,27 +2,47 @@
 
 part of proved
 
-proof fn letters_keep_text(word: Word, room: Int) {
-  claim text_of_words(split_word(word, room)) == word.text.bytes
+// The parts spell the text, apart from marks, and their spaces and hyphens are only marks.
+spec fn keep_text(parts: [Word], text: [u8], marks: [u8]) -> Bool {
+  without(text_of_words(parts), marks) == without(text, marks)
+    and every part in parts { has_only(part, marks) }
+}
 
-  if word.letters.size > 0 and word.width + word.hyphen.width > room {
-    flat_map_same(
-      split_word(word, room),
-      each => each.text.bytes,
-      word.letters,
-      letter => letter.text.bytes,
-    )
+proof fn space_keeps_text(parts: [Word], space: Piece, text: [u8], marks: [u8]) {
+  require keep_text(parts, text, marks), without(space.text.bytes, marks).is_empty()
+  claim keep_text(with_space(parts, space), text, marks)
+}
+
+proof fn letters_keep_text(letters: [Piece], marks: [u8]) {
+  require spaces_have_only(letters, marks)
+  claim keep_text(parts_of(letters), letters.flat_map(letter => letter.text.bytes), marks)
+
+  if letters.last() is some(last) {
+    others = letters[..letters.size - 1]
+    letters_keep_text(others, marks)
+    if is_ordinary_space(last.text) {
+      space_keeps_text(parts_of(others), last, others.flat_map(letter => letter.text.bytes), marks)
+    }
+  }
+}
+
+proof fn word_keeps_text(word: Word, room: Int, marks: [u8]) {
+  require has_only(word, marks)
+  claim keep_text(split_word(word, room), word.text.bytes, marks)
+
+  if word.letters.size > 0 {
+    letters_keep_text(word.letters, marks)
+    space_keeps_text(parts_of(word.letters), word.space, word.text.bytes, marks)
   }
 }
 
 proof fn splitting_keeps_text(words: [Word], room: Int, marks: [u8]) {
   require every word in words { has_only(word, marks) }
-  claim text_of_words(split_words(words, room)) == text_of_words(words)
-  claim every word in split_words(words, room) { has_only(word, marks) }
+  claim keep_text(split_words(words, room), text_of_words(words), marks)
 
   if words.last() is some(last) {
     splitting_keeps_text(words[..words.size - 1], room, marks)
-    letters_keep_text(last, room)
+    word_keeps_text(last, room, marks)
   }
 }
 

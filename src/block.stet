@@ -1,10 +1,12 @@
 // Wraps a passage into lines.
 
-import ./geometry { Rect }
+import ./breaks { is_ordinary_space }
+import ./geometry { Length, Rect }
 import ./passage { Font, Passage, Piece, Word }
 import ./wrapping {
   filling, goes_on, unwrapped_width, unwrapped_x, wraps_well, are_lines_of, can_split_to,
-  can_wrap_to, is_wrapping, spaced_text, spaced_width, split_word, split_words, words_fit,
+  can_wrap_to, is_wrapping, spaced_text, spaced_width, split_word, split_words, words_fit, parts_of,
+  with_space,
 }
 
 pub data Line { text: Text, width: Size }
@@ -131,11 +133,33 @@ fn split_to_fit(word: Word, room: Int) -> List<Word> {
 
   if room_for(word) <= room or word.letters.is_empty() { return [word] }
 
-  var letters = word.letters.map(letter => Word { text: letter.text, width: letter.width })
-  edit last = letters[letters.size - 1]
-  last.space = word.space
-  last.ends_line = word.ends_line
-  letters
+  var parts = List<Word>()
+  for at, letter in word.letters {
+    invariant parts == parts_of(word.letters[..at])
+
+    if is_ordinary_space(letter.text) {
+      add_space(edit parts, letter)
+    } else {
+      parts.push(Word { text: letter.text, width: letter.width })
+    }
+  }
+
+  add_space(edit parts, word.space)
+  parts[parts.size - 1].ends_line = word.ends_line
+  parts
+}
+
+// Puts a space after the last part, where it shows only if the line goes on. An indent has no part
+// to follow, so it gets an empty one, and so does a space that would make too long a Length.
+fn add_space(edit parts: List<Word>, space: Piece) {
+  claim parts == with_space(old parts, space)
+
+  if edit parts.last() is some(last) and Length.of(last.space.width + space.width) is some(width) {
+    last.space = Piece { text: last.space.text + space.text, width }
+  } else {
+    // allow(slow-guard): It has no letters, so there's no spelling to check.
+    parts.push(Word { width: 0, space })
+  }
 }
 
 // Puts as many words on each line as fit, and always at least one.

@@ -48,6 +48,41 @@ test "a line break after a split word is kept" {
   expect lines_of("abcde\nf", 40) == ["abcd", "e", "f"]
 }
 
+test "a word that's cut at a run of spaces shows none of them" {
+  expect lines_of("ab   :", each(20..60)) == ["ab", ":"]
+  expect lines_of("«  abcd", 50) == ["«  ab", "cd"]
+}
+
+test "the room of a space that's left out goes to the next letters" {
+  expect lines_of("ab !?", 20) == ["ab", "!?"]
+}
+
+test "a no-break space and a space with an accent are text, even where a word is cut" {
+  expect lines_of("ab\u{a0}:", 20) == ["ab", "\u{a0}:"]
+  expect lines_of("ab\u{a0}:", 30) == ["ab\u{a0}", ":"]
+  expect lines_of("« \u{301}", 10) == ["«", " \u{301}"]
+}
+
+test "an indent stays before a word that's cut" {
+  expect lines_of("a\n  bcdef", 40) == ["a", "  bc", "def"]
+}
+
+fn spelled(letters: Str, letter_width: Length) -> Word {
+  pieces = letters.chars.map(c => Piece { text: "{c}", width: letter_width })
+  Word { text: letters, width: 1000, letters: pieces }
+}
+
+test "a word that's built by hand loses a space only where it's cut" {
+  passage = Passage { words: [spelled("a b ", 10), spelled("c", 10)] }
+  (room, lines) = each((20, "a|b|c"), (40, "a b|c"), (50, "a b c"))
+  expect wrap(passage, 0, 0, room).lines.map(line => line.text).join("|") == lines
+}
+
+test "the widest spaces don't overflow when their word is cut" {
+  block = wrap(Passage { words: [spelled("a  b", 0x7fff_ffff)] }, 0, 0, 10)
+  expect block.lines.map(line => line.text).join("") == "ab"
+}
+
 test "what can't be split overflows, and the block says so" {
   block = wrap(Passage { words: [Word { text: "logo", width: 80 }] }, 0, 0, 50)
   expect block.rect.width == 50 and block.overflows()
@@ -91,7 +126,7 @@ table Scrap | source: Str {
   newline   | "\n"
 }
 
-fn is_ordinary_space(c: Char) -> Bool { c is ' ' | '\u{2009}' | '\u{3000}' }
+fn may_be_dropped(c: Char) -> Bool { c is ' ' | '\u{2009}' | '\u{3000}' }
 
 test "lines are the text with the ordinary spaces at each break left out, and nothing else" (
   scraps: List<Scrap>,
@@ -101,9 +136,8 @@ test "lines are the text with the ordinary spaces at each break left out, and no
     var rest: Str = source
     for line in wrap(text(source), 0, 0, room).lines {
       expect rest.starts_with(line.text) and line.width == helpers.width_of(line.text)
-      expect not (line.text.chars.last() is some(last) and is_ordinary_space(last))
-      rest =
-        unicode.split_prefix_where(rest[line.text.size..], is_ordinary_space).1.trim_prefix("\n")
+      expect not (line.text.chars.last() is some(last) and may_be_dropped(last))
+      rest = unicode.split_prefix_where(rest[line.text.size..], may_be_dropped).1.trim_prefix("\n")
     }
 
     expect rest.is_empty()

@@ -25,7 +25,7 @@ pub fn segments(text: Str) -> List<Segment> {
         segment.ending = :soft_hyphen
       }
       '\u{200b}' => has_zero_width_space = true
-      _ if letter.chars.all(is_breaking_space) => {
+      _ if is_ordinary_space(letter) => {
         segment.space.add(letter)
         segment.ending = :plain
       }
@@ -55,7 +55,10 @@ pub fn segments(text: Str) -> List<Segment> {
 // A space, a line break, or one of the invisible marks that control breaks.
 pub fn is_blank(c: Char) -> Bool { c.is_space() or c is '\u{ad}' | '\u{200b}' }
 
-fn is_breaking_space(c: Char) -> Bool { c.is_space() and not is_glue(c) }
+// Whether a letter is a space that isn't drawn if the line breaks there.
+pub fn is_ordinary_space(letter: Str) -> Bool {
+  not letter.is_empty() and letter.chars.all(c => c.is_space() and not is_glue(c))
+}
 
 // The no-break spaces, the non-breaking hyphen and the word joiners.
 fn is_glue(c: Char) -> Bool {

@@ -1,7 +1,9 @@
 // Defines, for claims, what it means for words to be wrapped into lines.
 
 import ./block { Line }
-import ./passage { Passage, Word }
+import ./breaks { is_ordinary_space }
+import ./geometry { Length }
+import ./passage { Passage, Piece, Word }
 
 // The lines hold all of the words, some of which may have been split into letters.
 pub spec fn is_wrapping(lines: [Line], words: [Word]) -> Bool {
@@ -15,13 +17,30 @@ pub spec fn split_words(words: [Word], room: Int) -> [Word] {
 }
 
 pub spec fn split_word(word: Word, room: Int) -> [Word] {
-  last = word.letters.last() else return [word]
-  if word.width + word.hyphen.width <= room { return [word] }
+  if word.letters.is_empty() or word.width + word.hyphen.width <= room { return [word] }
 
-  word.letters[..word.letters.size - 1].map(letter => Word {
-    text: letter.text,
-    width: letter.width,
-  }) + [Word { text: last.text, width: last.width, space: word.space, ends_line: word.ends_line }]
+  parts = with_space(parts_of(word.letters), word.space)
+  parts[..parts.size - 1] + [Word { ..parts[parts.size - 1], ends_line: word.ends_line }]
+}
+
+// Each letter is a word of its own, except that an ordinary space goes between words.
+pub spec fn parts_of(letters: [Piece]) -> [Word] {
+  last = letters.last() else return []
+  before = parts_of(letters[..letters.size - 1])
+  if is_ordinary_space(last.text) { return with_space(before, last) }
+  before + [Word { text: last.text, width: last.width }]
+}
+
+// The space joins the one after the last part, if a Piece can hold them both.
+pub spec fn with_space(parts: [Word], space: Piece) -> [Word] {
+  if parts.last() is some(last)
+      and Length.of(last.space.width + space.width) is some(width)
+      and last.space.text.size + space.text.size <= Size.max_items() {
+    joined = Piece { text: last.space.text + space.text, width }
+    parts[..parts.size - 1] + [Word { ..last, space: joined }]
+  } else {
+    parts + [Word { width: 0, space }]
+  }
 }
 
 // Each line holds a run of the words, and together they hold each word once, in order.
