@@ -4,7 +4,7 @@ import ./cells {
   Column, Labels, added_width, can_be_row, column_of, holds_label, indent_for, is_sound,
   needed_width, room_for_body, row_width,
 }
-import ./column { narrowest_column, widen_column, suits_labels }
+import ./column { column_needs, suits_labels }
 import ./form { Field, Section, Style }
 import ./passage { Passage }
 import ./wrapping { unwrapped_width }
@@ -65,13 +65,13 @@ fn arrange_beside(
 
   labels = units.filter_map(unit => unit.first()?.label)
   prove labels == first_labels(units)
-  narrowest = narrowest_column(labels, style)
-  if narrowest > room_for_column(needed, width, style) { return none }
+  needs = column_needs(labels, style)
+  if needs.narrowest > room_for_column(needed, width, style) { return none }
 
   // A group comes before an unwrapped label, so the column only grows into what the rows leave.
-  rows = split_groups(groups, :beside(column_of(narrowest, style)), width, style)
+  rows = split_groups(groups, :beside(column_of(needs.narrowest, style)), width, style)
   widest = rows.map(row => row_width(row, no_column, style)).max() else 0
-  column = widen_column(narrowest, labels, room_for_column(widest, width, style), style)
+  column = needs.width_in(room_for_column(widest, width, style), style)
   Arrangement { labels: :beside(column_of(column, style)), rows }
 }
 

@@ -5,15 +5,27 @@ import ./form { Style }
 import ./passage { Passage }
 import ./wrapping { unwrapped_width, wraps_well }
 
-// The least width in which a typical label needs no wrapping, and the longer ones wrap between
-// words to a few lines.
-pub fn narrowest_column(labels: [Passage], style: Style) -> Int {
-  claim result >= 0
+// What some labels ask of their column.
+pub data ColumnNeeds {
+  widths: List<Int>,  // Of the labels that aren't empty, with no wrapping.
+  typical: Int,
+
+  // The least width in which a typical label needs no wrapping, and the longer ones wrap between
+  // words to a few lines.
+  narrowest: Int,
+}
+
+pub fn column_needs(labels: [Passage], style: Style) -> ColumnNeeds {
+  claim result.narrowest >= 0
   claim every column: Int {
-    if column >= 0 { suits_labels(column, labels, style) == (column >= result) }
+    if column >= 0 {
+      suits_labels(column, labels, style) == (column >= result.narrowest)
+    }
   }
 
-  typical = typical_width(label_widths(labels))
+  widths = labels.filter(label => not label.is_empty()).map(label => natural_width(label))
+  prove widths == widths_of(labels)
+  typical = typical_width(widths)
 
   var column = typical
   for at, label in labels {
@@ -27,20 +39,17 @@ pub fn narrowest_column(labels: [Passage], style: Style) -> Int {
     column = narrowest_width(label, column, style.max_label_lines)
   }
 
-  column
+  ColumnNeeds { widths, typical, narrowest: column }
 }
 
 // Only an outlier is worth wrapping, so the column grows for the others while there's room. An
 // outlier isn't crushed either, but gets as much of a short label's width as there's room for.
-pub fn widen_column(narrowest: Int, labels: [Passage], room: Int, style: Style) -> Int {
-  claim narrowest <= result <= max(narrowest, room)
+pub fn ColumnNeeds.width_in(self, room: Int, style: Style) -> Int {
+  claim @narrowest <= result <= max(@narrowest, room)
 
-  widths = label_widths(labels)
-  typical = typical_width(widths)
-
-  var column = narrowest
-  for width in widths {
-    if is_outlier(width, typical, style) {
+  var column = @narrowest
+  for width in @widths {
+    if is_outlier(width, @typical, style) {
       column = max(column, min(style.short_label_width, room))
     } else if width <= room {
       column = max(column, width)
@@ -48,12 +57,6 @@ pub fn widen_column(narrowest: Int, labels: [Passage], room: Int, style: Style) 
   }
 
   column
-}
-
-fn label_widths(labels: [Passage]) -> List<Int> {
-  claim result == widths_of(labels)
-
-  labels.filter(label => not label.is_empty()).map(label => natural_width(label))
 }
 
 // The least width that fits two thirds of these, or the shorter of two.

@@ -1,9 +1,8 @@
 import ./helpers { text }
 
 fn column_for(labels: [Str], room: Int, style: Style = Style {}) -> Int? {
-  passages = labels.map(label => text(label))
-  narrowest = narrowest_column(passages, style)
-  if narrowest > room { none } else { widen_column(narrowest, passages, room, style) }
+  needs = column_needs(labels.map(label => text(label)), style)
+  if needs.narrowest > room { none } else { needs.width_in(room, style) }
 }
 
 test "the column fits the longest label, if that's much like the others" {
