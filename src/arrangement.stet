@@ -4,10 +4,12 @@ import ./cells {
   Column, Labels, added_width, can_be_row, column_of, holds_label, indent_for, is_sound,
   needed_width, room_for_body, row_width,
 }
-import ./column { column_needs, suits_labels }
+import ./column { ColumnNeeds, column_needs, suits_labels }
 import ./form { Field, Section, Style }
 import ./passage { Passage }
 import ./wrapping { unwrapped_width }
+
+const no_column = Labels.beside(Column { width: 0, input_x: 0 })
 
 pub data Arrangement { labels: Labels, rows: List<[Field]> }
 
@@ -26,9 +28,7 @@ pub fn arrange(section: Section, width: Int, style: Style) -> Arrangement {
 
   // Once groups may be split, any label could end up in the column, so it has to suit them all.
   apart: List<List<Field>> = section.fields().map(field => [field])
-  prove every group in groups {
-    every field in group { apart.has([field]) }
-  }
+  prove are_single_fields(apart, groups)
 
   if arrange_beside(groups, apart, width, style) is some(split) { return split }
   Arrangement { labels: :above, rows: split_groups(groups, :above, width, style) }
@@ -44,9 +44,7 @@ fn arrange_beside(
 ) -> Arrangement? {
   from groups
   proved require width >= 0
-  proved require units == groups or every group in groups {
-    every field in group { units.has([field]) }
-  }
+  proved require units == groups or are_single_fields(units, groups)
 
   claim (result is not none) == has_column(units, width, style)
   claim if result is some(found) {
@@ -59,7 +57,6 @@ fn arrange_beside(
     found.rows.map(row => row.size) == sizes_of(groups)
   }
 
-  no_column = Labels.beside(Column { width: 0, input_x: 0 })
   needed = units.map(unit => row_width(unit, no_column, style)).max() else 0
   if needed > width { return none }
 
@@ -69,10 +66,30 @@ fn arrange_beside(
   if needs.narrowest > room_for_column(needed, width, style) { return none }
 
   // A group comes before an unwrapped label, so the column only grows into what the rows leave.
-  rows = split_groups(groups, :beside(column_of(needs.narrowest, style)), width, style)
+  narrowest = column_of(needs.narrowest, style)
+  proof column_suits_groups(narrowest, groups, units, width, style)
+  rows = split_groups(groups, :beside(narrowest), width, style)
+  column = grow_column(needs, rows, width, style)
+  proof units_fit_where_rows_do(column, rows, groups, units, width, style)
+  Arrangement { labels: :beside(column), rows }
+}
+
+fn grow_column(needs: ColumnNeeds, rows: [[Field]], width: Int, style: Style) -> Column {
+  spec narrowest = column_of(needs.narrowest, style)
+  proved require needs.narrowest >= 0 and narrowest.input_x <= width
+  proved require every row in rows { can_be_row(row, :beside(narrowest), width, style) }
+  claim result.width >= needs.narrowest and result.input_x == indent_for(result.width, style)
+  claim result.input_x <= width
+  claim every row in rows { can_be_row(row, :beside(result), width, style) }
+
   widest = rows.map(row => row_width(row, no_column, style)).max() else 0
-  column = needs.width_in(room_for_column(widest, width, style), style)
-  Arrangement { labels: :beside(column_of(column, style)), rows }
+  prove widest >= 0 and every row in rows { needed_width(row, no_column, style) <= widest }
+  column = column_of(needs.width_in(room_for_column(widest, width, style), style), style)
+  prove every row in rows { can_be_row(row, :beside(column), width, style) } by {
+    column_may_grow(row, narrowest, column, width, style)
+  }
+
+  column
 }
 
 // An empty column has no gap after it, so it fits even where the gap wouldn't.
@@ -86,6 +103,9 @@ fn split_groups(groups: [List<Field>], labels: Labels, width: Int, style: Style)
   claim every row in result { can_be_row(row, labels, width, style) }
   claim result.flat_map(row => row) == groups.flat_map(group => group)
   claim if all_fit(groups, labels, width, style) { result.map(row => row.size) == sizes_of(groups) }
+  claim if all_fit(groups, labels, width, style) {
+    every group in groups { group.is_empty() or result.has(group) }
+  }
 
   var rows = List<[Field]>()
   for at, group in groups {
@@ -158,6 +178,15 @@ spec fn each_alone(section: Section) -> [List<Field>] {
   section.groups.flat_map(group => group).map(field => [field])
 }
 
+spec fn are_single_fields(units: [List<Field>], groups: [List<Field>]) -> Bool {
+  (every group in groups {
+    every field in group { units.has([field]) }
+  })
+    and every unit in units {
+      unit.size == 1 and groups.flat_map(group => group).has(unit[0])
+    }
+}
+
 pub spec fn has_column(rows: [List<Field>], width: Int, style: Style) -> Bool {
   any column in 0..=width { suits_rows(column, rows, width, style) }
 }
@@ -169,7 +198,6 @@ spec fn is_column_for(column: Column, rows: [List<Field>], width: Int, style: St
 // A column of this width suits the first label of each row, and leaves every row the room that it
 // needs.
 spec fn suits_rows(column: Int, rows: [List<Field>], width: Int, style: Style) -> Bool {
-  no_column = Labels.beside(Column { width: 0, input_x: 0 })
   suits_labels(column, first_labels(rows), style) and every row in rows {
     indent_for(column, style) + needed_width(row, no_column, style) <= width
   }
@@ -192,6 +220,51 @@ spec fn all_fit(groups: [List<Field>], labels: Labels, width: Int, style: Style)
 // How many fields each group has, leaving out those with none.
 pub spec fn sizes_of(groups: [List<Field>]) -> [Int] {
   groups.map(group => group.size).filter(size => size > 0)
+}
+
+proof fn column_suits_groups(
+  column: Column,
+  groups: [List<Field>],
+  units: [List<Field>],
+  width: Int,
+  style: Style,
+) {
+  require units == groups or are_single_fields(units, groups)
+  require is_column_for(column, units, width, style), column.width >= 0
+  claim every group in groups { can_be_rows(group, :beside(column), width, style) }
+  claim if units == groups { all_fit(groups, :beside(column), width, style) }
+
+  prove every unit in units {
+    unit.is_empty() or can_be_row(unit, :beside(column), width, style)
+  }
+}
+
+proof fn column_may_grow(row: [Field], narrow: Column, wide: Column, width: Int, style: Style) {
+  require can_be_row(row, :beside(narrow), width, style), narrow.width <= wide.width
+  require needed_width(row, :beside(wide), style) <= width
+  claim can_be_row(row, :beside(wide), width, style)
+}
+
+proof fn units_fit_where_rows_do(
+  column: Column,
+  rows: [[Field]],
+  groups: [List<Field>],
+  units: [List<Field>],
+  width: Int,
+  style: Style,
+) {
+  require rows.flat_map(row => row) == groups.flat_map(group => group)
+  require every row in rows { needed_width(row, :beside(column), style) <= width }
+  require are_single_fields(units, groups)
+    or every unit in units { unit.is_empty() or rows.has(unit) }
+  require column.input_x <= width
+  claim every unit in units {
+    column.input_x + needed_width(unit, no_column, style) <= width
+  }
+
+  prove every row in rows {
+    every field in row { column.input_x + room_for_body(field, style) <= width }
+  }
 }
 
 pub proof fn longest_label_suits(section: Section, width: Int, style: Style, longest: Int) {
