@@ -1,16 +1,17 @@
 // This file is only here for its proofs. The claims in src/ describe rows and sections, and these
 // say what follows for the rectangles that somebody sees.
 
-part proofs/text
+part proofs/rows, proofs/text
 
 import ./reflow { lay_out }
-import ./src/arrangement
+import ./src/arrangement { are_best_rows, has_column }
 import ./src/block { Block, Line }
 import ./src/breaks { is_ordinary_space }
-import ./src/cells { room_for_body }
-import ./src/form { Section, Style }
+import ./src/cells { needed_width, no_column, room_for_body }
+import ./src/form { Field, Section, Style }
 import ./src/geometry { Length, Rect, is_above, is_left_of, spans }
 import ./src/layout { Layout, Place }
+import ./src/packing { first_row_size, packing, row_sizes }
 import ./src/passage { Passage, Piece, Word }
 import ./src/row { PlacedField }
 import ./src/wrapping {
@@ -96,6 +97,45 @@ pub proof fn labels_are_beside_if_they_fit(
   claim if lay_out(sections, width, style) returns form { form.sections[at].labels is :beside(_) }
 
   arrangement.longest_label_suits(sections[at], width, style, longest)
+}
+
+// While a section's labels stay beside, a wider window never gives one of its groups more rows.
+pub proof fn a_wider_window_never_adds_rows(
+  sections: [Section],
+  narrow: Length,
+  wide: Length,
+  style: Style,
+  at: Int,
+  group: Int,
+) {
+  require narrow <= wide, 0 <= at < sections.size, 0 <= group < sections[at].groups.size
+
+  claim if lay_out(sections, narrow, style) returns before
+      and lay_out(sections, wide, style) returns after
+      and before.sections[at].labels is :beside(_)
+      and after.sections[at].labels is :beside(_) {
+    rows_of_group(after.sections[at].row_sizes(), sections[at].groups, group)
+      <= rows_of_group(before.sections[at].row_sizes(), sections[at].groups, group)
+  }
+
+  if lay_out(sections, narrow, style) returns before
+      and lay_out(sections, wide, style) returns after
+      and before.sections[at].labels is :beside(_)
+      and after.sections[at].labels is :beside(_) {
+    (sizes, wider_sizes) = (before.sections[at].row_sizes(), after.sections[at].row_sizes())
+    best_rows_never_grow(sizes, wider_sizes, sections[at], narrow, wide, style, group)
+  }
+}
+
+// How many rows one of the groups takes, given how many fields each of the section's rows has.
+spec fn rows_of_group(sizes: [Int], groups: [List<Field>], at: Int) -> Int {
+  rows_for(sizes, groups[..at + 1].sum(group => group.size))
+    - rows_for(sizes, groups[..at].sum(group => group.size))
+}
+
+// How many rows the first few fields take.
+spec fn rows_for(sizes: [Int], fields: Int) -> Int {
+  if fields <= 0 or sizes.is_empty() { 0 } else { 1 + rows_for(sizes[1..], fields - sizes[0]) }
 }
 
 // Apart from the error itself, whatever moves goes straight up or down, and ends up below the

@@ -2,14 +2,13 @@
 
 import ./cells {
   Column, Labels, added_width, can_be_row, column_of, holds_label, indent_for, is_sound,
-  needed_width, room_for_body, row_width,
+  needed_width, no_column, room_for_body, row_width,
 }
 import ./column { ColumnNeeds, column_needs, suits_labels }
 import ./form { Field, Section, Style }
+import ./packing { first_row_size, packing, row_sizes }
 import ./passage { Passage }
 import ./wrapping { unwrapped_width }
-
-const no_column = Labels.beside(Column { width: 0, input_x: 0 })
 
 pub data Arrangement { labels: Labels, rows: List<[Field]> }
 
@@ -21,6 +20,10 @@ pub fn arrange(section: Section, width: Int, style: Style) -> Arrangement {
   claim is_best_choice(result.labels, section, width, style)
   claim if has_column(section.groups, width, style) {
     result.rows.map(row => row.size) == sizes_of(section.groups)
+  }
+
+  claim if result.labels is :beside(_) {
+    are_best_rows(result.rows.map(row => row.size), section, width, style)
   }
 
   groups = section.groups
@@ -51,6 +54,7 @@ fn arrange_beside(
     found.holds(groups, width, style)
       and found.labels is :beside(column)
       and is_column_for(column, units, width, style)
+      and are_rows_for(found.rows.map(row => row.size), groups, units, width, style)
   }
 
   claim if result is some(found) and units == groups {
@@ -107,8 +111,14 @@ fn split_groups(groups: [List<Field>], labels: Labels, width: Int, style: Style)
     every group in groups { group.is_empty() or result.has(group) }
   }
 
+  claim if labels is :beside(column) {
+    result.map(row => row.size) == packing(groups, width - column.input_x, style)
+  }
+
+  spec room = if labels is :beside(column) { width - column.input_x } else { 0 }
   var rows = List<[Field]>()
   for at, group in groups {
+    invariant labels is :above or rows.map(row => row.size) == packing(groups[..at], room, style)
     invariant rows.flat_map(row => row) == groups[..at].flat_map(each_group => each_group)
     invariant if all_fit(groups, labels, width, style) {
       rows.map(row => row.size) == sizes_of(groups[..at])
@@ -118,6 +128,9 @@ fn split_groups(groups: [List<Field>], labels: Labels, width: Int, style: Style)
     while start < group.size {
       invariant rows.flat_map(row => row)
         == groups[..at].flat_map(each_group => each_group) + group[..start]
+      invariant labels is :above
+        or rows.map(row => row.size) + row_sizes(group[start..], room, style)
+          == packing(groups[..at], room, style) + row_sizes(group, room, style)
       invariant start == 0 or start == group.size or needed_width(group, labels, style) > width
       invariant if all_fit(groups, labels, width, style) {
         rows.map(row => row.size) == sizes_of(groups[..at]) + if start == 0 { [] } else { [start] }
@@ -137,6 +150,9 @@ fn count_that_fit(fields: [Field], labels: Labels, width: Int, style: Style) -> 
   claim 1 <= result <= fields.size
   claim result == 1 or needed_width(fields[..result], labels, style) <= width
   claim if needed_width(fields, labels, style) <= width { result == fields.size }
+  claim if labels is :beside(column) {
+    result == first_row_size(fields, width - column.input_x, style)
+  }
 
   var used = row_width(fields[..1], labels, style)
   for count in 1..fields.size {
@@ -171,6 +187,32 @@ pub spec fn is_best_choice(labels: Labels, section: Section, width: Int, style: 
   match labels {
     :beside(column) => is_column_for(column, rows, width, style)
     :above => not has_column(rows, width, style)
+  }
+}
+
+// With labels beside, these are the sizes of the rows. Each has as many fields as fit next to the
+// narrowest column that would do.
+pub spec fn are_best_rows(sizes: [Int], section: Section, width: Int, style: Style) -> Bool {
+  opaque
+  groups = section.groups
+  if has_column(groups, width, style) {
+    are_rows_for(sizes, groups, groups, width, style)
+  } else {
+    are_rows_for(sizes, groups, each_alone(section), width, style)
+  }
+}
+
+spec fn are_rows_for(
+  sizes: [Int],
+  groups: [List<Field>],
+  units: [List<Field>],
+  width: Int,
+  style: Style,
+) -> Bool {
+  any column in 0..=width {
+    suits_rows(column, units, width, style)
+      and (every less in 0..column { not suits_labels(less, first_labels(units), style) })
+      and sizes == packing(groups, width - indent_for(column, style), style)
   }
 }
 

@@ -10,6 +10,9 @@ pub type Labels = beside(Column) | above
 // The first label of each row wraps to `width`, and its input starts at `input_x`.
 pub data Column { width: Int, input_x: Int }
 
+// For measuring a row without its column.
+pub const no_column = Labels.beside(Column { width: 0, input_x: 0 })
+
 // The part of a row that one field has to itself, from `left` to `right`. Its label starts at
 // `left`, and its input and messages at `input_x`.
 pub data Cell { left: Int, label_room: Int, input_x: Int, input_width: Int, right: Int }

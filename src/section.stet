@@ -1,6 +1,6 @@
 // Stacks a section's title and rows.
 
-import ./arrangement { Arrangement, arrange, has_column, is_best_choice, sizes_of }
+import ./arrangement { Arrangement, are_best_rows, arrange, has_column, is_best_choice, sizes_of }
 import ./block { Block, wrap }
 import ./cells { Labels }
 import ./form { Section, Style }
@@ -101,13 +101,16 @@ pub spec fn PlacedSection.matches(self, section: Section, width: Int, style: Sty
     )
 }
 
+// How many fields each row has.
+pub spec fn PlacedSection.row_sizes(self) -> [Int] { @rows.map(row => row.fields.size) }
+
 // The section has the first arrangement that fits. If that's the very first, each group has one
 // row.
 pub spec fn PlacedSection.is_arranged(self, section: Section, width: Int, style: Style) -> Bool {
   opaque
   is_best_choice(@labels, section, width, style)
-    and (not has_column(section.groups, width, style)
-      or @rows.map(row => row.fields.size) == sizes_of(section.groups))
+    and (not has_column(section.groups, width, style) or @row_sizes() == sizes_of(section.groups))
+    and (@labels is :above or are_best_rows(@row_sizes(), section, width, style))
 }
 
 // Everything is lower by `distance`, and otherwise the same.
