@@ -6,7 +6,7 @@ import ./passage { Font, Passage, Piece, Word }
 import ./wrapping {
   filling, goes_on, unwrapped_width, unwrapped_x, wraps_well, are_lines_of, can_split_to,
   can_wrap_to, is_wrapping, spaced_text, spaced_width, split_word, split_words, words_fit, parts_of,
-  with_space,
+  with_space, longest_word,
 }
 
 pub data Line { text: Text, width: Size }
@@ -38,6 +38,7 @@ pub fn wrap(passage: Passage, x: Int, y: Int, room: Int) -> Block {
   claim result.rect.x == x and if room >= 0 { 0 <= result.rect.width <= room }
   claim result.rect.y == y and result.rect.height >= 0
   claim result.shows(passage, room) and result.is_tall_enough()
+  claim result.cuts_only_wide_words(passage, room)
   claim if words_fit(passage.words, room) {
     result.lines.size == filling(passage.words, room).lines
   }
@@ -66,10 +67,7 @@ pub fn natural_width(passage: Passage) -> Int {
 
 // The least room in which none of a passage's words is split.
 pub fn longest_word_width(passage: Passage) -> Int {
-  claim result >= 0
-  claim every room: Int {
-    if room >= 0 { words_fit(passage.words, room) == (room >= result) }
-  }
+  claim result == longest_word(passage.words)
 
   passage.words.map(word => room_for(word)).max() else 0
 }
@@ -223,6 +221,12 @@ pub spec fn Block.shows(self, passage: Passage, room: Int) -> Bool {
     and @lines.is_empty() == passage.words.is_empty()
     and is_wrapping(@lines, passage.words)
     and if can_wrap_to(passage, room) { @is_wide_enough() } else { true }
+}
+
+// Each word that fits the room is whole.
+pub spec fn Block.cuts_only_wide_words(self, passage: Passage, room: Int) -> Bool {
+  opaque
+  are_lines_of(@lines, split_words(passage.words, room))
 }
 
 pub spec fn Block.is_moved(self, before: Block, distance: Int) -> Bool {

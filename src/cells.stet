@@ -2,7 +2,7 @@
 
 import ./block { longest_word_width, natural_width }
 import ./form { Field, Style }
-import ./wrapping { unwrapped_width, wraps_well }
+import ./wrapping { longest_word, unwrapped_width, wraps_well }
 
 // Where a section's labels sit.
 pub type Labels = beside(Column) | above
@@ -61,6 +61,8 @@ fn body_width(field: Field, style: Style) -> Int {
 
 // How much more width a field needs for no word of its help to be cut.
 fn help_shortfall(field: Field, labels: Labels, style: Style) -> Int {
+  claim result == lacking_for_help(field, labels, style)
+
   room = if labels is :above { cell_width(field, :above, style) } else { body_width(field, style) }
   max(longest_word_width(field.help) - room, 0)
 }
@@ -71,9 +73,16 @@ fn help_extras(fields: [Field], labels: Labels, spare: Int, style: Style) -> Lis
   proved require spare >= 0
   claim result.size == fields.size and result.sum() <= spare
   claim every extra in result { extra >= 0 }
+  claim every at in 0..fields.size {
+    if can_spare(spare, fields, at, labels, style) {
+      result[at] == lacking_for_help(fields[at], labels, style)
+    }
+  }
 
   var extras = List<Int>(), remaining = spare
-  for field in fields {
+  for at, field in fields {
+    invariant remaining == spare_after(spare, fields[..at], labels, style)
+
     shortfall = help_shortfall(field, labels, style)
     extra = if shortfall <= remaining { shortfall } else { 0 }
     extras.push(extra)
@@ -89,6 +98,9 @@ fn help_extras(fields: [Field], labels: Labels, spare: Int, style: Style) -> Lis
 pub fn divide_row(fields: [Field], labels: Labels, width: Int, style: Style) -> List<Cell> {
   proved require width >= 0 and is_sound(labels) and can_be_row(fields, labels, width, style)
   claim divides(result, fields, labels, width, style)
+  claim every at in 0..fields.size {
+    keeps_words(result[at].right - result[at].input_x, fields, at, labels, width, style)
+  }
 
   var cells = List<Cell>(), left = 0
   var spare = max(width - row_width(fields, labels, style), 0)
@@ -116,6 +128,10 @@ pub fn divide_row(fields: [Field], labels: Labels, width: Int, style: Style) -> 
       suits(cells[done], fields[done], labels, width, style) and cells[done].right <= left
     }
 
+    invariant every done in 0..at {
+      keeps_words(cells[done].right - cells[done].input_x, fields, done, labels, width, style)
+    }
+
     invariant every later in 0..at {
       every earlier in 0..later { cells[earlier].right <= cells[later].left }
     }
@@ -136,6 +152,7 @@ pub fn divide_row(fields: [Field], labels: Labels, width: Int, style: Style) -> 
 
     // This step makes the proof several times quicker.
     prove suits(cell, field, labels, width, style)
+    prove keeps_words(cell.right - cell.input_x, fields, at, labels, width, style)
     cells.push(cell)
     left = right + style.field_gap
   }
@@ -191,6 +208,43 @@ pub spec fn indent_for(label_width: Int, style: Style) -> Int {
 pub spec fn room_for_body(field: Field, style: Style) -> Int {
   help = min(unwrapped_width(field.help.words), style.min_help_width)
   max(field.input.width, max(help, style.min_error_width))
+}
+
+// This room holds the longest word of one field's help, if its row has the width to spare for that.
+pub spec fn keeps_words(
+  room: Int,
+  row: [Field],
+  at: Int,
+  labels: Labels,
+  width: Int,
+  style: Style,
+) -> Bool {
+  opaque
+  spare = max(width - needed_width(row, labels, style), 0)
+  if can_spare(spare, row, at, labels, style) {
+    room >= min(longest_word(row[at].help.words), width)
+  } else {
+    true
+  }
+}
+
+spec fn can_spare(spare: Int, row: [Field], at: Int, labels: Labels, style: Style) -> Bool {
+  0 <= at < row.size
+    and lacking_for_help(row[at], labels, style) <= spare_after(spare, row[..at], labels, style)
+}
+
+// What's left once each of these fields has taken what its help lacks, if there was that much.
+spec fn spare_after(spare: Int, fields: [Field], labels: Labels, style: Style) -> Int {
+  last = fields.last() else return spare
+  before = spare_after(spare, fields[..fields.size - 1], labels, style)
+  lacking = lacking_for_help(last, labels, style)
+  if lacking <= before { before - lacking } else { before }
+}
+
+// How much wider the help's longest word is than the least room that its field has.
+spec fn lacking_for_help(field: Field, labels: Labels, style: Style) -> Int {
+  label = if labels is :above { unwrapped_width(field.label.words) } else { 0 }
+  max(longest_word(field.help.words) - max(label, room_for_body(field, style)), 0)
 }
 
 // Only a field that's alone, with its label above, may have less room than it needs. A label that's

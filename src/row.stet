@@ -1,7 +1,9 @@
 // Places the fields of one row vertically, so that their baselines line up.
 
 import ./block { Block, wrap }
-import ./cells { Cell, Labels, can_be_row, divide_row, is_room_for_label, is_sound, room_for_body }
+import ./cells {
+  Cell, Labels, can_be_row, divide_row, is_room_for_label, is_sound, keeps_words, room_for_body,
+}
 import ./form { Field, Style }
 import ./geometry { Rect, is_above, is_left_of, spans }
 import ./passage { Passage }
@@ -65,6 +67,7 @@ pub fn place_row(fields: [Field], labels: Labels, top: Int, width: Int, style: S
   proved require width >= 0 and is_sound(labels) and can_be_row(fields, labels, width, style)
   claim result.top == top and result.follows(labels) and result.is_within(width)
   claim match_declared(result.fields, fields, labels, width, style)
+  claim result.keeps_help_whole(fields, labels, width, style)
 
   cells = divide_row(fields, labels, width, style)
   label_baseline = top + match labels {
@@ -238,6 +241,22 @@ pub spec fn PlacedField.matches(
     and shows_label(@label, field.label, labels, width, style)
     and @help.shows(field.help, @right - @input.x)
     and @error.lines.is_empty()
+}
+
+// A word of help is cut only if it's wider than its room, and that room holds the longest word if
+// the row has the width to spare.
+pub spec fn Row.keeps_help_whole(
+  self,
+  fields: [Field],
+  labels: Labels,
+  width: Int,
+  style: Style,
+) -> Bool {
+  opaque
+  @fields.size == fields.size and every at, placed in @fields {
+    placed.help.cuts_only_wide_words(fields[at].help, placed.right - placed.input.x)
+      and keeps_words(placed.right - placed.input.x, fields, at, labels, width, style)
+  }
 }
 
 // A label wraps only if it's wider than the column, and then to a few lines that fit. One that's

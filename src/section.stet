@@ -3,7 +3,7 @@
 import ./arrangement { Arrangement, are_best_rows, arrange, has_column, is_best_choice, sizes_of }
 import ./block { Block, wrap }
 import ./cells { Labels }
-import ./form { Section, Style }
+import ./form { Field, Section, Style }
 import ./geometry { Length, spans }
 import ./passage { Passage }
 import ./row { PlacedField, Row, match_declared, place_row }
@@ -67,6 +67,8 @@ pub fn place_section(section: Section, top: Int, width: Length, style: Style) ->
       style,
     )
 
+    invariant keep_help_whole(rows, planned[..at].flat_map(row => row), labels, width, style)
+
     // The prover can find this one, but only after a long search.
     invariant rows.map(row => row.fields.size) == planned[..at].map(row => row.size)
 
@@ -89,7 +91,8 @@ pub spec fn PlacedSection.is_within(self, width: Int) -> Bool {
   spans(@title.rect, 0, width) and every row in @rows { row.is_within(width) }
 }
 
-// The title shows, and read row by row, the fields are those that were declared.
+// The title shows, and read row by row, the fields are those that were declared, with their help
+// as whole as it can be.
 pub spec fn PlacedSection.matches(self, section: Section, width: Int, style: Style) -> Bool {
   @title.shows(section.title, width)
     and match_declared(
@@ -99,6 +102,21 @@ pub spec fn PlacedSection.matches(self, section: Section, width: Int, style: Sty
       width,
       style,
     )
+    and keep_help_whole(@rows, section.groups.flat_map(group => group), @labels, width, style)
+}
+
+spec fn keep_help_whole(
+  rows: [Row],
+  fields: [Field],
+  labels: Labels,
+  width: Int,
+  style: Style,
+) -> Bool {
+  last = rows.last() else return fields.is_empty()
+  start = fields.size - last.fields.size
+  start >= 0
+    and last.keeps_help_whole(fields[start..], labels, width, style)
+    and keep_help_whole(rows[..rows.size - 1], fields[..start], labels, width, style)
 }
 
 // How many fields each row has.

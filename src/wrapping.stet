@@ -71,6 +71,13 @@ pub spec fn words_fit(words: [Word], room: Int) -> Bool {
   every word in words { word.width + word.hyphen.width <= room }
 }
 
+// The least room in which no word has to be split.
+pub spec fn longest_word(words: [Word]) -> Int {
+  claim result >= 0 and words_fit(words, result)
+
+  words.map(word => word.width + word.hyphen.width).max() else 0
+}
+
 // Nothing that can't be split is wider than the room.
 pub spec fn can_wrap_to(passage: Passage, room: Int) -> Bool {
   every word in passage.words { can_split_to(word, room) }
