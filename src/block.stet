@@ -153,7 +153,8 @@ fn add_space(edit parts: List<Word>, space: Piece) {
   claim parts == with_space(old parts, space)
 
   if edit parts.last() is some(last) and Length.of(last.space.width + space.width) is some(width) {
-    last.space = Piece { text: last.space.text + space.text, width }
+    last.space.text.add(space.text)
+    last.space.width = width
   } else {
     // allow(slow-guard): It has no letters, so there's no spelling to check.
     parts.push(Word { width: 0, space })

@@ -58,6 +58,18 @@ fn try_long_text() {
   }
 }
 
+// French sets a colon off by a space, so all of this is one word.
+fn try_long_gap() {
+  title = text("Adresse{" ".repeat(1_000_000)}:")
+  start = Clock.monotonic()
+  layout = lay_out([Section { title, groups: [] }], 200)
+  Console.print("a long gap: {Clock.monotonic() - start}")
+
+  if layout.sections[0].title.lines.map(line => line.text) != ["Adresse", ":"] {
+    fail WrongLayout { what: "a long gap wasn't left out at its break" }
+  }
+}
+
 fn main() {
   fields = List.filled_by(field_count, numbered_field)
   try_form("one group", [Section { groups: [fields] }])
@@ -68,5 +80,9 @@ fn main() {
   essay[0].label = text("word ".repeat(100_000))
   try_form("a long label", [Section { groups: [essay] }])
 
+  help = text("Write to accounts.payable@northwind.example.com")
+  try_form("long words", [Section { groups: [fields.map(field => Field { ..field, help })] }])
+
   try_long_text()
+  try_long_gap()
 }
