@@ -75,7 +75,11 @@ Each section takes the first of these that squeezes no input and leaves room for
 2. Labels beside, with groups split where they don't fit.
 3. Labels above, with groups again sharing rows where they fit.
 
-The label column fits at least two thirds of the labels without wrapping, and grows for the others while there's room, unless they're outliers. Those wrap between words, to at most three lines by default.
+The label column fits at least two thirds of the labels without wrapping, or the shorter of two. The others may wrap between words, to at most three lines by default. The rows are chosen with the narrowest such column. It then grows, as far as those rows leave room, to unwrap each label that isn't an outlier, and to `short_label_width` if one is.
+
+A row's spare width goes first to any help with a word that would be cut, such as an e-mail address, and then to the inputs that stretch, or else to the last field's messages.
+
+An error's room is fixed before it shows, so a long word in an error may be cut, even in a wide window. `min_error_width` is the setting for that: make it as wide as the longest word in your errors.
 
 ## What's proved
 These hold for every form, width and style, in calls that return.
@@ -90,13 +94,15 @@ These hold for every form, width and style, in calls that return.
 - The inputs in a row share a baseline, and so does the first line of each label that's beside them. Labels above a row share a baseline of their own.
 
 **Text**
-- Each title, label and help text shows every word of its `Passage`, once and in order, in its font. No line runs on past one of the passage's own line breaks, and a line's width is the sum of its pieces'.
+- Each title, label and help text shows every word of its `Passage`, once and in order, in its font. No line runs on past one of the passage's own line breaks, and a line's width is the sum of its pieces'. A word that's cut loses nothing but ordinary spaces at a cut.
+- A word of help is cut only if it's wider than the help's room. That room holds the help's longest word if the row has that much to spare, after the earlier fields have taken theirs.
 - A block's rectangle is exactly as tall as its lines, and `block.baseline` puts each line inside it, below the one before.
 - The rectangle is as wide as its lines too, unless a letter, or a `Word` that has no `letters`, is wider than the room. For a title or a label above, that room is the whole form. A label that's beside its input always fits.
 
 **Arrangement**
 - Labels go above only if no width of column would do, either with all the groups whole or with every field in a row of its own. If one would do for whole groups, the labels are beside and each group has one row.
-- The column fits every word of the labels that it's chosen for, and two thirds of those labels without wrapping.
+- The column fits every word of the labels that it's chosen for, and two thirds of those labels without wrapping, or one of them if there are exactly two.
+- With labels beside, each row has as many of its group's fields as fit next to the narrowest column that would do. While the labels stay beside, a wider window never gives a group more rows.
 - A label wraps only if it's wider than the column, or when it's above, than the form. One that's beside its input takes at most `max_label_lines`, unless its own line breaks make more.
 - A label's width here includes room for each of its soft hyphens to show. So if a hyphen is wider than the text after it, the label may wrap where it would just have fitted.
 
@@ -106,10 +112,10 @@ These hold for every form, width and style, in calls that return.
 - They change only that field's error, and move the later rows and sections vertically, all by as much as its row grew or shrank. Whatever moves ends up below the error. A row always ends where its lowest label, input or message does.
 
 ## What's only tested
-The proofs start from measured words. That `font.measure` keeps all the text and finds the right places to break is tested by examples and on generated text.
+The proofs start from measured words. That `font.measure` keeps all the text and finds the right places to break is tested by examples and on generated text. So is which letters of a word are ordinary spaces, and that no line starts or ends with one at a cut.
 
-tests/model.tests compares generated forms with a slow, plain model. That's what checks which of the columns that would do is chosen, what counts as an outlier, which fields share a row when groups are split, that lines are filled, where labels and help sit within their fields, the other gaps, and stretching. Other tests check that a word is split only when it has to be, and that hiding every error gives back the first layout.
+tests/model.tests compares generated forms with a slow, plain model. That's what checks which of the columns that would do is chosen, what counts as an outlier, which fields share a row when labels are above, that lines are filled, where labels and help sit within their fields, that help takes no more width than it lacks, the other gaps, and stretching. Other tests check that a word of any other text is split only when it has to be, and that hiding every error gives back the first layout.
 
-test/large.stet lays out forms of 20,000 fields, which take about a tenth of a second each, and texts of 100,000 words.
+test/large.stet lays out forms of 20,000 fields, which take a few tenths of a second at most, and texts of 100,000 words.
 
 Overflow and indexes are checked at run time where they aren't proved, as are the range of a length, that a baseline lies within its line or input, and that a word's `letters` spell it. A value that breaks one of those rules panics where it's built.
