@@ -46,7 +46,6 @@ proof fn groups_pack_apart(groups: [List<Field>], count: Int, room: Int, style: 
 
   first = packing(groups[..count], room, style)
   packing_keeps_fields(groups[..count], room, style)
-  prove packing(groups, room, style) == first + packing(groups[count..], room, style)
   whole_rows(first, packing(groups[count..], room, style))
 }
 
@@ -78,12 +77,8 @@ proof fn more_room_never_adds_rows(
   if ahead < fields.size {
     end = first_row_size(fields, less, style)
     wide_end = ahead + first_row_size(fields[ahead..], more, style)
-    if ahead < end {
-      later_start_needs_less(fields[..end], ahead, style)
-      prove fields[ahead..][..end - ahead] == fields[..end][ahead..]
-    }
+    if ahead < end { later_start_needs_less(fields[..end], ahead, style) }
 
-    prove wide_end >= end
     more_room_never_adds_rows(fields[end..], wide_end - end, less, more, style)
   }
 }

@@ -31,8 +31,6 @@ pub fn arrange(section: Section, width: Int, style: Style) -> Arrangement {
 
   // Once groups may be split, any label could end up in the column, so it has to suit them all.
   apart: List<List<Field>> = section.fields().map(field => [field])
-  prove are_single_fields(apart, groups)
-
   if arrange_beside(groups, apart, width, style) is some(split) { return split }
   Arrangement { labels: :above, rows: split_groups(groups, :above, width, style) }
 }
@@ -132,9 +130,6 @@ fn split_groups(groups: [List<Field>], labels: Labels, width: Int, style: Style)
         or rows.map(row => row.size) + row_sizes(group[start..], room, style)
           == packing(groups[..at], room, style) + row_sizes(group, room, style)
       invariant start == 0 or start == group.size or needed_width(group, labels, style) > width
-      invariant if all_fit(groups, labels, width, style) {
-        rows.map(row => row.size) == sizes_of(groups[..at]) + if start == 0 { [] } else { [start] }
-      }
 
       end = start + count_that_fit(group[start..], labels, width, style)
       rows.push(group[start..end])
@@ -322,6 +317,5 @@ pub proof fn longest_label_suits(section: Section, width: Int, style: Style, lon
 
   rows = each_alone(section)
   prove every label in first_labels(rows) { unwrapped_width(label.words) <= longest }
-  prove suits_labels(longest, first_labels(rows), style)
   prove suits_rows(longest, rows, width, style)
 }
