@@ -1,14 +1,14 @@
 # reflow
 Lays out forms that survive narrow windows and long translations. You list sections of fields, and get back rectangles for their labels, inputs and messages, with the baselines aligned. It draws nothing itself, so it suits a canvas, a native window or a terminal.
 
-    Name          ______________________________________________        Name
+    Name            ____________________________________________        Name
                                                                         ________________________
-    City          ___________________  Postal code  ________
+    City            _________________  Postal code  ________
                                                     ! Enter five        City
                                                     digits.             ________________________
-    Instructions  ______________________________________________
-    for the       ______________________________________________        Postal code
-    driver                                                              ________
+    Instructions    ____________________________________________
+    for the driver  ____________________________________________        Postal code
+                                                                        ________
 
 ## Using it
 Add this folder to your project with `stet add DIR forms/reflow`.
