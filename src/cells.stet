@@ -150,7 +150,8 @@ pub fn divide_row(fields: [Field], labels: Labels, width: Int, style: Style) -> 
     right = if at == fields.size - 1 { width } else { left + least + share }
     cell = cell_between(left, right, field, own)
 
-    // This step makes the proof several times quicker.
+    // These steps make the proof several times quicker.
+    prove right <= width and (right - left >= least or (fields.size == 1 and labels is :above))
     prove suits(cell, field, labels, width, style)
     prove keeps_words(cell.right - cell.input_x, fields, at, labels, width, style)
     cells.push(cell)
