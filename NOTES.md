@@ -1,9 +1,11 @@
 # Notes
 
 ## Open questions about the spec
-- **Should help get room for a shorter word when its longest doesn't fit?** Here it gets nothing, as the ticket says. So if a help has two words that are too wide, and the row could spare enough for only the shorter, both are cut. Rule 11 is read as being about the longest.
+None.
 
 ## Rules that must always hold
+A caption is one more part of its field in all of these.
+
 1. I read the fields in the order that I declared them, and none is lost or repeated.
 2. Within a section, labels beside their fields leave the first inputs starting at exactly the same position.
 3. Showing an error moves only what lies below it, and never changes the section's arrangement.
@@ -14,11 +16,12 @@
 8. My labels go above only when they have to.
 9. A label that's beside its input wraps to no more lines than my style allows.
 10. While a section's labels stay beside, a wider window never gives one of its groups more rows.
-11. A word of my help is cut only if its row hasn't the width to spare for it.
+11. The longest word of my help is cut only if its row hasn't the width to spare for it.
+12. A caption starts just after its own input and on its baseline, unless the whole form is too narrow for the input, the caption gap and an error's room.
 
 ## Other rules
 - Only fields of one group share a row, and each section has its own column.
-- The column has to fit the typical width of the labels that it's chosen for. That's the width that fits two thirds of them, or the shorter if there are exactly two. Empty labels don't count.
+- The column has to fit the typical width of the labels that it's chosen for. That's the width that fits two thirds of them, or the shorter if there are exactly two. Empty labels don't count, and nor do captions.
 - A label is an outlier if it's wider than `short_label_width`, and more than half as wide again as the typical width. So a lone label never is.
 - If one of its labels is an outlier, the column also grows to `short_label_width`, or as near to that as its rows leave room for.
 - The column never splits a word. If the longest word doesn't fit beside the inputs, the labels go above.
@@ -26,8 +29,12 @@
 - The rows are chosen with the narrowest column that suits those labels. The column then grows only to a width at which every row still fits.
 - A label in the middle of a row is never wrapped. Its field moves to the next row instead.
 - Every field keeps room for its help and for an error (`min_help_width`, `min_error_width`), so narrow inputs that share a row may stand apart, and a lack of that room also moves labels above.
-- A row's spare width goes first to help, field by field in order. One whose help has a word wider than its room gets just enough more for its longest word, counting a soft hyphen, or nothing if that much isn't left. The rest is shared evenly by the inputs that stretch, or else goes to the last field's messages. An input grows only if it stretches.
-- Messages start at their input's left edge. Help comes first and stays when an error shows below it.
+- A choice needs its input's width, the caption gap, and then the most that its error, its help or its caption needs. In a shared row a caption needs its unwrapped width. Alone it needs no more than `min_caption_width`, unless its longest word is wider.
+- A list that doesn't fit in one row gets a row for each choice, and counts as a split group. A group that has any other field fills its rows, even those that hold only choices.
+- A row's spare width goes first to help, field by field in order. One whose help has a word wider than its room gets just enough more for its longest word, counting a soft hyphen, or nothing if that much isn't left. The rest is shared evenly by the inputs that stretch, or else goes to the last field's caption and messages. An input grows only if it stretches, and a choice's never does.
+- A caption wraps in the rest of its field's room, to any number of lines. If it rises higher than the row's inputs, the row makes room.
+- In a form that's too narrow for a choice, the labels go above, and its caption and messages get what's left. If that's less than `min_error_width`, the caption drops below the input, and has the form's whole width.
+- Messages start at their input's left edge. A choice's start at its caption's, below both the input and the caption, and their room is measured from there. Help comes first and stays when an error shows below it.
 - A field has one error at a time, and showing an empty one hides it.
 - Empty text, groups and sections take no room, and an empty label column has no gap after it. A section whose fields have no height isn't empty, and keeps its gaps.
 - Text is trimmed of spaces, zero-width spaces and soft hyphens, and its own line breaks are kept. It wraps at spaces, zero-width spaces, hyphens and soft hyphens, and between Chinese or Japanese letters. Thai and similar scripts need zero-width spaces between words.
