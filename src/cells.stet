@@ -14,7 +14,7 @@ pub data Column { width: Int, input_x: Int }
 pub const no_column = Labels.beside(Column { width: 0, input_x: 0 })
 
 // The part of a row that one field has to itself, from `left` to `right`. Its label starts at
-// `left`, and its input and messages at `input_x`.
+// `left`, and its input at `input_x`. The caption and messages lie between that and `right`.
 pub data Cell { left: Int, label_room: Int, input_x: Int, input_width: Int, right: Int }
 
 pub fn column_of(width: Int, style: Style) -> Column {
@@ -53,10 +53,17 @@ fn cell_width(field: Field, labels: Labels, style: Style) -> Int {
   }
 }
 
-// The width that a field's input and messages need. It's the same whether or not an error shows.
+// The width that a field's input, caption and messages need. It's the same whether or not an error
+// shows.
 fn body_width(field: Field, style: Style) -> Int {
-  help = min(natural_width(field.help), style.min_help_width)
-  max(field.input.width, max(help, style.min_error_width))
+  messages = max(min(natural_width(field.help), style.min_help_width), style.min_error_width)
+  if not field.is_choice() { return max(field.input.width, messages) }
+  text_indent(field, style) + max(messages, natural_width(field.caption))
+}
+
+// How far a field's caption and messages start from its input's left edge, given room.
+pub fn text_indent(field: Field, style: Style) -> Int {
+  if field.is_choice() { field.input.width + style.caption_gap } else { 0 }
 }
 
 // How much more width a field needs for no word of its help to be cut.
@@ -64,7 +71,7 @@ fn help_shortfall(field: Field, labels: Labels, style: Style) -> Int {
   claim result == lacking_for_help(field, labels, style)
 
   room = if labels is :above { cell_width(field, :above, style) } else { body_width(field, style) }
-  max(longest_word_width(field.help) - room, 0)
+  max(text_indent(field, style) + longest_word_width(field.help) - room, 0)
 }
 
 // How much of a row's spare width goes to each field's help. In turn, each gets all that it lacks,
@@ -94,7 +101,7 @@ fn help_extras(fields: [Field], labels: Labels, spare: Int, style: Style) -> Lis
 
 // Gives each field the width that it needs, and then more if that keeps its help's words whole.
 // Inputs that stretch share the rest evenly, and if there are none, it goes to the last field's
-// messages.
+// caption and messages.
 pub fn divide_row(fields: [Field], labels: Labels, width: Int, style: Style) -> List<Cell> {
   proved require width >= 0 and is_sound(labels) and can_be_row(fields, labels, width, style)
   claim divides(result, fields, labels, width, style)
@@ -107,7 +114,7 @@ pub fn divide_row(fields: [Field], labels: Labels, width: Int, style: Style) -> 
   extras = help_extras(fields, labels, spare, style)
   spare -= extras.sum()
 
-  var stretching = fields.count(field => field.input.stretches)
+  var stretching = fields.count(field => field.stretches())
   for at, field in fields {
     invariant cells.size == at and left >= 0 and spare >= 0
     invariant if at == 0 {
@@ -123,7 +130,7 @@ pub fn divide_row(fields: [Field], labels: Labels, width: Int, style: Style) -> 
         <= width
     }
 
-    invariant stretching == fields[at..].count(field => field.input.stretches)
+    invariant stretching == fields[at..].count(field => field.stretches())
     invariant every done in 0..at {
       suits(cells[done], fields[done], labels, width, style) and cells[done].right <= left
     }
@@ -139,7 +146,7 @@ pub fn divide_row(fields: [Field], labels: Labels, width: Int, style: Style) -> 
     invariant if at > 0 and labels is :beside(column) { cells[0].input_x == column.input_x }
 
     var share = 0
-    if field.input.stretches {
+    if field.stretches() {
       share = spare / stretching
       spare -= share
       stretching -= 1
@@ -168,7 +175,7 @@ fn cell_between(left: Int, right: Int, field: Field, labels: Labels) -> Cell {
   }
 
   room = right - input_x
-  input_width = if field.input.stretches { room } else { min(field.input.width, room) }
+  input_width = if field.stretches() { room } else { min(field.input.width, room) }
   Cell { left, label_room, input_x, input_width, right }
 }
 
@@ -205,13 +212,25 @@ pub spec fn indent_for(label_width: Int, style: Style) -> Int {
   if label_width == 0 { 0 } else { label_width + style.label_gap }
 }
 
-// A field needs room for its input, its help and an error.
+// A field needs room for its input, and for its caption, its help and an error.
 pub spec fn room_for_body(field: Field, style: Style) -> Int {
   help = min(unwrapped_width(field.help.words), style.min_help_width)
-  max(field.input.width, max(help, style.min_error_width))
+  text = max(unwrapped_width(field.caption.words), max(help, style.min_error_width))
+  max(field.input.width, room_before_text(field, style) + text)
 }
 
-// This room holds the longest word of one field's help, if its row has the width to spare for that.
+// A choice's text comes after its input and a gap. Any other field's is under its input.
+pub spec fn room_before_text(field: Field, style: Style) -> Int {
+  if field.caption.words.size > 0 { field.input.width + style.caption_gap } else { 0 }
+}
+
+// How far the help's longest word reaches from the input's left edge.
+spec fn reach_of_help(field: Field, style: Style) -> Int {
+  room_before_text(field, style) + longest_word(field.help.words)
+}
+
+// This room, which starts at the input's left edge, holds the longest word of one field's help, if
+// its row has the width to spare for that.
 pub spec fn keeps_words(
   room: Int,
   row: [Field],
@@ -223,7 +242,7 @@ pub spec fn keeps_words(
   opaque
   spare = max(width - needed_width(row, labels, style), 0)
   if can_spare(spare, row, at, labels, style) {
-    room >= min(longest_word(row[at].help.words), width)
+    room >= min(reach_of_help(row[at], style), width)
   } else {
     true
   }
@@ -242,10 +261,10 @@ spec fn spare_after(spare: Int, fields: [Field], labels: Labels, style: Style) -
   if lacking <= before { before - lacking } else { before }
 }
 
-// How much wider the help's longest word is than the least room that its field has.
+// How far the help's longest word reaches beyond the least room that its field has.
 spec fn lacking_for_help(field: Field, labels: Labels, style: Style) -> Int {
   label = if labels is :above { unwrapped_width(field.label.words) } else { 0 }
-  max(longest_word(field.help.words) - max(label, room_for_body(field, style)), 0)
+  max(reach_of_help(field, style) - max(label, room_for_body(field, style)), 0)
 }
 
 // Only a field that's alone, with its label above, may have less room than it needs. A label that's

@@ -3,6 +3,7 @@
 import ./block { Block, wrap }
 import ./cells {
   Cell, Labels, can_be_row, divide_row, is_room_for_label, is_sound, keeps_words, room_for_body,
+  text_indent,
 }
 import ./form { Field, Style }
 import ./geometry { Rect, is_above, is_left_of, spans }
@@ -16,7 +17,8 @@ pub data PlacedField {
   right: Int,
   label: Block,
   input: Rect,
-  baseline: Int,  // The y of the input's baseline.
+  baseline: Int,   // The y of the input's baseline.
+  caption: Block,  // If there's none, it's an empty block at the input's bottom left corner.
   help: Block,
   error: Block,  // It goes below the help, so that the help stays where it is.
 }
@@ -27,6 +29,7 @@ fn PlacedField.move_down(edit self, distance: Int) {
   @label.rect.y += distance
   @input.y += distance
   @baseline += distance
+  @caption.rect.y += distance
   @help.rect.y += distance
   @error.rect.y += distance
 }
@@ -59,7 +62,8 @@ internal fn Row.set_error(edit self, at: Int, message: Passage, style: Style) {
   claim @fields[at].shows_error(message, style)
 
   edit field = @fields[at]
-  field.error = place_message(message, field.help.rect, field.right, style)
+  field.error =
+    place_below(message, field.help.rect.x, field.help.rect.bottom(), field.right, style)
   @bottom = lowest_edge(@fields, @top)
 }
 
@@ -70,8 +74,9 @@ pub fn place_row(fields: [Field], labels: Labels, top: Int, width: Int, style: S
   claim result.keeps_help_whole(fields, labels, width, style)
 
   cells = divide_row(fields, labels, width, style)
+  ascent = body_ascent(fields, width, style)
   label_baseline = top + match labels {
-    :beside(_) => max(label_ascent(fields), input_ascent(fields))
+    :beside(_) => max(label_ascent(fields), ascent)
     :above => label_ascent(fields)
   }
 
@@ -82,12 +87,12 @@ pub fn place_row(fields: [Field], labels: Labels, top: Int, width: Int, style: S
 
   baseline = match labels {
     :beside(_) => label_baseline
-    :above => below_labels(blocks, top, style) + input_ascent(fields)
+    :above => below_labels(blocks, top, style) + ascent
   }
 
   placed = List.filled_by(
     fields.size,
-    at => place_field(fields[at], cells[at], blocks[at], baseline, style),
+    at => place_field(fields[at], cells[at], blocks[at], baseline, width, style),
   )
   Row { top, bottom: lowest_edge(placed, top), fields: placed }
 }
@@ -95,8 +100,20 @@ pub fn place_row(fields: [Field], labels: Labels, top: Int, width: Int, style: S
 // How far the tallest first line of a label rises above its baseline.
 fn label_ascent(fields: [Field]) -> Int { fields.map(field => field.label.ascent()).max() else 0 }
 
-fn input_ascent(fields: [Field]) -> Int {
-  fields.map(field => Int(field.input.baseline)).max() else 0
+// How far the inputs, and the captions beside them, rise above their baseline.
+fn body_ascent(fields: [Field], width: Int, style: Style) -> Int {
+  fields
+      .map(field => {
+        caption = if has_caption_beside(field, width, style) { field.caption.ascent() } else { 0 }
+        max(field.input.baseline, caption)
+      })
+      .max()
+    else 0
+}
+
+// A caption drops below its input only if the whole form wouldn't leave room for an error there.
+fn has_caption_beside(field: Field, width: Int, style: Style) -> Bool {
+  field.is_choice() and text_indent(field, style) + style.min_error_width <= width
 }
 
 fn place_labels(fields: [Field], cells: [Cell], baseline: Int) -> List<Block> {
@@ -117,6 +134,7 @@ fn place_field(
   cell: Cell,
   take label: Block,
   baseline: Int,
+  width: Int,
   style: Style,
 ) -> PlacedField {
   input = Rect {
@@ -126,8 +144,16 @@ fn place_field(
     height: field.input.height,
   }
 
-  help = place_message(field.help, input, cell.right, style)
-  error = place_message(Passage {}, help.rect, cell.right, style)
+  caption = if has_caption_beside(field, width, style) {
+    x = input.x + text_indent(field, style)
+    wrap(field.caption, x, baseline - field.caption.ascent(), cell.right - x)
+  } else {
+    place_below(field.caption, input.x, input.bottom(), cell.right, style)
+  }
+
+  bottom = max(input.bottom(), caption.rect.bottom())
+  help = place_below(field.help, caption.rect.x, bottom, cell.right, style)
+  error = place_below(Passage {}, help.rect.x, help.rect.bottom(), cell.right, style)
   PlacedField {
     id: field.id,
     left: cell.left,
@@ -135,14 +161,16 @@ fn place_field(
     label,
     input,
     baseline,
+    caption,
     help,
     error,
   }
 }
 
-fn place_message(message: Passage, below: Rect, right: Int, style: Style) -> Block {
-  gap = if message.is_empty() { 0 } else { style.stack_gap }
-  wrap(message, below.x, below.bottom() + gap, right - below.x)
+// Wraps text between `left` and `right`, below something that ends at `bottom`.
+fn place_below(text: Passage, left: Int, bottom: Int, right: Int, style: Style) -> Block {
+  gap = if text.is_empty() { 0 } else { style.stack_gap }
+  wrap(text, left, bottom + gap, right - left)
 }
 
 fn lowest_edge(fields: [PlacedField], top: Int) -> Int {

@@ -15,6 +15,7 @@ pub data Phrase { ascent: Small, descent: Small, terms: List<Term> } where terms
 
 pub data Sample {
   label: Phrase,
+  caption: Phrase?,
   help: Phrase,
   input: [Small; 3],
   stretches: Bool,
@@ -23,7 +24,7 @@ pub data Sample {
 
 pub data Part { title: Phrase, samples: List<Sample> } where samples.size <= 12
 
-pub data Form { parts: List<Part>, lengths: [Small; 8], max_label_lines: FewLines }
+pub data Form { parts: List<Part>, lengths: [Small; 9], max_label_lines: FewLines }
   where parts.size <= 3
 
 pub data Change { pick: u8, message: Phrase }
@@ -58,7 +59,8 @@ fn Sample.field(self, id: Str) -> Field {
     stretches: @stretches,
   }
 
-  Field { id, label: @label.passage("{id}L"), input, help: @help.passage("{id}H") }
+  caption = @caption?.passage("{id}C") else Passage {}
+  Field { id, label: @label.passage("{id}L"), input, caption, help: @help.passage("{id}H") }
 }
 
 pub fn Form.sections(self) -> List<Section> {
@@ -87,6 +89,7 @@ pub fn Form.style(self) -> Style {
     max_label_lines: @max_label_lines,
     min_error_width: @lengths[6],
     min_help_width: @lengths[7],
+    caption_gap: @lengths[8],
   }
 }
 
@@ -111,6 +114,7 @@ pub fn crowded(edit rng: random.Rng) -> Form {
       most_terms = if rng.below(4) == 0 { 9 } else { 2 }
       samples.push(Sample {
         label: random_phrase(edit rng, most_terms),
+        caption: none,
         help: random_phrase(edit rng, most_terms),
         input: [rng.below(41), rng.below(41), rng.below(41)],
         stretches: rng.below(3) == 0,
@@ -121,9 +125,27 @@ pub fn crowded(edit rng: random.Rng) -> Form {
     parts.push(Part { title: random_phrase(edit rng, 2), samples })
   }
 
-  var lengths: [Small; 8] = [0; 8]
-  for edit length in lengths { length = rng.below(41) }
+  var lengths: [Small; 9] = [0; 9]
+  for at in 0..8 { lengths[at] = rng.below(41) }
   Form { parts, lengths, max_label_lines: 1 + rng.below(6) }
+}
+
+// The same form with most of its fields turned into choices, which mostly have a small input and no
+// label.
+pub fn Form.with_choices(self, edit rng: random.Rng) -> Form {
+  var form = copy self
+  for edit part in form.parts {
+    for edit sample in part.samples {
+      if rng.below(4) == 0 { continue }
+      most_terms = if rng.below(3) == 0 { 9 } else { 3 }
+      sample.caption = random_phrase(edit rng, most_terms)
+      if rng.below(4) != 0 { sample.input[0] /= 4 }
+      if rng.below(3) != 0 { sample.label = Phrase { ..sample.label, terms: [] } }
+    }
+  }
+
+  for at in 8..form.lengths.size { form.lengths[at] = rng.below(41) }
+  form
 }
 
 // The same form with narrow inputs and little room for messages, so that many words of its help are

@@ -29,10 +29,25 @@ fn unwrapped_width(passage: Passage) -> Int {
   room
 }
 
-// The room for a field's input and messages.
+fn has_caption(field: Field) -> Bool { field.caption.words.size > 0 }
+
+fn stretches(field: Field) -> Bool { field.input.stretches and not has_caption(field) }
+
+// The room for a field's input, caption and messages.
 fn body_width(field: Field, style: Style) -> Int {
   help = min(unwrapped_width(field.help), style.min_help_width)
-  max(field.input.width, max(help, style.min_error_width))
+  if not has_caption(field) {
+    return max(field.input.width, max(help, style.min_error_width))
+  }
+
+  caption = unwrapped_width(field.caption)
+  field.input.width + style.caption_gap + max(caption, max(help, style.min_error_width))
+}
+
+// How far a caption is from its input's left edge, or none if there's no caption beside the input.
+fn caption_offset(field: Field, width: Int, style: Style) -> Int? {
+  offset = field.input.width + style.caption_gap
+  if has_caption(field) and width - offset >= style.min_error_width { offset } else { none }
 }
 
 fn with_gap(label_width: Int, style: Style) -> Int {
@@ -135,8 +150,9 @@ fn widths_with_help(row: [Field], labels: Labels, width: Int, style: Style) -> L
   var widths = List<Int>(), spare = max(width - row_width(row, labels, style), 0)
   for at, field in row {
     least = least_width(row, at, labels, style)
+    room = least - indent(row, at, labels, style) - (caption_offset(field, width, style) else 0)
     var more = 0
-    while lines_in(field.help, least + more - indent(row, at, labels, style)) is none { more += 1 }
+    while lines_in(field.help, room + more) is none { more += 1 }
     if more > spare { more = 0 }
     spare -= more
     widths.push(least + more)
@@ -149,16 +165,18 @@ fn widths_with_help(row: [Field], labels: Labels, width: Int, style: Style) -> L
 fn expect_across(placed: Row, row: [Field], labels: Labels, width: Int, style: Style) {
   widths = widths_with_help(row, labels, width, style)
   spare = max(width - widths.sum() - style.field_gap * (row.size - 1), 0)
-  stretching = row.count(field => field.input.stretches)
+  stretching = row.count(stretches)
 
   var left = 0
   for at, field in placed.fields {
     expect field.left == left and field.label.rect.x == left
     expect field.input.x == left + indent(row, at, labels, style)
-    expect field.help.rect.x == field.input.x and field.error.rect.x == field.input.x
+
+    text_x = field.input.x + (caption_offset(row[at], width, style) else 0)
+    expect [field.caption, field.help, field.error].all(block => block.rect.x == text_x)
 
     extra = field.right - left - min(widths[at], width)
-    if row[at].input.stretches {
+    if stretches(row[at]) {
       expect field.input.right() == field.right and (extra - spare / stretching) is 0 | 1
     } else {
       expect field.input.width == min(row[at].input.width, width)
@@ -172,7 +190,8 @@ fn expect_across(placed: Row, row: [Field], labels: Labels, width: Int, style: S
     }
 
     expect_wrapped(field.label, row[at].label, label_room)
-    expect_wrapped(field.help, row[at].help, field.right - field.input.x)
+    expect_wrapped(field.caption, row[at].caption, field.right - text_x)
+    expect_wrapped(field.help, row[at].help, field.right - text_x)
     left = field.right + style.field_gap
   }
 
@@ -186,19 +205,27 @@ fn expect_wrapped(block: Block, passage: Passage, room: Int) {
 }
 
 // A row is no taller than what it holds, with the style's gaps between the parts.
-fn expect_down(row: Row, labels: Labels, style: Style) {
+fn expect_down(row: Row, declared: [Field], labels: Labels, width: Int, style: Style) {
   label_top = row.fields.map(field => field.label.rect.y).min() else panic("a row has a field")
-  input_top = row.fields.map(field => field.input.y).min() else panic("a row has a field")
-  expect row.top == min(label_top, input_top)
+  body_top = row.fields.map(field => min(field.input.y, field.caption.rect.y)).min()
+    else panic("a row has a field")
+  expect row.top == min(label_top, body_top)
 
   if labels is :above {
     shown = row.fields.filter(field => not field.label.is_empty())
-    expect input_top
+    expect body_top
       == (shown.map(field => field.label.rect.bottom() + style.stack_gap).max() else row.top)
   }
 
-  for field in row.fields {
-    expect field.help.rect.y == field.input.bottom() + gap_for(field.help, style.stack_gap)
+  for at, field in row.fields {
+    if caption_offset(declared[at], width, style) is none {
+      expect field.caption.rect.y == field.input.bottom() + gap_for(field.caption, style.stack_gap)
+    } else {
+      expect field.caption.baseline() == field.baseline
+    }
+
+    lower = max(field.input.bottom(), field.caption.rect.bottom())
+    expect field.help.rect.y == lower + gap_for(field.help, style.stack_gap)
     expect field.error.rect.y == field.help.rect.bottom() + gap_for(field.error, style.stack_gap)
   }
 
@@ -221,7 +248,7 @@ fn expect_as_modeled(form: Form, width: Width, changes: [Change]) {
   for change in changes {
     id = change.apply(edit layout) else break
     field = layout.field(id) else panic("the field is still there")
-    expect_wrapped(field.error, change.error(), field.right - field.input.x)
+    expect_wrapped(field.error, change.error(), field.right - field.error.rect.x)
   }
 
   var y = 0
@@ -240,7 +267,7 @@ fn expect_as_modeled(form: Form, width: Width, changes: [Change]) {
       if number > 0 or not placed.title.is_empty() { y += style.row_gap }
       expect row.top == y
       expect_across(row, rows[number], labels, width, style)
-      expect_down(row, labels, style)
+      expect_down(row, rows[number], labels, width, style)
       y = row.bottom
     }
   }
@@ -266,4 +293,16 @@ test "a form whose help is short of room is laid out as the model says" {
   var rng = random.new(each(0..300))
   form = forms.crowded(edit rng).cramped()
   expect_as_modeled(form, rng.below(300), forms.random_changes(edit rng))
+}
+
+test "a form with many choices is laid out as the model says" {
+  var rng = random.new(each(0..300))
+  form = forms.crowded(edit rng).with_choices(edit rng)
+  expect_as_modeled(form, rng.below(each(150, 700)), forms.random_changes(edit rng))
+}
+
+test "choices whose help is short of room are laid out as the model says" {
+  var rng = random.new(each(0..300))
+  form = forms.crowded(edit rng).with_choices(edit rng).cramped()
+  expect_as_modeled(form, rng.below(400), forms.random_changes(edit rng))
 }

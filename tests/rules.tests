@@ -5,7 +5,7 @@ import reflow { Block, Field, Layout, Passage, PlacedField, Rect, Section, Style
 import ./forms { Change, Form, Small, Width }
 
 fn parts_of(field: PlacedField) -> List<Rect> {
-  [field.label.rect, field.input, field.help.rect, field.error.rect]
+  [field.label.rect, field.input, field.caption.rect, field.help.rect, field.error.rect]
 }
 
 fn rectangles(layout: Layout) -> List<Rect> {
@@ -50,10 +50,12 @@ test "inputs keep their size, and no text is lost" (form: Form, width: Width) {
   for field in form.sections().flat_map(section => section.fields()) {
     placed = layout.field(field.id) else panic("every field is placed")
     expect placed.input.width >= min(field.input.width, width)
-    expect field.input.stretches or placed.input.width <= field.input.width
+    expect (field.input.stretches and field.caption.is_empty())
+      or placed.input.width <= field.input.width
     expect placed.input.height == field.input.height
     expect placed.baseline == placed.input.y + field.input.baseline
     expect_shown(placed.label, field.label)
+    expect_shown(placed.caption, field.caption)
     expect_shown(placed.help, field.help)
     expect placed.error.is_empty()
   }
@@ -111,6 +113,24 @@ test "the labels in a row share a baseline" (form: Form, width: Width) {
   for row in layout.sections.flat_map(section => section.rows) {
     labels = row.fields.map(placed => placed.label).filter(label => not label.is_empty())
     expect labels.all(label => label.baseline() == labels[0].baseline())
+  }
+}
+
+test "a caption follows its input on its baseline, unless the form is too narrow" (
+  form: Form,
+  width: Width,
+) {
+  style = form.style()
+  layout = lay_out(form.sections(), width, style)
+  for field in form.sections().flat_map(section => section.fields()) {
+    if field.caption.is_empty() { continue }
+    placed = layout.field(field.id) else panic("every field is placed")
+    if width >= field.input.width + style.caption_gap + style.min_error_width {
+      expect placed.caption.rect.x == placed.input.right() + style.caption_gap
+      expect placed.caption.baseline() == placed.baseline
+    }
+
+    expect placed.right - placed.error.rect.x >= min(style.min_error_width, width)
   }
 }
 

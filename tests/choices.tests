@@ -1,0 +1,110 @@
+// Check boxes, switches and lists. The tests that are numbered are the owner's worked examples. All
+// use the default style, and every character is 7 wide.
+
+import reflow { Block, Field, Font, Input, Layout, Length, Passage, Rect, Section, lay_out }
+import ../src/helpers { rows_of, ungrouped }
+
+fn text(words: Str) -> Passage {
+  Font { line_height: 18, baseline: 14 }.measure(words, part => 7 * part.char_count())
+}
+
+fn field(label: Str, width: Length) -> Field {
+  Field { id: label, label: text(label), input: Input { width, height: 28, baseline: 19 } }
+}
+
+// A check box whose id is its caption.
+fn box(caption: Str, label: Str = "", help: Str = "") -> Field {
+  Field {
+    id: caption,
+    label: text(label),
+    input: Input { width: 18, height: 18, baseline: 14 },
+    caption: text(caption),
+    help: text(help),
+  }
+}
+
+fn grouped(fields: [Field]) -> Section { Section { groups: [fields] } }
+
+fn corner(rect: Rect) -> (Int, Int) { (rect.x, rect.y) }
+
+fn input_corners(layout: Layout) -> List<(Int, Int)> {
+  layout.fields().map(placed => corner(placed.input))
+}
+
+fn lines_of(block: Block) -> List<Text> { block.lines.map(line => line.text) }
+
+test "1: a caption wraps after its box, and help starts at its edge" {
+  section = ungrouped([
+    box("Send me an email when someone replies to my comment"),
+    box("Play sounds", help: "Only while the app is open."),
+    box("Show previews"),
+  ])
+
+  layout = lay_out([section], 320)
+  fields = layout.fields()
+  expect input_corners(layout) == [(0, 0), (0, 48), (0, 100)]
+  expect fields.map(placed => corner(placed.caption.rect)) == [(26, 0), (26, 48), (26, 100)]
+  expect lines_of(fields[0].caption) == ["Send me an email when someone replies to", "my comment"]
+  expect corner(fields[1].help.rect) == (26, 70) and layout.height() == 118
+}
+
+test "5: a choice never stretches, and leaves the spare width to an input that does" {
+  var group = [box("Other"), field("", 120)]
+  for edit member in group { member.input.stretches = true }
+
+  [choice, other] = lay_out([grouped(group)], 400).fields() else panic("there are two fields")
+  expect choice.input == Rect { x: 0, y: 5, width: 18, height: 18 }
+  expect corner(choice.caption.rect) == (26, 5)
+  expect other.input == Rect { x: 138, y: 0, width: 262, height: 28 }
+
+  narrow = lay_out([grouped(group)], 257)
+  expect narrow.fields().map(placed => placed.input)
+    == [Rect { x: 0, y: 0, width: 18, height: 18 }, Rect { x: 0, y: 30, width: 257, height: 28 }]
+}
+
+fn mobile_data(width: Length) -> Layout {
+  input = Input { width: 51, height: 31, baseline: 20 }
+  lay_out([grouped([Field { ..box("Use mobile data", help: "May cost more."), input }])], width)
+}
+
+test "6: a caption and its help get what's left of a narrow form" {
+  placed = mobile_data(155).fields()[0]
+  expect corner(placed.input) == (0, 0) and corner(placed.caption.rect) == (59, 6)
+  expect lines_of(placed.caption) == ["Use mobile", "data"]
+  expect corner(placed.help.rect) == (59, 46) and placed.help.lines.size == 2
+}
+
+test "6: they drop below the input if that's less than an error's room" {
+  placed = mobile_data(154).fields()[0]
+  expect corner(placed.caption.rect) == (0, 35) and placed.caption.lines.size == 1
+  expect corner(placed.help.rect) == (0, 57) and placed.help.lines.size == 1
+}
+
+test "an error goes below an input that ends lower than its caption" {
+  var layout = mobile_data(400)
+  layout.show_error("Use mobile data", text("No signal."))
+  placed = layout.fields()[0]
+  expect corner(placed.help.rect) == (59, 35) and corner(placed.error.rect) == (59, 57)
+}
+
+test "a caption that has dropped takes no room above its input" {
+  dot = Field { ..box("Remember me"), input: Input { width: 12, height: 12, baseline: 10 } }
+  (width, input, caption) = each((116, (0, 4), (20, 0)), (115, (0, 0), (0, 16)))
+  placed = lay_out([grouped([dot])], width).fields()[0]
+  expect corner(placed.input) == input and corner(placed.caption.rect) == caption
+}
+
+test "a choice's help takes spare width for its longest word, from the caption's edge" {
+  group = [box("Copy", help: "x".repeat(30)), field("", 100)]
+  (width, next_x, help_lines) = each((351, 242, 2), (352, 252, 1))
+  [choice, next] = lay_out([grouped(group)], width).fields() else panic("there are two fields")
+  expect next.input.x == next_x and choice.help.lines.size == help_lines
+}
+
+test "a field whose caption is blank isn't a choice" {
+  var plain = field("Name", 120)
+  plain.input.stretches = true
+  blank = Field { ..plain, caption: text(" ") }
+  expect not blank.is_choice()
+  expect lay_out([grouped([blank])], 400).fields()[0].input.width == 360
+}
