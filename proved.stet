@@ -90,7 +90,7 @@ pub proof fn labels_are_beside_if_they_fit(
   require every group in sections[at].groups {
     every field in group {
       unwrapped_width(field.label.words) <= longest
-        and longest + style.label_gap + room_for_body(field, style) <= width
+        and longest + style.label_gap + room_for_body(field, :alone, style) <= width
     }
   }
 

@@ -1,8 +1,8 @@
 // Chooses whether a section's labels sit beside or above, and which of its fields share a row.
 
 import ./cells {
-  Column, Labels, added_width, can_be_row, column_of, holds_label, indent_for, is_sound,
-  needed_width, no_column, room_for_body, row_width,
+  Column, Labels, added_width, can_be_row, cell_width, column_of, holds_label, indent_for, is_sound,
+  needed_width, no_column, room_for_body, room_for_cell, row_width,
 }
 import ./column { ColumnNeeds, column_needs, suits_labels }
 import ./form { Field, Section, Style }
@@ -149,9 +149,13 @@ fn count_that_fit(fields: [Field], labels: Labels, width: Int, style: Style) -> 
     result == first_row_size(fields, width - column.input_x, style)
   }
 
-  var used = row_width(fields[..1], labels, style)
+  var used = cell_width(fields[0], labels, :shared, style)
   for count in 1..fields.size {
-    invariant used == needed_width(fields[..count], labels, style) and (count == 1 or used <= width)
+    invariant if count == 1 {
+      used == room_for_cell(fields[0], labels, :shared, style)
+    } else {
+      used == needed_width(fields[..count], labels, style) <= width
+    }
 
     used += added_width(fields[count], labels, style)
     if used > width { return count }
@@ -300,7 +304,9 @@ proof fn units_fit_where_rows_do(
   }
 
   prove every row in rows {
-    every field in row { column.input_x + room_for_body(field, style) <= width }
+    every field in row {
+      column.input_x + room_for_body(field, :alone, style) <= width
+    }
   }
 }
 
@@ -309,7 +315,7 @@ pub proof fn longest_label_suits(section: Section, width: Int, style: Style, lon
   require every group in section.groups {
     every field in group {
       unwrapped_width(field.label.words) <= longest
-        and longest + style.label_gap + room_for_body(field, style) <= width
+        and longest + style.label_gap + room_for_body(field, :alone, style) <= width
     }
   }
 

@@ -2,6 +2,7 @@
 
 import ./block { longest_word_width, natural_width }
 import ./form { Field, Style }
+import ./passage { Passage }
 import ./wrapping { longest_word, unwrapped_width, wraps_well }
 
 // Where a section's labels sit.
@@ -17,6 +18,13 @@ pub const no_column = Labels.beside(Column { width: 0, input_x: 0 })
 // `left`, and its input at `input_x`. The caption and messages lie between that and `right`.
 pub data Cell { left: Int, label_room: Int, input_x: Int, input_width: Int, right: Int }
 
+// Whether a field has its row to itself.
+pub type Company = alone | shared
+
+fn company_in(row: [Field]) -> Company {
+  if row.size == 1 { :alone } else { :shared }
+}
+
 pub fn column_of(width: Int, style: Style) -> Column {
   Column { width, input_x: if width == 0 { 0 } else { width + style.label_gap } }
 }
@@ -26,14 +34,15 @@ pub fn row_width(fields: [Field], labels: Labels, style: Style) -> Int {
   claim result == needed_width(fields, labels, style)
 
   first = fields.first() else return 0
-  cell_width(first, labels, style) + fields[1..].sum(field => added_width(field, labels, style))
+  cell_width(first, labels, company_in(fields), style)
+    + fields[1..].sum(field => added_width(field, labels, style))
 }
 
-// How much wider a row gets when a field joins the end of it.
+// How much wider a shared row gets when a field joins the end of it.
 pub fn added_width(field: Field, labels: Labels, style: Style) -> Int {
   claim result == room_to_join(field, labels, style)
 
-  style.field_gap + cell_width(field, within_row(field, labels, style), style)
+  style.field_gap + cell_width(field, within_row(field, labels, style), :shared, style)
 }
 
 // A label that's beside its input in the middle of a row has a column of its own, and never wraps.
@@ -44,21 +53,30 @@ fn within_row(field: Field, labels: Labels, style: Style) -> Labels {
   }
 }
 
-fn cell_width(field: Field, labels: Labels, style: Style) -> Int {
-  claim result == room_for_cell(field, labels, style)
+pub fn cell_width(field: Field, labels: Labels, company: Company, style: Style) -> Int {
+  claim result == room_for_cell(field, labels, company, style)
 
   match labels {
-    :beside(column) => column.input_x + body_width(field, style)
-    :above => max(natural_width(field.label), body_width(field, style))
+    :beside(column) => column.input_x + body_width(field, company, style)
+    :above => max(natural_width(field.label), body_width(field, company, style))
   }
 }
 
 // The width that a field's input, caption and messages need. It's the same whether or not an error
 // shows.
-fn body_width(field: Field, style: Style) -> Int {
+fn body_width(field: Field, company: Company, style: Style) -> Int {
   messages = max(min(natural_width(field.help), style.min_help_width), style.min_error_width)
   if not field.is_choice() { return max(field.input.width, messages) }
-  text_indent(field, style) + max(messages, natural_width(field.caption))
+  text_indent(field, style) + max(messages, caption_width(field.caption, company, style))
+}
+
+// A caption may have to wrap only if its field is alone in a row, and then only between words.
+fn caption_width(caption: Passage, company: Company, style: Style) -> Int {
+  unwrapped = natural_width(caption)
+  match company {
+    :shared => unwrapped
+    :alone => max(min(unwrapped, style.min_caption_width), longest_word_width(caption))
+  }
 }
 
 // How far a field's caption and messages start from its input's left edge, given room.
@@ -67,10 +85,14 @@ pub fn text_indent(field: Field, style: Style) -> Int {
 }
 
 // How much more width a field needs for no word of its help to be cut.
-fn help_shortfall(field: Field, labels: Labels, style: Style) -> Int {
-  claim result == lacking_for_help(field, labels, style)
+fn help_shortfall(field: Field, labels: Labels, company: Company, style: Style) -> Int {
+  claim result == lacking_for_help(field, labels, company, style)
 
-  room = if labels is :above { cell_width(field, :above, style) } else { body_width(field, style) }
+  room = match labels {
+    :beside(_) => body_width(field, company, style)
+    :above => cell_width(field, :above, company, style)
+  }
+
   max(text_indent(field, style) + longest_word_width(field.help) - room, 0)
 }
 
@@ -82,15 +104,15 @@ fn help_extras(fields: [Field], labels: Labels, spare: Int, style: Style) -> Lis
   claim every extra in result { extra >= 0 }
   claim every at in 0..fields.size {
     if can_spare(spare, fields, at, labels, style) {
-      result[at] == lacking_for_help(fields[at], labels, style)
+      result[at] == lacking_for_help(fields[at], labels, company_of(fields), style)
     }
   }
 
   var extras = List<Int>(), remaining = spare
   for at, field in fields {
-    invariant remaining == spare_after(spare, fields[..at], labels, style)
+    invariant remaining == spare_after(spare, fields[..at], labels, company_of(fields), style)
 
-    shortfall = help_shortfall(field, labels, style)
+    shortfall = help_shortfall(field, labels, company_in(fields), style)
     extra = if shortfall <= remaining { shortfall } else { 0 }
     extras.push(extra)
     remaining -= extra
@@ -153,7 +175,7 @@ pub fn divide_row(fields: [Field], labels: Labels, width: Int, style: Style) -> 
     }
 
     own = if at == 0 { labels } else { within_row(field, labels, style) }
-    least = cell_width(field, own, style) + extras[at]
+    least = cell_width(field, own, company_in(fields), style) + extras[at]
     right = if at == fields.size - 1 { width } else { left + least + share }
     cell = cell_between(left, right, field, own)
 
@@ -189,21 +211,26 @@ pub spec fn is_sound(labels: Labels) -> Bool {
 // them.
 pub spec fn needed_width(fields: [Field], labels: Labels, style: Style) -> Int {
   first = fields.first() else return 0
-  room_for_cell(first, labels, style) + fields[1..].sum(field => room_to_join(field, labels, style))
+  room_for_cell(first, labels, company_of(fields), style)
+    + fields[1..].sum(field => room_to_join(field, labels, style))
 }
 
-spec fn room_for_cell(field: Field, labels: Labels, style: Style) -> Int {
+pub spec fn company_of(row: [Field]) -> Company {
+  if row.size > 1 { :shared } else { :alone }
+}
+
+pub spec fn room_for_cell(field: Field, labels: Labels, company: Company, style: Style) -> Int {
   match labels {
-    :beside(column) => column.input_x + room_for_body(field, style)
-    :above => max(unwrapped_width(field.label.words), room_for_body(field, style))
+    :beside(column) => column.input_x + room_for_body(field, company, style)
+    :above => max(unwrapped_width(field.label.words), room_for_body(field, company, style))
   }
 }
 
 spec fn room_to_join(field: Field, labels: Labels, style: Style) -> Int {
   style.field_gap + match labels {
     :beside(_) =>
-      indent_for(unwrapped_width(field.label.words), style) + room_for_body(field, style)
-    :above => room_for_cell(field, :above, style)
+      indent_for(unwrapped_width(field.label.words), style) + room_for_body(field, :shared, style)
+    :above => room_for_cell(field, :above, :shared, style)
   }
 }
 
@@ -213,10 +240,16 @@ pub spec fn indent_for(label_width: Int, style: Style) -> Int {
 }
 
 // A field needs room for its input, and for its caption, its help and an error.
-pub spec fn room_for_body(field: Field, style: Style) -> Int {
+pub spec fn room_for_body(field: Field, company: Company, style: Style) -> Int {
   help = min(unwrapped_width(field.help.words), style.min_help_width)
-  text = max(unwrapped_width(field.caption.words), max(help, style.min_error_width))
+  text = max(room_for_caption(field.caption, company, style), max(help, style.min_error_width))
   max(field.input.width, room_before_text(field, style) + text)
+}
+
+spec fn room_for_caption(caption: Passage, company: Company, style: Style) -> Int {
+  whole = unwrapped_width(caption.words)
+  if company is :shared { return whole }
+  max(longest_word(caption.words), min(whole, style.min_caption_width))
 }
 
 // A choice's text comes after its input and a gap. Any other field's is under its input.
@@ -250,21 +283,28 @@ pub spec fn keeps_words(
 
 spec fn can_spare(spare: Int, row: [Field], at: Int, labels: Labels, style: Style) -> Bool {
   0 <= at < row.size
-    and lacking_for_help(row[at], labels, style) <= spare_after(spare, row[..at], labels, style)
+    and lacking_for_help(row[at], labels, company_of(row), style)
+      <= spare_after(spare, row[..at], labels, company_of(row), style)
 }
 
 // What's left once each of these fields has taken what its help lacks, if there was that much.
-spec fn spare_after(spare: Int, fields: [Field], labels: Labels, style: Style) -> Int {
+spec fn spare_after(
+  spare: Int,
+  fields: [Field],
+  labels: Labels,
+  company: Company,
+  style: Style,
+) -> Int {
   last = fields.last() else return spare
-  before = spare_after(spare, fields[..fields.size - 1], labels, style)
-  lacking = lacking_for_help(last, labels, style)
+  before = spare_after(spare, fields[..fields.size - 1], labels, company, style)
+  lacking = lacking_for_help(last, labels, company, style)
   if lacking <= before { before - lacking } else { before }
 }
 
 // How far the help's longest word reaches beyond the least room that its field has.
-spec fn lacking_for_help(field: Field, labels: Labels, style: Style) -> Int {
+spec fn lacking_for_help(field: Field, labels: Labels, company: Company, style: Style) -> Int {
   label = if labels is :above { unwrapped_width(field.label.words) } else { 0 }
-  max(reach_of_help(field, style) - max(label, room_for_body(field, style)), 0)
+  max(reach_of_help(field, style) - max(label, room_for_body(field, company, style)), 0)
 }
 
 // Only a field that's alone, with its label above, may have less room than it needs. A label that's
@@ -304,7 +344,7 @@ pub spec fn suits(cell: Cell, field: Field, labels: Labels, width: Int, style: S
     and cell.input_x + cell.input_width <= cell.right <= width
     and cell.left <= cell.left + cell.label_room <= label_limit
     and cell.input_width >= min(field.input.width, width) >= 0
-    and cell.right - cell.input_x >= min(room_for_body(field, style), width)
+    and cell.right - cell.input_x >= min(room_for_body(field, :alone, style), width)
     and is_room_for_label(cell.label_room, field, labels, width, style)
 }
 

@@ -48,6 +48,9 @@ pub data Style {
   max_label_lines: LineCount = 3,  // For a label that wraps in the column.
   min_error_width: Length = 96,    // The room that every field keeps for an error.
   min_help_width: Length = 200,    // The room that help text needs, unless it's shorter.
+
+  // The room that a caption needs when its field has a row to itself, unless it's shorter.
+  min_caption_width: Length = 160,
 }
 
 pub type LineCount = Int where it >= 1

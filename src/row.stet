@@ -265,7 +265,7 @@ pub spec fn PlacedField.matches(
     and @input.width >= min(field.input.width, width)
     and @input.height == field.input.height
     and @baseline == @input.y + field.input.baseline
-    and @right - @input.x >= min(room_for_body(field, style), width)
+    and @right - @input.x >= min(room_for_body(field, :alone, style), width)
     and shows_label(@label, field.label, labels, width, style)
     and @help.shows(field.help, @right - @input.x)
     and @error.lines.is_empty()

@@ -33,6 +33,11 @@ fn input_corners(layout: Layout) -> List<(Int, Int)> {
 
 fn lines_of(block: Block) -> List<Text> { block.lines.map(line => line.text) }
 
+// The width of the first section's column, or none if its labels are above.
+fn column_of(layout: Layout) -> Int? {
+  if layout.sections[0].labels is :beside(column) { column.width } else { none }
+}
+
 test "1: a caption wraps after its box, and help starts at its edge" {
   section = ungrouped([
     box("Send me an email when someone replies to my comment"),
@@ -46,6 +51,41 @@ test "1: a caption wraps after its box, and help starts at its edge" {
   expect fields.map(placed => corner(placed.caption.rect)) == [(26, 0), (26, 48), (26, 100)]
   expect lines_of(fields[0].caption) == ["Send me an email when someone replies to", "my comment"]
   expect corner(fields[1].help.rect) == (26, 70) and layout.height() == 118
+}
+
+const terms = "I agree to the terms of service and the privacy policy"
+
+fn sign_up(width: Length) -> Layout {
+  lay_out([ungrouped([field("Name", 200), field("Email", 200), box(terms)])], width)
+}
+
+test "2: a caption doesn't widen the column, and its box lines up with the other inputs" {
+  (width, lines) = each((600, 1), (320, 2), (247, 3))
+  layout = sign_up(width)
+  caption = layout.fields()[2].caption
+  expect column_of(layout) == 35 and layout.fields().all(placed => placed.input.x == 47)
+  expect corner(caption.rect) == (73, 80) and caption.lines.size == lines
+  expect lines_of(sign_up(320).fields()[2].caption)
+    == ["I agree to the terms of service and", "the privacy policy"]
+}
+
+test "2: a caption stays beside its box when the labels go above" {
+  layout = sign_up(246)
+  agree = layout.fields()[2]
+  expect column_of(layout) is none and corner(agree.input) == (0, 124)
+  expect corner(agree.caption.rect) == (26, 124) and agree.caption.lines.size == 2
+}
+
+test "3: an error goes below the caption, and nothing else moves" {
+  before = sign_up(320)
+  var layout = copy before
+  layout.show_error(terms, text("Tick this box to go on."))
+
+  var fields = layout.fields()
+  expect corner(fields[2].error.rect) == (73, 120)
+  expect before.height() == 116 and layout.height() == 138
+  fields[2].error = before.fields()[2].error
+  expect fields == before.fields()
 }
 
 test "5: a choice never stretches, and leaves the spare width to an input that does" {
@@ -78,6 +118,45 @@ test "6: they drop below the input if that's less than an error's room" {
   placed = mobile_data(154).fields()[0]
   expect corner(placed.caption.rect) == (0, 35) and placed.caption.lines.size == 1
   expect corner(placed.help.rect) == (0, 57) and placed.help.lines.size == 1
+}
+
+fn remember(width: Length) -> Layout {
+  input = Input { width: 12, height: 12, baseline: 10 }
+  choice = Field { ..box("Benachrichtigungseinstellungen merken"), input }
+  lay_out([ungrouped([field("Name", 120), choice])], width)
+}
+
+test "7: a caption needs room for its longest word, and its row makes room for its height" {
+  layout = remember(270)
+  choice = layout.fields()[1]
+  expect column_of(layout) == 28
+  expect corner(choice.input) == (40, 44) and corner(choice.caption.rect) == (60, 40)
+  expect lines_of(choice.caption) == ["Benachrichtigungseinstellungen", "merken"]
+}
+
+test "7: the labels go above before a word of a caption is cut" {
+  (width, first, second) = each(
+    (269, "Benachrichtigungseinstellungen", "merken"),
+    (200, "Benachrichtigungseinstell", "ungen merken"),
+  )
+
+  layout = remember(width)
+  choice = layout.fields()[1]
+  expect column_of(layout) is none and lines_of(choice.caption) == [first, second]
+  expect corner(choice.input) == (0, 66) and corner(choice.caption.rect) == (20, 62)
+}
+
+test "a choice shares a row only if its caption needn't wrap" {
+  (width, rows, lines) = each((520, 1, 1), (519, 2, 1), (186, 2, 3))
+  layout = lay_out([grouped([box(terms), field("", 100)])], width)
+  expect column_of(layout) == 0 and layout.sections[0].rows.size == rows
+  expect layout.fields()[0].caption.lines.size == lines
+}
+
+test "the column grows until a caption has only its least width" {
+  section = ungrouped([field("Name", 100), field("Card number", 100), box(terms)])
+  expect [275, 274, 240, 239].map(width => column_of(lay_out([section], width)))
+    == [77, 42, 42, none]
 }
 
 test "an error goes below an input that ends lower than its caption" {

@@ -24,7 +24,7 @@ pub data Sample {
 
 pub data Part { title: Phrase, samples: List<Sample> } where samples.size <= 12
 
-pub data Form { parts: List<Part>, lengths: [Small; 9], max_label_lines: FewLines }
+pub data Form { parts: List<Part>, lengths: [Small; 10], max_label_lines: FewLines }
   where parts.size <= 3
 
 pub data Change { pick: u8, message: Phrase }
@@ -90,6 +90,7 @@ pub fn Form.style(self) -> Style {
     min_error_width: @lengths[6],
     min_help_width: @lengths[7],
     caption_gap: @lengths[8],
+    min_caption_width: 2 * @lengths[9],
   }
 }
 
@@ -125,7 +126,7 @@ pub fn crowded(edit rng: random.Rng) -> Form {
     parts.push(Part { title: random_phrase(edit rng, 2), samples })
   }
 
-  var lengths: [Small; 9] = [0; 9]
+  var lengths: [Small; 10] = [0; 10]
   for at in 0..8 { lengths[at] = rng.below(41) }
   Form { parts, lengths, max_label_lines: 1 + rng.below(6) }
 }

@@ -34,13 +34,15 @@ fn has_caption(field: Field) -> Bool { field.caption.words.size > 0 }
 fn stretches(field: Field) -> Bool { field.input.stretches and not has_caption(field) }
 
 // The room for a field's input, caption and messages.
-fn body_width(field: Field, style: Style) -> Int {
+fn body_width(field: Field, is_alone: Bool, style: Style) -> Int {
   help = min(unwrapped_width(field.help), style.min_help_width)
   if not has_caption(field) {
     return max(field.input.width, max(help, style.min_error_width))
   }
 
-  caption = unwrapped_width(field.caption)
+  var caption = unwrapped_width(field.caption)
+  if is_alone { caption = min(caption, style.min_caption_width) }
+  while lines_in(field.caption, caption) is none { caption += 1 }
   field.input.width + style.caption_gap + max(caption, max(help, style.min_error_width))
 }
 
@@ -65,7 +67,7 @@ fn indent(row: [Field], at: Int, labels: Labels, style: Style) -> Int {
 
 fn least_width(row: [Field], at: Int, labels: Labels, style: Style) -> Int {
   label = if labels is :above { unwrapped_width(row[at].label) } else { 0 }
-  max(label, indent(row, at, labels, style) + body_width(row[at], style))
+  max(label, indent(row, at, labels, style) + body_width(row[at], row.size == 1, style))
 }
 
 fn row_width(row: [Field], labels: Labels, style: Style) -> Int {

@@ -134,6 +134,28 @@ test "a caption follows its input on its baseline, unless the form is too narrow
   }
 }
 
+test "a caption wraps only in a row of its own, and is never cut while labels are beside" {
+  var rng = random.new(each(0..300))
+  form = forms.crowded(edit rng).with_choices(edit rng)
+  for section in form.sections() {
+    placed = lay_out([section], rng.below(500), form.style()).sections[0]
+    for row in placed.rows {
+      for choice in row.fields {
+        declared =
+          section.fields().first_where(field => field.id == choice.id) else panic("it was declared")
+        words = declared.caption.words
+        if words.is_empty() { continue }
+
+        lines = choice.caption.lines
+        own_lines = 1 + words[..words.size - 1].count(word => word.ends_line)
+        expect row.fields.size == 1 or lines.size == own_lines
+        expect placed.labels is :above
+          or words.all(word => lines.any(line => line.text.contains(word.text)))
+      }
+    }
+  }
+}
+
 test "only fields of one group share a row" (form: Form, width: Width) {
   groups = form.sections().flat_map(section => section.groups)
   for row in lay_out(form.sections(), width, form.style()).sections
