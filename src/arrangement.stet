@@ -6,7 +6,7 @@ import ./cells {
 }
 import ./column { ColumnNeeds, column_needs, suits_labels }
 import ./form { Field, Section, Style }
-import ./packing { first_row_size, packing, row_sizes }
+import ./packing { first_row_size, group_rows, one_each, packing, row_sizes }
 import ./passage { Passage }
 import ./wrapping { unwrapped_width }
 
@@ -99,7 +99,8 @@ fn room_for_column(rest_of_row: Int, width: Int, style: Style) -> Int {
   max(width - rest_of_row - style.label_gap, 0)
 }
 
-// Splits each group into rows, with as many fields as fit, and always at least one.
+// Splits each group into rows, with as many fields as fit, and always at least one. A list that
+// doesn't fit in one row has a row for each choice, since uneven rows are easy to misread.
 fn split_groups(groups: [List<Field>], labels: Labels, width: Int, style: Style) -> List<[Field]> {
   proved require every group in groups { can_be_rows(group, labels, width, style) }
   claim every row in result { can_be_row(row, labels, width, style) }
@@ -122,16 +123,23 @@ fn split_groups(groups: [List<Field>], labels: Labels, width: Int, style: Style)
       rows.map(row => row.size) == sizes_of(groups[..at])
     }
 
+    is_stacked = group.all(field => field.is_choice()) and row_width(group, labels, style) > width
     var start = 0
     while start < group.size {
       invariant rows.flat_map(row => row)
         == groups[..at].flat_map(each_group => each_group) + group[..start]
       invariant labels is :above
-        or rows.map(row => row.size) + row_sizes(group[start..], room, style)
-          == packing(groups[..at], room, style) + row_sizes(group, room, style)
+        or rows.map(row => row.size)
+            + (if is_stacked {
+              one_each(group[start..])
+            } else {
+              row_sizes(group[start..], room, style)
+            })
+          == packing(groups[..at], room, style) + group_rows(group, room, style)
       invariant start == 0 or start == group.size or needed_width(group, labels, style) > width
 
-      end = start + count_that_fit(group[start..], labels, width, style)
+      end = start
+        + if is_stacked { 1 } else { count_that_fit(group[start..], labels, width, style) }
       rows.push(group[start..end])
       start = end
     }
@@ -189,8 +197,8 @@ pub spec fn is_best_choice(labels: Labels, section: Section, width: Int, style: 
   }
 }
 
-// With labels beside, these are the sizes of the rows. Each has as many fields as fit next to the
-// narrowest column that would do.
+// With labels beside, these are the sizes of the rows. The groups are packed next to the narrowest
+// column that would do.
 pub spec fn are_best_rows(sizes: [Int], section: Section, width: Int, style: Style) -> Bool {
   opaque
   groups = section.groups

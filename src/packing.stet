@@ -6,9 +6,21 @@ import ./form { Field, Style }
 
 // How many fields each row has.
 pub spec fn packing(groups: [List<Field>], room: Int, style: Style) -> [Int] {
-  groups.flat_map(group => row_sizes(group, room, style))
+  groups.flat_map(group => group_rows(group, room, style))
 }
 
+// A list, whose fields all have captions, has one row or else a row for each.
+pub spec fn group_rows(group: [Field], room: Int, style: Style) -> [Int] {
+  claim result.sum() == group.size and every size in result { size > 0 }
+
+  is_list = every field in group { field.caption.words.size > 0 }
+  if is_list and needed_width(group, no_column, style) > room { return one_each(group) }
+  row_sizes(group, room, style)
+}
+
+pub spec fn one_each(fields: [Field]) -> [Int] { fields.map(_ => 1) }
+
+// Each row is filled in turn.
 pub spec fn row_sizes(fields: [Field], room: Int, style: Style) -> [Int] {
   claim result.sum() == fields.size and every size in result { size > 0 }
 

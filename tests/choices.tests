@@ -88,6 +88,22 @@ test "3: an error goes below the caption, and nothing else moves" {
   expect fields == before.fields()
 }
 
+fn delivery(width: Length) -> Layout {
+  group = [box("Standard", label: "Delivery"), box("Express"), box("Collect in store")]
+  lay_out([grouped(group)], width)
+}
+
+test "4: a list shares a row if all of it fits" {
+  layout = delivery(482)
+  expect column_of(layout) == 56 and input_corners(layout) == [(68, 0), (206, 0), (344, 0)]
+}
+
+test "4: otherwise each choice has a row, even where two would fit together" {
+  expect input_corners(delivery(each(481, 206))) == [(68, 0), (68, 30), (68, 60)]
+  expect column_of(delivery(205)) is none
+  expect input_corners(delivery(205)) == [(0, 22), (0, 52), (0, 82)]
+}
+
 test "5: a choice never stretches, and leaves the spare width to an input that does" {
   var group = [box("Other"), field("", 120)]
   for edit member in group { member.input.stretches = true }
@@ -186,4 +202,21 @@ test "a field whose caption is blank isn't a choice" {
   blank = Field { ..plain, caption: text(" ") }
   expect not blank.is_choice()
   expect lay_out([grouped([blank])], 400).fields()[0].input.width == 360
+}
+
+test "with labels above too, a list has one row or a row for each choice" {
+  (width, rows) = each((398, "Wide | a b c"), (397, "Wide | a | b | c"))
+  groups: List<List<Field>> = [[field("Wide", width)], [box("a"), box("b"), box("c")]]
+  layout = lay_out([Section { groups }], width)
+  expect column_of(layout) is none and rows_of(layout) == rows
+}
+
+test "a group with any other field fills its rows, even once only choices are left" {
+  group = [field("", 260), box("a"), box("b"), box("c")]
+  expect rows_of(lay_out([grouped(group)], 260)) == " | a b | c"
+}
+
+test "once a list is split, the column is chosen for all of its labels" {
+  group = [box("a", label: "Day"), box("b", label: "Night")]
+  expect [340, 339].map(width => column_of(lay_out([grouped(group)], width))) == [21, 35]
 }

@@ -131,6 +131,11 @@ fn plan_for(section: Section, width: Int, style: Style) -> Plan {
 fn rows_for(section: Section, labels: Labels, width: Int, style: Style) -> List<List<Field>> {
   var rows = List<List<Field>>()
   for group in section.groups {
+    if group.all(has_caption) and row_width(group, labels, style) > width {
+      for choice in group { rows.push([choice]) }
+      continue
+    }
+
     var row = List<Field>()
     for field in group {
       if not row.is_empty() and row_width(row + [field], labels, style) > width {

@@ -179,7 +179,8 @@ fn rows_per_group(placed: reflow.PlacedSection, section: Section) -> List<Int> {
 
 test "while labels stay beside, a wider window never gives a group more rows" {
   var rng = random.new(each(0..40))
-  form = forms.crowded(edit rng)
+  plain = forms.crowded(edit rng)
+  form = if each(false, true) { plain.with_choices(edit rng) } else { plain }
   for section in form.sections() {
     var narrower: List<Int>? = none
     for width in 100..600 {
@@ -192,6 +193,19 @@ test "while labels stay beside, a wider window never gives a group more rows" {
       }
 
       narrower = counts
+    }
+  }
+}
+
+test "a list never runs two choices on one row and the rest on another" {
+  var rng = random.new(each(0..300))
+  form = forms.crowded(edit rng).with_choices(edit rng)
+  for section in form.sections() {
+    counts = rows_per_group(lay_out([section], rng.below(700), form.style()).sections[0], section)
+    for at, group in section.groups {
+      if group.all(field => field.is_choice()) {
+        expect counts[at] == 1 or counts[at] == group.size
+      }
     }
   }
 }
