@@ -39,7 +39,7 @@ fn main() {
 
   for placed in layout.fields() {
     Console.print("{placed.id}: input at {placed.input.x}, {placed.input.y}")
-    for block in [placed.label, placed.help, placed.error] {
+    for block in [placed.label, placed.caption, placed.help, placed.error] {
       for at, line in block.lines {
         Console.print("  \"{line.text}\" at {block.rect.x}, on baseline {block.baseline(at)}")
       }
@@ -60,16 +60,48 @@ When the window's width changes, call `lay_out` again and show the errors again.
 | `layout.mirror(rect)` | Where to draw a rectangle in a right-to-left language. Align lines of text with its right edge. |
 | `block.overflows()` | Whether a letter, or a `Word` that has no `letters`, is too wide for its rectangle. |
 
-A `Field` may also have `help`, and an `Input` may say `stretches: true` to fill its row. Lengths are whole numbers below 2^31, in any unit. For fractions of a pixel, use a unit such as 1/64 of one. Round the widths of text up, since a line's width is the sum of its pieces'. src/form.stet describes each setting of `Style`.
+A `Field` may also have `help` and a `caption`, and an `Input` may say `stretches: true` to fill its row. Lengths are whole numbers below 2^31, in any unit. For fractions of a pixel, use a unit such as 1/64 of one. Round the widths of text up, since a line's width is the sum of its pieces'. src/form.stet describes each setting of `Style`.
 
-demo/ draws a form in the terminal, in English or German:
+demo/ draws a form with a check box and a list in the terminal, in English or German:
 
     stet build demo/main.stet -o tmp/demo
     tmp/demo 64 en
     tmp/demo 40 de
 
+## Check boxes, switches and lists
+Give a field a `caption`, which is text that follows its input. That makes it a *choice*. Its label is usually empty. A group of nothing but choices is a *list*, and the first one's label can name it.
+
+    Delivery  ( ) Standard      ( ) Express       ( ) Collect in store
+
+              [ ] I agree to the terms of service and the privacy
+                  policy
+
+```stet
+fn choice(id: Str, caption: Str, label: Str = "") -> Field {
+  input = Input { width: 18, height: 18, baseline: 14 }
+  Field { id, label: text(label), input, caption: text(caption) }
+}
+
+fn options() -> Section {
+  Section {
+    groups: [
+      [
+        choice("standard", "Standard", label: "Delivery"),
+        choice("express", "Express"),
+        choice("collect", "Collect in store"),
+      ],
+      [choice("terms", "I agree to the terms of service and the privacy policy")],
+    ],
+  }
+}
+```
+
+Draw `placed.caption` as you do a label. It starts `caption_gap` after the input, on its baseline, and the help and error start at its left edge. It never widens the label column, and a choice's input never stretches. A list has either one row, or a row for each choice.
+
+A choice shares a row only if its caption needn't wrap. Alone, it asks for `min_caption_width` at most, or for its longest word if that's wider. If even the whole form has no room for the input, the gap and `min_error_width`, the caption and messages drop below the input.
+
 ## How it chooses
-Each section takes the first of these that squeezes no input and leaves room for its messages.
+Each section takes the first of these that squeezes no input and leaves room for its caption and messages.
 
 1. Labels beside, with each group in one row.
 2. Labels beside, with groups split where they don't fit.
@@ -77,7 +109,7 @@ Each section takes the first of these that squeezes no input and leaves room for
 
 The label column fits at least two thirds of the labels without wrapping, or the shorter of two. The others may wrap between words, to at most three lines by default. The rows are chosen with the narrowest such column. It then grows, as far as those rows leave room, to unwrap each label that isn't an outlier, and to `short_label_width` if one is.
 
-A row's spare width goes first to any help with a word that would be cut, such as an e-mail address, and then to the inputs that stretch, or else to the last field's messages.
+A row's spare width goes first to any help with a word that would be cut, such as an e-mail address, and then to the inputs that stretch, or else to the last field's caption and messages.
 
 An error's room is fixed before it shows, so a long word in an error may be cut, even in a wide window. `min_error_width` is the setting for that: make it as wide as the longest word in your errors.
 

@@ -7,6 +7,7 @@ import ./screen
 // Every length here is in terminal cells. A window would use pixels, and could keep the defaults.
 const style = Style {
   label_gap: 2,
+  caption_gap: 1,
   field_gap: 2,
   stack_gap: 0,
   row_gap: 1,
@@ -14,6 +15,7 @@ const style = Style {
   short_label_width: 14,
   min_error_width: 12,
   min_help_width: 24,
+  min_caption_width: 20,
 }
 
 type Language = en | de
@@ -29,6 +31,10 @@ fn Language.text(self, english: Str, german: Str) -> Passage {
 
 fn box(width: Length, stretches: Bool = false) -> Input {
   Input { width, height: 1, baseline: 1, stretches }
+}
+
+fn check_box(id: Str, caption: Passage, label: Passage = Passage {}) -> Field {
+  Field { id, label, input: box(3), caption }
 }
 
 fn address_form(language: Language) -> List<Section> {
@@ -58,12 +64,32 @@ fn address_form(language: Language) -> List<Section> {
     ),
   }
 
+  // A group of nothing but choices is a list, and its first label names it.
+  updates: List<Field> = [
+    check_box(
+      "by_email",
+      language.text("Email", "E-Mail"),
+      label: language.text("Updates", "Status per"),
+    ),
+    check_box("by_text", language.text("Text message", "SMS")),
+    check_box("by_app", language.text("App", "App")),
+  ]
+
+  neighbor = check_box(
+    "neighbor",
+    language.text(
+      "Leave my parcel with a neighbor if I'm out",
+      "Mein Paket darf beim Nachbarn abgegeben werden",
+    ),
+  )
+
   [
     Section {
       title: language.text("DELIVERY", "LIEFERUNG"),
       groups: [[name], [street], [city, code], [notes]],
     },
     Section { title: language.text("CONTACT", "KONTAKT"), groups: [[email], [phone]] },
+    Section { title: language.text("OPTIONS", "OPTIONEN"), groups: [updates, [neighbor]] },
   ]
 }
 

@@ -25,6 +25,27 @@ test "at 40 columns in German, only the section with long labels moves them abov
     Mobilfunknummer
     ________________
     Wir rufen nur an, wenn niemand öffnet.
+
+
+    OPTIONEN
+
+    Status per  [ ] E-Mail
+
+                [ ] SMS
+
+                [ ] App
+
+                [ ] Mein Paket darf beim
+                    Nachbarn abgegeben
+                    werden
+    """
+}
+
+test "at 64 columns in English, the list shares a row" {
+  expect draw_form(64, :en).cut_text("OPTIONS\n\n").1 == """
+    Updates  [ ] Email         [ ] Text message  [ ] App
+
+             [ ] Leave my parcel with a neighbor if I'm out
     """
 }
 

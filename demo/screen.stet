@@ -11,7 +11,13 @@ pub fn draw(layout: Layout) -> Text {
     screen.draw_text(section.title)
     for field in section.fields() {
       screen.draw_text(field.label)
-      screen.draw_box(field.input)
+      if field.caption.is_empty() {
+        screen.draw_box(field.input)
+      } else {
+        screen.draw_check_box(field.input)
+      }
+
+      screen.draw_text(field.caption)
       screen.draw_text(field.help)
       screen.draw_text(field.error)
     }
@@ -27,6 +33,10 @@ fn Screen.draw_text(edit self, block: Block) {
 
 fn Screen.draw_box(edit self, rect: Rect) {
   for y in rect.y..rect.bottom() { @write(rect.x, y, "_".repeat(rect.width)) }
+}
+
+fn Screen.draw_check_box(edit self, rect: Rect) {
+  @write(rect.x, rect.y, "[ ]".first_bytes(rect.width))
 }
 
 // Things are drawn in reading order, so each goes after what's already on its line.
