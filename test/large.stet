@@ -46,12 +46,12 @@ fn try_form(name: Str, sections: [Section]) {
 
 fn try_long_text() {
   essay = text("word ".repeat(100_000))
-  field = Field { ..numbered_field(0), label: essay, help: essay }
+  field = Field { ..numbered_field(0), label: essay, caption: essay, help: essay }
   var layout = lay_out([Section { title: essay, groups: [[field]] }], 200)
   layout.show_error("0", essay)
 
   placed = layout.fields()[0]
-  for block in [layout.sections[0].title, placed.label, placed.help, placed.error] {
+  for block in [layout.sections[0].title, placed.label, placed.caption, placed.help, placed.error] {
     if block.lines.sum(line => line.text.count("word")) != 100_000 {
       fail WrongLayout { what: "a long text lost some of its words" }
     }
@@ -82,6 +82,13 @@ fn main() {
 
   help = text("Write to accounts.payable@northwind.example.com")
   try_form("long words", [Section { groups: [fields.map(field => Field { ..field, help })] }])
+
+  var choices = fields.map(field => Field { ..field, caption: text("Choice {field.id}") })
+  try_form("one list", [Section { groups: [choices] }])
+
+  // Only its last field shows that this group isn't a list.
+  choices[field_count - 1].caption = text("")
+  try_form("nearly a list", [Section { groups: [choices] }])
 
   try_long_text()
   try_long_gap()
