@@ -11,7 +11,7 @@ import ./src/cells { needed_width, no_column, room_for_body }
 import ./src/form { Field, Section, Style }
 import ./src/geometry { Length, Rect, is_above, is_left_of, spans }
 import ./src/layout { Layout, Place }
-import ./src/packing { first_row_size, packing, row_sizes }
+import ./src/packing { first_row_size, group_rows, packing, row_sizes }
 import ./src/passage { Passage, Piece, Word }
 import ./src/row { PlacedField }
 import ./src/wrapping {
@@ -19,12 +19,13 @@ import ./src/wrapping {
   unwrapped_width,
 }
 
-pub type Part = label | input | help | error
+pub type Part = label | input | caption | help | error
 
 spec fn rect_of(field: PlacedField, part: Part) -> Rect {
   match part {
     :label => field.label.rect
     :input => field.input
+    :caption => field.caption.rect
     :help => field.help.rect
     :error => field.error.rect
   }
@@ -74,7 +75,10 @@ pub proof fn lines_keep_apart(block: Block, earlier: Int, later: Int) {
 spec fn is_text_of(form: Layout, place: Place, block: Block) -> Bool {
   (form.sections.get(place.section) is some(section) and block == section.title)
     or (field_at(form, place) is some(field)
-      and (block == field.label or block == field.help or block == field.error))
+      and (block == field.label
+        or block == field.caption
+        or block == field.help
+        or block == field.error))
 }
 
 // However many fields a section has, its labels are beside if there's room for its longest label
@@ -159,10 +163,20 @@ pub fn show_error_and_watch(
   claim if succeeds and (old form).find(id) is some(own) {
     field_at(form, own) is some(shown)
       and shown.id == id
-      and shown.error.shows(message, shown.right - shown.input.x)
+      and shown.error.shows(message, shown.right - shown.help.rect.x)
   }
 
   form.show_error(id, message)
+  prove every own: Place {
+    if field_at(form, own) is some(shown)
+        and field_at(form, place) is some(after)
+        and (own.section < place.section
+          or (own.section == place.section and own.row < place.row)) {
+      is_above(shown.error.rect, rect_of(after, part))
+    }
+  } by {
+    fields_read_in_order(form, own, place, :error, part)
+  }
 }
 
 spec fn stays_or_is_below(after: Rect, before: Rect, error: Rect) -> Bool {

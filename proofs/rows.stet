@@ -21,7 +21,7 @@ proof fn best_rows_never_grow(
   prove if has_column(groups, narrow, style) { has_column(groups, wide, style) }
   prove every room: Int {
     rows_of_group(packing(groups, room, style), groups, at)
-      == row_sizes(groups[at], room, style).size
+      == group_rows(groups[at], room, style).size
   } by {
     groups_pack_apart(groups, at, room, style)
     groups_pack_apart(groups, at + 1, room, style)
@@ -30,12 +30,20 @@ proof fn best_rows_never_grow(
   prove every less: Int {
     every more: Int {
       if less <= more {
-        row_sizes(groups[at], more, style).size <= row_sizes(groups[at], less, style).size
+        group_rows(groups[at], more, style).size <= group_rows(groups[at], less, style).size
       }
     }
   } by {
-    more_room_never_adds_rows(groups[at], 0, less, more, style)
+    group_rows_never_grow(groups[at], less, more, style)
   }
+}
+
+// A list that fits goes on fitting, and any other group fills its rows.
+proof fn group_rows_never_grow(group: [Field], less: Int, more: Int, style: Style) {
+  require less <= more
+  claim group_rows(group, more, style).size <= group_rows(group, less, style).size
+
+  more_room_never_adds_rows(group, 0, less, more, style)
 }
 
 // The first groups take the same rows whatever follows them.

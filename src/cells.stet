@@ -154,7 +154,8 @@ pub fn divide_row(fields: [Field], labels: Labels, width: Int, style: Style) -> 
 
     invariant stretching == fields[at..].count(field => field.stretches())
     invariant every done in 0..at {
-      suits(cells[done], fields[done], labels, width, style) and cells[done].right <= left
+      suits(cells[done], fields[done], company_of(fields), labels, width, style)
+        and cells[done].right <= left
     }
 
     invariant every done in 0..at {
@@ -181,7 +182,7 @@ pub fn divide_row(fields: [Field], labels: Labels, width: Int, style: Style) -> 
 
     // These steps make the proof several times quicker.
     prove right <= width and (right - left >= least or (fields.size == 1 and labels is :above))
-    prove suits(cell, field, labels, width, style)
+    prove suits(cell, field, company_of(fields), labels, width, style)
     prove keeps_words(cell.right - cell.input_x, fields, at, labels, width, style)
     cells.push(cell)
     left = right + style.field_gap
@@ -331,20 +332,31 @@ pub spec fn divides(
 ) -> Bool {
   cells.size == fields.size
     and cells.size > 0
-    and (every at in 0..cells.size { suits(cells[at], fields[at], labels, width, style) })
+    and (every at in 0..cells.size {
+      suits(cells[at], fields[at], company_of(fields), labels, width, style)
+    })
     and (every later in 0..cells.size {
       every earlier in 0..later { cells[earlier].right <= cells[later].left }
     })
     and (if labels is :beside(column) { cells[0].input_x == column.input_x } else { true })
 }
 
-pub spec fn suits(cell: Cell, field: Field, labels: Labels, width: Int, style: Style) -> Bool {
+pub spec fn suits(
+  cell: Cell,
+  field: Field,
+  company: Company,
+  labels: Labels,
+  width: Int,
+  style: Style,
+) -> Bool {
   label_limit = if labels is :above { cell.right } else { cell.input_x }
   0 <= cell.left <= cell.input_x
     and cell.input_x + cell.input_width <= cell.right <= width
     and cell.left <= cell.left + cell.label_room <= label_limit
     and cell.input_width >= min(field.input.width, width) >= 0
-    and cell.right - cell.input_x >= min(room_for_body(field, :alone, style), width)
+    and cell.right - cell.input_x >= min(room_for_body(field, company, style), width)
+    and (company is :alone or cell.right - cell.input_x >= room_for_body(field, company, style))
+    and (field.caption.words.is_empty() or cell.input_width <= field.input.width)
     and is_room_for_label(cell.label_room, field, labels, width, style)
 }
 

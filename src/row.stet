@@ -3,7 +3,7 @@
 import ./block { Block, wrap }
 import ./cells {
   Cell, Labels, can_be_row, divide_row, is_room_for_label, is_sound, keeps_words, room_for_body,
-  text_indent,
+  room_before_text, text_indent,
 }
 import ./form { Field, Style }
 import ./geometry { Rect, is_above, is_left_of, spans }
@@ -71,7 +71,7 @@ pub fn place_row(fields: [Field], labels: Labels, top: Int, width: Int, style: S
   proved require width >= 0 and is_sound(labels) and can_be_row(fields, labels, width, style)
   claim result.top == top and result.follows(labels) and result.is_within(width)
   claim match_declared(result.fields, fields, labels, width, style)
-  claim result.keeps_help_whole(fields, labels, width, style)
+  claim result.keeps_text_whole(fields, labels, width, style)
 
   cells = divide_row(fields, labels, width, style)
   ascent = body_ascent(fields, width, style)
@@ -94,6 +94,7 @@ pub fn place_row(fields: [Field], labels: Labels, top: Int, width: Int, style: S
     fields.size,
     at => place_field(fields[at], cells[at], blocks[at], baseline, width, style),
   )
+  prove every at in 0..fields.size { placed[at].shows_caption(fields[at], width, style) }
   Row { top, bottom: lowest_edge(placed, top), fields: placed }
 }
 
@@ -179,25 +180,33 @@ fn lowest_edge(fields: [PlacedField], top: Int) -> Int {
 
 // The rest of this file defines terms for claims.
 
-// The label comes before the input, the help below that, and the error last, all within the cell.
+// The label comes first, then the input and its caption, the help below those, and the error last,
+// all within the cell.
 pub spec fn PlacedField.is_in_order(self) -> Bool {
   @left >= 0
     and spans(@label.rect, @left, @right)
     and spans(@input, @left, @right)
+    and spans(@caption.rect, @input.x, @right)
     and spans(@help.rect, @input.x, @right)
     and spans(@error.rect, @input.x, @right)
-    and @help.rect.x == @input.x
-    and (is_left_of(@label.rect, @input) or is_above(@label.rect, @input))
+    and @help.rect.x == @caption.rect.x
+    and (is_left_of(@label.rect, @input)
+      or (is_above(@label.rect, @input) and is_above(@label.rect, @caption.rect)))
+    and (is_left_of(@input, @caption.rect) or is_above(@input, @caption.rect))
     and is_above(@input, @help.rect)
+    and is_above(@caption.rect, @help.rect)
     and is_above(@help.rect, @error.rect)
 }
 
 pub spec fn PlacedField.is_tall_enough(self) -> Bool {
-  @label.is_tall_enough() and @help.is_tall_enough() and @error.is_tall_enough()
+  @label.is_tall_enough()
+    and @caption.is_tall_enough()
+    and @help.is_tall_enough()
+    and @error.is_tall_enough()
 }
 
 pub spec fn PlacedField.is_between(self, top: Int, bottom: Int) -> Bool {
-  top <= min(@label.rect.y, @input.y)
+  top <= min(@label.rect.y, min(@input.y, @caption.rect.y))
     and max(@label.rect.y + @label.rect.height, @error.rect.y + @error.rect.height) <= bottom
 }
 
@@ -206,11 +215,11 @@ pub spec fn PlacedField.is_at_edge(self, bottom: Int) -> Bool {
   @label.rect.y + @label.rect.height == bottom or @error.rect.y + @error.rect.height == bottom
 }
 
-// The message shows in full, just below the help and at the input's left edge.
+// The message shows in full, just below the help and at its left edge.
 pub spec fn PlacedField.shows_error(self, message: Passage, style: Style) -> Bool {
   gap = if message.words.is_empty() { 0 } else { style.stack_gap }
-  @error.shows(message, @right - @input.x)
-    and @error.rect.x == @input.x
+  @error.shows(message, @right - @help.rect.x)
+    and @error.rect.x == @help.rect.x
     and @error.rect.y == @help.rect.y + @help.rect.height + gap
 }
 
@@ -251,8 +260,8 @@ pub spec fn match_declared(
     and every at in 0..fields.size { placed[at].matches(fields[at], labels, width, style) }
 }
 
-// The field shows its label, its help and no error. Its input and messages aren't squeezed, unless
-// they fill the form.
+// The field shows its label, its caption, its help and no error. Its input and text aren't
+// squeezed, unless they fill the form.
 pub spec fn PlacedField.matches(
   self,
   field: Field,
@@ -266,14 +275,36 @@ pub spec fn PlacedField.matches(
     and @input.height == field.input.height
     and @baseline == @input.y + field.input.baseline
     and @right - @input.x >= min(room_for_body(field, :alone, style), width)
+    and @right - @help.rect.x >= min(style.min_error_width, width)
+    and (field.caption.words.is_empty() or @input.width <= field.input.width)
     and shows_label(@label, field.label, labels, width, style)
-    and @help.shows(field.help, @right - @input.x)
+    and @shows_caption(field, width, style)
+    and @help.shows(field.help, @right - @help.rect.x)
     and @error.lines.is_empty()
 }
 
+// A caption starts just after its input and on its baseline, unless the whole form is too narrow
+// for that and an error. Then it's below the input, with the form's whole width. The help starts at
+// its edge, or at the input's if there's no caption.
+pub spec fn PlacedField.shows_caption(self, field: Field, width: Int, style: Style) -> Bool {
+  @caption.shows(field.caption, @right - @caption.rect.x)
+    and @caption.cuts_only_wide_words(field.caption, @right - @caption.rect.x)
+    and @help.rect.x == @caption.rect.x
+    and if field.caption.words.is_empty() {
+      @caption.rect.x == @input.x
+    } else if field.input.width + style.caption_gap + style.min_error_width <= width {
+      @caption.rect.x == @input.x + @input.width + style.caption_gap
+        and @caption.rect.y + @caption.font.baseline == @baseline
+    } else {
+      @caption.rect.x == @input.x == 0
+        and @right == width
+        and @caption.rect.y == @input.y + @input.height + style.stack_gap
+    }
+}
+
 // A word of help is cut only if it's wider than its room, and that room holds the longest word if
-// the row has the width to spare.
-pub spec fn Row.keeps_help_whole(
+// the row has the width to spare. No caption wraps in a shared row.
+pub spec fn Row.keeps_text_whole(
   self,
   fields: [Field],
   labels: Labels,
@@ -282,8 +313,10 @@ pub spec fn Row.keeps_help_whole(
 ) -> Bool {
   opaque
   @fields.size == fields.size and every at, placed in @fields {
-    placed.help.cuts_only_wide_words(fields[at].help, placed.right - placed.input.x)
+    placed.help.cuts_only_wide_words(fields[at].help, placed.right - placed.help.rect.x)
       and keeps_words(placed.right - placed.input.x, fields, at, labels, width, style)
+      and (fields.size == 1
+        or placed.caption.lines.size == own_line_count(fields[at].caption.words))
   }
 }
 
@@ -332,6 +365,7 @@ pub spec fn PlacedField.is_moved(self, before: PlacedField, distance: Int) -> Bo
     and @baseline == before.baseline + distance
     and @input.is_moved(before.input, distance)
     and @label.is_moved(before.label, distance)
+    and @caption.is_moved(before.caption, distance)
     and @help.is_moved(before.help, distance)
     and @error.is_moved(before.error, distance)
 }

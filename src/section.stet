@@ -67,7 +67,7 @@ pub fn place_section(section: Section, top: Int, width: Length, style: Style) ->
       style,
     )
 
-    invariant keep_help_whole(rows, planned[..at].flat_map(row => row), labels, width, style)
+    invariant keep_text_whole(rows, planned[..at].flat_map(row => row), labels, width, style)
 
     // The prover can find this one, but only after a long search.
     invariant rows.map(row => row.fields.size) == planned[..at].map(row => row.size)
@@ -92,7 +92,7 @@ pub spec fn PlacedSection.is_within(self, width: Int) -> Bool {
 }
 
 // The title shows, and read row by row, the fields are those that were declared, with their help
-// as whole as it can be.
+// and captions as whole as they can be.
 pub spec fn PlacedSection.matches(self, section: Section, width: Int, style: Style) -> Bool {
   @title.shows(section.title, width)
     and match_declared(
@@ -102,10 +102,10 @@ pub spec fn PlacedSection.matches(self, section: Section, width: Int, style: Sty
       width,
       style,
     )
-    and keep_help_whole(@rows, section.groups.flat_map(group => group), @labels, width, style)
+    and keep_text_whole(@rows, section.groups.flat_map(group => group), @labels, width, style)
 }
 
-spec fn keep_help_whole(
+spec fn keep_text_whole(
   rows: [Row],
   fields: [Field],
   labels: Labels,
@@ -115,8 +115,8 @@ spec fn keep_help_whole(
   last = rows.last() else return fields.is_empty()
   start = fields.size - last.fields.size
   start >= 0
-    and last.keeps_help_whole(fields[start..], labels, width, style)
-    and keep_help_whole(rows[..rows.size - 1], fields[..start], labels, width, style)
+    and last.keeps_text_whole(fields[start..], labels, width, style)
+    and keep_text_whole(rows[..rows.size - 1], fields[..start], labels, width, style)
 }
 
 // How many fields each row has.

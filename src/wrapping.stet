@@ -122,7 +122,7 @@ pub spec fn wraps_well(words: [Word], room: Int, max_lines: Int) -> Bool {
 
 // The least room in which the words need no wrapping, as unwrapped_width_is_least shows.
 pub spec fn unwrapped_width(words: [Word]) -> Int {
-  claim result >= 0
+  claim result >= 0 and words_fit(words, result)
 
   last = words.last() else return 0
   others = words[..words.size - 1]
