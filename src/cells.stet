@@ -349,13 +349,14 @@ pub spec fn suits(
   width: Int,
   style: Style,
 ) -> Bool {
+  body = room_for_body(field, company, style)
+  may_be_short = company is :alone and labels is :above
   label_limit = if labels is :above { cell.right } else { cell.input_x }
   0 <= cell.left <= cell.input_x
     and cell.input_x + cell.input_width <= cell.right <= width
     and cell.left <= cell.left + cell.label_room <= label_limit
     and cell.input_width >= min(field.input.width, width) >= 0
-    and cell.right - cell.input_x >= min(room_for_body(field, company, style), width)
-    and (company is :alone or cell.right - cell.input_x >= room_for_body(field, company, style))
+    and cell.right - cell.input_x >= (if may_be_short { min(body, width) } else { body })
     and (field.caption.words.is_empty() or cell.input_width <= field.input.width)
     and is_room_for_label(cell.label_room, field, labels, width, style)
 }

@@ -3,12 +3,12 @@
 import ./block { Block, wrap }
 import ./cells {
   Cell, Labels, can_be_row, divide_row, is_room_for_label, is_sound, keeps_words, room_for_body,
-  room_before_text, text_indent,
+  suits, text_indent,
 }
 import ./form { Field, Style }
 import ./geometry { Rect, is_above, is_left_of, spans }
 import ./passage { Passage }
-import ./wrapping { own_line_count, unwrapped_width }
+import ./wrapping { own_line_count, unwrapped_width, words_fit }
 
 // All of a field lies between `left` and `right`, and no other field of its row does.
 pub data PlacedField {
@@ -74,6 +74,7 @@ pub fn place_row(fields: [Field], labels: Labels, top: Int, width: Int, style: S
   claim result.keeps_text_whole(fields, labels, width, style)
 
   cells = divide_row(fields, labels, width, style)
+  prove every at in 0..fields.size { suits(cells[at], fields[at], :alone, labels, width, style) }
   ascent = body_ascent(fields, width, style)
   label_baseline = top + match labels {
     :beside(_) => max(label_ascent(fields), ascent)
@@ -94,7 +95,6 @@ pub fn place_row(fields: [Field], labels: Labels, top: Int, width: Int, style: S
     fields.size,
     at => place_field(fields[at], cells[at], blocks[at], baseline, width, style),
   )
-  prove every at in 0..fields.size { placed[at].shows_caption(fields[at], width, style) }
   Row { top, bottom: lowest_edge(placed, top), fields: placed }
 }
 
@@ -138,6 +138,13 @@ fn place_field(
   width: Int,
   style: Style,
 ) -> PlacedField {
+  claim every labels: Labels {
+    if suits(cell, field, :alone, labels, width, style)
+        and shows_label(old label, field.label, labels, width, style) {
+      result.matches(field, labels, width, style)
+    }
+  }
+
   input = Rect {
     x: cell.input_x,
     y: baseline - field.input.baseline,
@@ -261,7 +268,8 @@ pub spec fn match_declared(
 }
 
 // The field shows its label, its caption, its help and no error. Its input and text aren't
-// squeezed, unless they fill the form.
+// squeezed, unless they fill the form. The labels go above before a word of a caption has to be
+// cut.
 pub spec fn PlacedField.matches(
   self,
   field: Field,
@@ -279,6 +287,7 @@ pub spec fn PlacedField.matches(
     and (field.caption.words.is_empty() or @input.width <= field.input.width)
     and shows_label(@label, field.label, labels, width, style)
     and @shows_caption(field, width, style)
+    and (labels is :above or words_fit(field.caption.words, @right - @caption.rect.x))
     and @help.shows(field.help, @right - @help.rect.x)
     and @error.lines.is_empty()
 }
