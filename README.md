@@ -120,13 +120,19 @@ These hold for every form, width and style, in calls that return.
 - `lay_out` fails exactly when two fields have the same id, and names that id. `field` and `find` find a field by its id whenever there is one.
 - A section's rows hold the declared fields in the declared order, and `fields` lists them all in that order. Every part of a field is to the right of all the earlier fields in its row, and below all those in earlier rows and sections.
 - In a section whose labels are beside, the first input of every row starts at exactly the same position.
-- An input has its declared height, and at least its expected width. Its help and error have the room that the style keeps for them. Either is narrower only if the whole form is.
-- A field's rectangles don't overlap each other or another field's, and they all lie inside the form. `height` is where the last section ends.
+- An input has its declared height, and at least its expected width. Its help and error have the room that the style keeps for them. Either is narrower only if the whole form is, or for a choice's help, if what the form leaves after the input and the caption gap is.
+- A field's rectangles, including its caption's, don't overlap each other or another field's, and they all lie inside the form. `height` is where the last section ends.
 - `mirror` puts a rectangle as far from the right edge as it was from the left, and changes nothing else.
 - The inputs in a row share a baseline, and so does the first line of each label that's beside them. Labels above a row share a baseline of their own.
 
+**Choices**
+- A caption starts one caption gap after its input, and its first line is on the input's baseline. If the whole form is too narrow for the input, that gap and an error's room, it's just below the input instead, with the form's whole width.
+- Help and errors start at the caption's left edge, below both the input and the caption. A choice's input never stretches.
+- A caption never wraps in a shared row. Alone, it has the room that it needs, or else all that's left of the form.
+- A word of a caption is cut only if it's wider than the caption's room, which never happens while labels are beside.
+
 **Text**
-- Each title, label and help text shows every word of its `Passage`, once and in order, in its font. No line runs on past one of the passage's own line breaks, and a line's width is the sum of its pieces'. A word that's cut loses nothing but ordinary spaces at a cut.
+- Each title, label, caption and help text shows every word of its `Passage`, once and in order, in its font. No line runs on past one of the passage's own line breaks, and a line's width is the sum of its pieces'. A word that's cut loses nothing but ordinary spaces at a cut.
 - A word of help is cut only if it's wider than the help's room. That room holds the help's longest word if the row has that much to spare, after the earlier fields have taken theirs.
 - A block's rectangle is exactly as tall as its lines, and `block.baseline` puts each line inside it, below the one before.
 - The rectangle is as wide as its lines too, unless a letter, or a `Word` that has no `letters`, is wider than the room. For a title or a label above, that room is the whole form. A label that's beside its input always fits.
@@ -134,19 +140,19 @@ These hold for every form, width and style, in calls that return.
 **Arrangement**
 - Labels go above only if no width of column would do, either with all the groups whole or with every field in a row of its own. If one would do for whole groups, the labels are beside and each group has one row.
 - The column fits every word of the labels that it's chosen for, and two thirds of those labels without wrapping, or one of them if there are exactly two.
-- With labels beside, each row has as many of its group's fields as fit next to the narrowest column that would do. While the labels stay beside, a wider window never gives a group more rows.
+- With labels beside, each row has as many of its group's fields as fit next to the narrowest column that would do, except that a list that doesn't fit in one row has a row for each choice. While the labels stay beside, a wider window never gives a group more rows.
 - A label wraps only if it's wider than the column, or when it's above, than the form. One that's beside its input takes at most `max_label_lines`, unless its own line breaks make more.
 - A label's width here includes room for each of its soft hyphens to show. So if a hyphen is wider than the text after it, the label may wrap where it would just have fitted.
 
 **Errors**
-- A new layout has no errors. `show_error` shows the whole message, as under Text, just below the field's help and at its input's left edge. `hide_error` takes it away.
+- A new layout has no errors. `show_error` shows the whole message, as under Text, just below the field's help and at the left edge of its caption, or of its input if it has none. `hide_error` takes it away.
 - They fail exactly when no field has that id, and then name it and change nothing.
-- They change only that field's error, and move the later rows and sections vertically, all by as much as its row grew or shrank. Whatever moves ends up below the error. A row always ends where its lowest label, input or message does.
+- They change only that field's error, and move the later rows and sections vertically, all by as much as its row grew or shrank. Whatever moves ends up below the error. A row always ends where its lowest label, input, caption or message does.
 
 ## What's only tested
 The proofs start from measured words. That `font.measure` keeps all the text and finds the right places to break is tested by examples and on generated text. So is which letters of a word are ordinary spaces, and that no line starts or ends with one at a cut.
 
-tests/model.tests compares generated forms with a slow, plain model. That's what checks which of the columns that would do is chosen, what counts as an outlier, which fields share a row when labels are above, that lines are filled, where labels and help sit within their fields, that help takes no more width than it lacks, the other gaps, and stretching. Other tests check that a word of any other text is split only when it has to be, and that hiding every error gives back the first layout.
+tests/model.tests compares generated forms with a slow, plain model. That's what checks which of the columns that would do is chosen, what counts as an outlier, which fields share a row when labels are above (in a list too), that lines are filled, where labels and help sit within their fields, that help takes no more width than it lacks, the other gaps, and how the other inputs stretch. Other tests check that a word of any other text is split only when it has to be, and that hiding every error gives back the first layout.
 
 test/large.stet lays out forms of 20,000 fields, which take a few tenths of a second at most, and texts of 100,000 words.
 
