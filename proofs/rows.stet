@@ -23,8 +23,7 @@ proof fn best_rows_never_grow(
     rows_of_group(packing(groups, room, style), groups, at)
       == group_rows(groups[at], room, style).size
   } by {
-    groups_pack_apart(groups, at, room, style)
-    groups_pack_apart(groups, at + 1, room, style)
+    rows_of_packed_group(groups, at, room, style)
   }
 
   prove every less: Int {
@@ -44,6 +43,15 @@ proof fn group_rows_never_grow(group: [Field], less: Int, more: Int, style: Styl
   claim group_rows(group, more, style).size <= group_rows(group, less, style).size
 
   more_room_never_adds_rows(group, 0, less, more, style)
+}
+
+proof fn rows_of_packed_group(groups: [List<Field>], at: Int, room: Int, style: Style) {
+  require 0 <= at < groups.size
+  claim rows_of_group(packing(groups, room, style), groups, at)
+    == group_rows(groups[at], room, style).size
+
+  groups_pack_apart(groups, at, room, style)
+  groups_pack_apart(groups, at + 1, room, style)
 }
 
 // The first groups take the same rows whatever follows them.
