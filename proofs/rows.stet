@@ -50,6 +50,7 @@ proof fn rows_of_packed_group(groups: [List<Field>], at: Int, room: Int, style: 
   claim rows_of_group(packing(groups, room, style), groups, at)
     == group_rows(groups[at], room, style).size
 
+  // The group's rows are those up to its end, less those up to its start.
   groups_pack_apart(groups, at, room, style)
   groups_pack_apart(groups, at + 1, room, style)
 }
