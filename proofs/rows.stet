@@ -35,6 +35,13 @@ proof fn best_rows_never_grow(
   } by {
     group_rows_never_grow(groups[at], less, more, style)
   }
+
+  // A group that fits has the fewest rows that it can. This step makes the proof much quicker.
+  prove every room: Int {
+    rows = group_rows(groups[at], room, style).size
+    least = min(1, groups[at].size)
+    rows >= least and (rows == least or needed_width(groups[at], no_column, style) > room)
+  }
 }
 
 // A list that fits goes on fitting, and any other group fills its rows.
