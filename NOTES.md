@@ -1,7 +1,8 @@
 # Notes
 
 ## Open questions about the spec
-None.
+- **What should a section do if its rows don't fit next to the lined-up column?** The ticket gives it that column and keeps its rows, which would squeeze an input or push it out of the form (rules 4 and 5). For now it keeps its own column, and the other sections still line up. It could instead move as far as it can, but that would cost its rows width and still leave the edge ragged.
+- **May lining up use the room that's kept for errors, help and captions?** For now it may not, so a section that would lose some of that room also keeps its own column. An error's text isn't known until it shows, and nothing can be rearranged then, so rules 5 and 7 rely on that room.
 
 ## Rules that must always hold
 A caption is one more part of its field in all of these.
@@ -18,9 +19,13 @@ A caption is one more part of its field in all of these.
 10. While a section's labels stay beside, a wider window never gives one of its groups more rows.
 11. The longest word of my help is cut only if its row hasn't the width to spare for it.
 12. A caption starts just after its own input and on its baseline, unless the whole form is too narrow for the input, the caption gap and an error's room.
+13. Lining up sections never makes a column narrower, and never changes which fields share a row, or which sections have their labels beside.
+14. Unless I ask to line up sections, no section's column depends on another's.
 
 ## Other rules
-- Only fields of one group share a row, and each section has its own column.
+- Only fields of one group share a row, and each section chooses its own column.
+- With `line_up_sections`, each section then takes the widest of those columns, in whatever order they come, and is placed as usual next to it. One takes no part if its labels are above, if its column has no width, or if one of its rows wouldn't fit. Titles stay at the left edge.
+- A row's spare width is what's left after lining up, so a word of help or of an error may be cut that would be whole with the setting off.
 - The column has to fit the typical width of the labels that it's chosen for. That's the width that fits two thirds of them, or the shorter if there are exactly two. Empty labels don't count, and nor do captions.
 - A label is an outlier if it's wider than `short_label_width`, and more than half as wide again as the typical width. So a lone label never is.
 - If one of its labels is an outlier, the column also grows to `short_label_width`, or as near to that as its rows leave room for.
