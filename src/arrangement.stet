@@ -12,9 +12,33 @@ import ./wrapping { unwrapped_width }
 
 pub data Arrangement { labels: Labels, rows: List<[Field]> }
 
+// Each section is arranged by itself. Lining them up then only widens columns.
+pub fn arrange_all(sections: [Section], width: Int, style: Style) -> List<Arrangement> {
+  var arrangements = sections.map(section => arrange(section, width, style))
+  if style.line_up_sections {
+    widest = arrangements.map(arrangement => column_width(arrangement.labels)).max() else 0
+    for edit arrangement in arrangements { arrangement.line_up(widest, width, style) }
+  }
+
+  arrangements
+}
+
+// Takes the shared column, if there's a column to widen and every row still has the room that it
+// needs. Moving only part of the way would line nothing up.
+fn Arrangement.line_up(edit self, shared_width: Int, width: Int, style: Style) {
+  if column_width(@labels) == 0 { return }
+
+  wider = Labels.beside(column_of(shared_width, style))
+  if @rows.all(row => row_width(row, wider, style) <= width) { @labels = wider }
+}
+
+fn column_width(labels: Labels) -> Int {
+  if labels is :beside(column) { column.width } else { 0 }
+}
+
 // Labels go beside if every group then fits in one row, or failing that, if every field fits in a
 // row of its own.
-pub fn arrange(section: Section, width: Int, style: Style) -> Arrangement {
+fn arrange(section: Section, width: Int, style: Style) -> Arrangement {
   proved require width >= 0
   claim result.holds(section.groups, width, style)
   claim is_best_choice(result.labels, section, width, style)

@@ -51,6 +51,9 @@ pub data Style {
 
   // The room that a caption needs when its field has a row to itself, unless it's shorter.
   min_caption_width: Length = 160,
+
+  // Whether sections share the widest of their label columns, so that their inputs line up.
+  line_up_sections: Bool = false,
 }
 
 pub type LineCount = Int where it >= 1

@@ -1,5 +1,6 @@
 // Stacks a form's sections.
 
+import ./arrangement { arrange_all }
 import ./form { Section, Style }
 import ./geometry { Length, Rect }
 import ./passage { Passage }
@@ -112,6 +113,7 @@ pub fn place_form(sections: [Section], width: Length, style: Style) -> Layout fa
 
   if first_repeat(ids_of(sections)) is some(id) { fail :duplicate_id(id) }
 
+  arrangements = arrange_all(sections, width, style)
   var placed = List<PlacedSection>(), y = 0, has_content = false
   for at, section in sections {
     invariant y >= 0 and placed.size == at
@@ -123,7 +125,7 @@ pub fn place_form(sections: [Section], width: Length, style: Style) -> Layout fa
     gap = if has_content and not section.is_empty() { style.section_gap } else { 0 }
     if not section.is_empty() { has_content = true }
 
-    next = place_section(section, y + gap, width, style)
+    next = place_section(section, arrangements[at], y + gap, width, style)
     y = next.bottom()
     placed.push(next)
   }

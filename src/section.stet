@@ -1,6 +1,6 @@
 // Stacks a section's title and rows.
 
-import ./arrangement { Arrangement, are_best_rows, arrange, has_column, is_best_choice, sizes_of }
+import ./arrangement { Arrangement, are_best_rows, has_column, is_best_choice, sizes_of }
 import ./block { Block, wrap }
 import ./cells { Labels }
 import ./form { Field, Section, Style }
@@ -47,13 +47,19 @@ internal fn PlacedSection.set_error(edit self, row: Int, at: Int, message: Passa
   for later in row + 1..@rows.size { @rows[later].move_down(growth) }
 }
 
-pub fn place_section(section: Section, top: Int, width: Length, style: Style) -> PlacedSection {
+pub fn place_section(
+  section: Section,
+  arrangement: Arrangement,
+  top: Int,
+  width: Length,
+  style: Style,
+) -> PlacedSection {
   claim result.title.rect.y == top
     and result.is_within(width)
     and result.matches(section, width, style)
   claim result.is_arranged(section, width, style)
 
-  Arrangement { labels, rows: planned } = arrange(section, width, style)
+  Arrangement { labels, rows: planned } = arrangement
   title = wrap(section.title, 0, top, width)
 
   var rows = List<Row>()

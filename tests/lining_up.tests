@@ -1,0 +1,153 @@
+// Lining up sections. The tests that are numbered are the owner's worked examples. All use the
+// default style apart from that setting, and every character is 7 wide.
+
+import reflow { Field, Font, Input, Layout, Length, Passage, Rect, Section, Style, lay_out }
+import ../src/helpers { rows_of, ungrouped }
+
+fn text(words: Str) -> Passage {
+  Font { line_height: 18, baseline: 14 }.measure(words, part => 7 * part.char_count())
+}
+
+fn field(label: Str, width: Length, stretches: Bool = false) -> Field {
+  input = Input { width, height: 28, baseline: 19, stretches }
+  Field { id: label, label: text(label), input }
+}
+
+// A check box whose id is its caption.
+fn box(caption: Str) -> Field {
+  input = Input { width: 18, height: 18, baseline: 14 }
+  Field { id: caption, label: text(""), input, caption: text(caption) }
+}
+
+fn lined_up(sections: [Section], width: Length) -> Layout {
+  lay_out(sections, width, Style { line_up_sections: true })
+}
+
+fn corner(rect: Rect) -> (Int, Int) { (rect.x, rect.y) }
+
+fn input_corners(layout: Layout) -> List<(Int, Int)> {
+  layout.fields().map(placed => corner(placed.input))
+}
+
+// The widths of the columns, leaving out the sections whose labels are above.
+fn columns_of(layout: Layout) -> List<Int> {
+  layout.sections.filter_map(section => {
+    if section.labels is :beside(column) { column.width } else { none }
+  })
+}
+
+fn address() -> Section {
+  street = field("Street", 200, stretches: true)
+  Section { title: text("Address"), groups: [[field("Name", 200)], [street]] }
+}
+
+fn contact() -> Section {
+  Section { title: text("Contact"), groups: [[field("Email address", 200)], [field("Phone", 200)]] }
+}
+
+test "1: sections share the widest column, and an input that stretches gives up the difference" {
+  layout = lined_up([address(), contact()], 600)
+  expect columns_of(layout) == [91, 91]
+  expect input_corners(layout) == [(103, 30), (103, 70), (103, 156), (103, 196)]
+  expect layout.fields()[1].input.width == 497
+  expect layout.sections.all(section => section.title.rect.x == 0)
+
+  plain = lay_out([address(), contact()], 600)
+  expect columns_of(plain) == [42, 91]
+  expect input_corners(plain) == [(54, 30), (54, 70), (103, 156), (103, 196)]
+  expect plain.fields()[1].input.width == 546
+}
+
+test "2: it makes no difference which section comes first" {
+  layout = lined_up([contact(), address()], 600)
+  expect columns_of(layout) == [91, 91]
+  expect layout.fields().map(placed => placed.input.x) == [103, 103, 103, 103]
+}
+
+test "3: labels wrap in the wider column" {
+  sections = [
+    ungrouped([field("Name", 200), field("Instructions for driver", 200), field("City", 200)]),
+    ungrouped([field("Preferred contact language", 200)]),
+  ]
+
+  layout = lined_up(sections, 600)
+  expect columns_of(layout) == [182, 182]
+  expect layout.fields().all(placed => placed.label.lines.size == 1)
+  expect input_corners(layout) == [(194, 0), (194, 40), (194, 80), (194, 136)]
+  expect layout.height() == 164
+
+  plain = lay_out(sections, 600)
+  expect columns_of(plain) == [120, 182] and plain.fields()[1].label.lines.size == 2
+  expect plain.height() == 177
+}
+
+test "4: a section whose labels are above takes no part" {
+  remarks = ungrouped([field("Anything else we should know", 380)])
+  layout = lined_up([address(), remarks, contact()], 400)
+  expect layout.sections[1].labels is :above and corner(layout.fields()[2].input) == (0, 148)
+  expect columns_of(layout) == [91, 91]
+  expect layout.fields().map(placed => placed.input.x) == [103, 103, 0, 103, 103]
+  expect layout.fields()[1].input.width == 297
+}
+
+test "5: a column of no width takes no part, and a caption wraps in the room that's left" {
+  terms = box("I agree to the terms of service and the privacy policy")
+  sections = [
+    ungrouped([field("Name", 200), terms]),
+    ungrouped([box("Play sounds")]),
+    ungrouped([field("Email address", 200)]),
+  ]
+
+  layout = lined_up(sections, 440)
+  expect input_corners(layout) == [(103, 0), (103, 40), (0, 104), (103, 150)]
+
+  caption = layout.fields()[1].caption
+  expect corner(caption.rect) == (129, 40)
+  expect caption.lines.map(line => line.text)
+    == ["I agree to the terms of service and the", "privacy policy"]
+}
+
+fn city_and_email() -> List<Section> {
+  [
+    Section { groups: [[field("City", 160), field("Postal code", 80)]] },
+    ungrouped([field("Email address", 200)]),
+  ]
+}
+
+test "6: the rest of a row moves right, and so does its error" {
+  var layout = lined_up(city_and_email(), 600)
+  expect input_corners(layout) == [(103, 0), (368, 0), (103, 56)]
+  expect corner(layout.fields()[1].label.rect) == (279, 5)
+
+  layout.show_error("Postal code", text("Enter five digits."))
+  expect corner(layout.fields()[1].error.rect) == (368, 32)
+  expect input_corners(layout) == [(103, 0), (368, 0), (103, 78)]
+}
+
+test "a section keeps its own column if its input would be squeezed, and the others line up" {
+  (input_width, column) = each((297, 91), (298, 21))
+  layout = lined_up([address(), ungrouped([field("URL", input_width)]), contact()], 400)
+  expect columns_of(layout) == [91, column, 91]
+  expect layout.fields()[2].input.width == input_width
+}
+
+test "a section keeps its own column and its row if an error would lose its room" {
+  expect columns_of(lined_up(city_and_email(), 464)) == [91, 91]
+
+  layout = lined_up(city_and_email(), 463)
+  expect rows_of(layout) == "City Postal code | Email address"
+  expect layout.sections == lay_out(city_and_email(), 463).sections
+}
+
+test "a section whose group is split lines up too" {
+  layout = lined_up(city_and_email(), 320)
+  expect rows_of(layout) == "City | Postal code | Email address"
+  expect columns_of(layout) == [91, 91]
+}
+
+test "a form with no columns has nothing to line up" {
+  expect lined_up([], 600).height() == 0
+
+  sections = [Section { title: text("Empty"), groups: [[]] }, ungrouped([box("Play sounds")])]
+  expect lined_up(sections, 600).sections == lay_out(sections, 600).sections
+}
