@@ -24,8 +24,12 @@ pub data Sample {
 
 pub data Part { title: Phrase, samples: List<Sample> } where samples.size <= 12
 
-pub data Form { parts: List<Part>, lengths: [Small; 10], max_label_lines: FewLines }
-  where parts.size <= 3
+pub data Form {
+  parts: List<Part>,
+  lengths: [Small; 10],
+  max_label_lines: FewLines,
+  line_up_sections: Bool,
+} where parts.size <= 3
 
 pub data Change { pick: u8, message: Phrase }
 
@@ -91,6 +95,7 @@ pub fn Form.style(self) -> Style {
     min_help_width: @lengths[7],
     caption_gap: @lengths[8],
     min_caption_width: 2 * @lengths[9],
+    line_up_sections: @line_up_sections,
   }
 }
 
@@ -128,7 +133,15 @@ pub fn crowded(edit rng: random.Rng) -> Form {
 
   var lengths: [Small; 10] = [0; 10]
   for at in 0..8 { lengths[at] = rng.below(41) }
-  Form { parts, lengths, max_label_lines: 1 + rng.below(6) }
+  Form { parts, lengths, max_label_lines: 1 + rng.below(6), line_up_sections: false }
+}
+
+// A crowded form of three sections that are lined up. Half of these have many choices.
+pub fn lined_up(edit rng: random.Rng) -> Form {
+  var form = crowded(edit rng)
+  form.parts.push(crowded(edit rng).parts[0])
+  form.line_up_sections = true
+  if rng.below(2) == 0 { form.with_choices(edit rng) } else { form }
 }
 
 // The same form with most of its fields turned into choices, which mostly have a small input and no

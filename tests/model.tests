@@ -128,6 +128,23 @@ fn plan_for(section: Section, width: Int, style: Style) -> Plan {
     else Plan { labels: :above, rows: rows_for(section, :above, width, style) }
 }
 
+// The width of a plan's column, unless its labels are above or its column has no width.
+fn column_to_line_up(plan: Plan) -> Int? {
+  if plan.labels is :beside(column) and column.width > 0 { column.width } else { none }
+}
+
+// A section that's lined up has the widest of the columns, if its rows fit next to that.
+fn plans_for(sections: [Section], width: Int, style: Style) -> List<Plan> {
+  own = sections.map(section => plan_for(section, width, style))
+  if not style.line_up_sections { return own }
+
+  widest = own.filter_map(column_to_line_up).max() else return own
+  own.map(plan => {
+    joins = column_to_line_up(plan) is not none and all_fit(plan.rows, widest, width, style)
+    Plan { labels: if joins { beside(widest, style) } else { plan.labels }, rows: plan.rows }
+  })
+}
+
 fn rows_for(section: Section, labels: Labels, width: Int, style: Style) -> List<List<Field>> {
   var rows = List<List<Field>>()
   for group in section.groups {
@@ -258,9 +275,10 @@ fn expect_as_modeled(form: Form, width: Width, changes: [Change]) {
     expect_wrapped(field.error, change.error(), field.right - field.error.rect.x)
   }
 
+  plans = plans_for(sections, width, style)
   var y = 0
   for at, placed in layout.sections {
-    Plan { labels, rows } = plan_for(sections[at], width, style)
+    Plan { labels, rows } = plans[at]
     expect placed.labels == labels
     expect placed.rows.map(row => row.fields.map(field => field.id))
       == rows.map(row => row.map(field => field.id))
@@ -312,4 +330,11 @@ test "choices whose help is short of room are laid out as the model says" {
   var rng = random.new(each(0..300))
   form = forms.crowded(edit rng).with_choices(edit rng).cramped()
   expect_as_modeled(form, rng.below(400), forms.random_changes(edit rng))
+}
+
+test "sections that are lined up are laid out as the model says" {
+  var rng = random.new(each(0..300))
+  form = forms.lined_up(edit rng)
+  shown = if each(false, true) { form.cramped() } else { form }
+  expect_as_modeled(shown, 150 + rng.below(550), forms.random_changes(edit rng))
 }

@@ -210,6 +210,64 @@ test "a list never runs two choices on one row and the rest on another" {
   }
 }
 
+fn ids_by_row(section: reflow.PlacedSection) -> List<List<Text>> {
+  section.rows.map(row => row.fields.map(placed => placed.id))
+}
+
+// The section's rectangles, measured down from its own top.
+fn shape_of(section: reflow.PlacedSection) -> List<Rect> {
+  section.fields().flat_map(parts_of).map(rect => Rect { ..rect, y: rect.y - section.top() })
+}
+
+test "lining up narrows no column, changes no row and squeezes nothing" {
+  var rng = random.new(each(0..300))
+  form = forms.lined_up(edit rng)
+  (sections, style, width) = (form.sections(), form.style(), 150 + rng.below(550))
+  layout = lay_out(sections, width, style)
+  plain = lay_out(sections, width, Style { ..style, line_up_sections: false })
+  expect_readable(layout)
+
+  for at, after in layout.sections {
+    before = plain.sections[at]
+    expect ids_by_row(after) == ids_by_row(before)
+    if before.labels is :beside(own) and own.width > 0 {
+      expect after.labels is :beside(column) and column.width >= own.width
+    } else {
+      expect after.labels == before.labels and shape_of(after) == shape_of(before)
+    }
+
+    declared = sections[at].fields()
+    for number, placed in after.fields() {
+      expect placed.input.width >= min(declared[number].input.width, width)
+      expect placed.right - placed.error.rect.x >= min(style.min_error_width, width)
+    }
+  }
+}
+
+test "a section's column doesn't depend on the order of the sections" {
+  var rng = random.new(each(0..100))
+  form = forms.lined_up(edit rng)
+  width = 150 + rng.below(550)
+  forward = lay_out(form.sections(), width, form.style()).sections
+  backward = lay_out(form.sections().reversed(), width, form.style()).sections
+  expect forward.map(section => section.labels)
+    == backward.reversed().map(section => section.labels)
+}
+
+test "with plenty of room, lined-up sections have one edge" (form: Form) {
+  layout = lay_out(form.sections(), 10_000, Style { ..form.style(), line_up_sections: true })
+  edges = layout.sections.flat_map(section => section.rows).map(row => row.fields[0].input.x)
+  expect edges.all(x => x == 0 or x == edges.max())
+}
+
+test "unless it's lined up, a section is laid out as it would be alone" (form: Form, width: Width) {
+  (sections, style) = (form.sections(), Style { ..form.style(), line_up_sections: false })
+  for at, placed in lay_out(sections, width, style).sections {
+    alone = lay_out([sections[at]], width, style).sections[0]
+    expect placed.labels == alone.labels and shape_of(placed) == shape_of(alone)
+  }
+}
+
 test "with plenty of room, no word of any help is cut" (form: Form) {
   sections = form.cramped().sections()
   layout = lay_out(sections, 10_000, form.cramped().style())
