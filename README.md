@@ -62,7 +62,7 @@ When the window's width changes, call `lay_out` again and show the errors again.
 
 A `Field` may also have `help` and a `caption`, and an `Input` may say `stretches: true` to fill its row. Lengths are whole numbers below 2^31, in any unit. For fractions of a pixel, use a unit such as 1/64 of one. Round the widths of text up, since a line's width is the sum of its pieces'. src/form.stet describes each setting of `Style`.
 
-demo/ draws a form with a check box and a list in the terminal, in English or German:
+demo/ draws a form with a check box, a list and lined-up sections in the terminal, in English or German:
 
     stet build demo/main.stet -o tmp/demo
     tmp/demo 64 en
@@ -99,6 +99,29 @@ fn options() -> Section {
 Draw `placed.caption` as you do a label. It starts `caption_gap` after the input, on its baseline, and the help and error start at its left edge. It never widens the label column, and a choice's input never stretches. A list has either one row, or a row for each choice.
 
 A choice shares a row only if its caption needn't wrap. Alone, it asks for `min_caption_width` at most, or for its longest word if that's wider. If even the whole form has no room for the input, the gap and `min_error_width`, the caption and messages drop below the input.
+
+## Lining up sections
+Each section has its own label column, so a form with several may have a ragged edge. For one edge down the whole form, turn on `line_up_sections`:
+
+```stet
+fn lay_out_lined_up(sections: [Section], width: reflow.Length) -> reflow.Layout {
+  reflow.lay_out(sections, width, reflow.Style { line_up_sections: true })
+}
+```
+
+    Off                               On
+
+    Name    ______________________    Name           _______________
+    Street  ______________________    Street         _______________
+
+    Email address  _______________    Email address  _______________
+
+Sections then take the widest of the columns that they would have had. Labels wrap in the new width, the rest of each row moves right, and inputs that stretch give up the difference. Titles stay at the left edge. It never changes which sections have their labels beside, or which fields share a row.
+
+A section stays as it was if:
+- its labels are above;
+- its column has no width, as when it has only check boxes with empty labels;
+- one of its rows wouldn't fit next to the wider column, counting the room that's kept for captions, help and errors. The other sections still line up. If it's a row of check boxes that holds one back, a smaller `min_error_width` often makes room.
 
 ## How it chooses
 Each section takes the first of these that squeezes no input and leaves room for its caption and messages.

@@ -13,9 +13,10 @@ const style = Style {
   row_gap: 1,
   section_gap: 2,
   short_label_width: 14,
-  min_error_width: 12,
+  min_error_width: 10,
   min_help_width: 24,
   min_caption_width: 20,
+  line_up_sections: true,
 }
 
 type Language = en | de

@@ -29,21 +29,54 @@ test "at 40 columns in German, only the section with long labels moves them abov
 
     OPTIONEN
 
-    Status per  [ ] E-Mail
+    Status per    [ ] E-Mail
 
-                [ ] SMS
+                  [ ] SMS
 
-                [ ] App
+                  [ ] App
 
-                [ ] Mein Paket darf beim
-                    Nachbarn abgegeben
-                    werden
+                  [ ] Mein Paket darf beim
+                      Nachbarn abgegeben
+                      werden
     """
 }
 
-test "at 64 columns in English, the list shares a row" {
-  expect draw_form(64, :en).cut_text("OPTIONS\n\n").1 == """
-    Updates  [ ] Email         [ ] Text message  [ ] App
+test "at 64 columns in English, the list shares a row, and the form has one edge" {
+  expect draw_form(64, :en) == """
+    DELIVERY
+
+    Name            ________________________________________________
+
+    Street          ________________________________________________
+
+    City            _______________________  Postal code  ________
+                                                          ! Enter
+                                                          five
+                                                          digits.
+
+    Instructions    ________________________________________________
+    for the driver  ________________________________________________
+
+
+    CONTACT
+
+    Email           __________________________
+
+    Phone           ________________
+                    We only call if nobody answers the door.
+
+
+    OPTIONS
+
+    Updates         [ ] Email       [ ] Text message  [ ] App
+
+                    [ ] Leave my parcel with a neighbor if I'm out
+    """
+}
+
+test "at 63 columns in English, the list's row has no room to line up" {
+  expect draw_form(63, :en).cut_text("OPTIONS\n\n").1 == """
+    Updates  [ ] Email       [ ] Text message  [ ] App
 
              [ ] Leave my parcel with a neighbor if I'm out
     """
