@@ -1,6 +1,6 @@
 // Lays out forms far larger than any screen's, and prints how long that takes.
 
-import reflow { Field, Font, Input, Passage, Section, lay_out }
+import reflow { Field, Font, Input, Passage, Section, Style, lay_out }
 
 const field_count = 20_000
 
@@ -21,10 +21,10 @@ fn numbered_field(number: Int) -> Field {
   }
 }
 
-fn try_form(name: Str, sections: [Section]) {
+fn try_form(name: Str, sections: [Section], style: Style = Style {}) {
   for width in [0, 200, 900, 0x7fff_ffff] {
     start = Clock.monotonic()
-    var layout = lay_out(sections, width)
+    var layout = lay_out(sections, width, style)
     laid_out = Clock.monotonic()
     for number in 0..100 {
       layout.show_error("{number}", text("This field is required"))
@@ -41,6 +41,19 @@ fn try_form(name: Str, sections: [Section]) {
         fail WrongLayout { what: "{name} misplaced field {number}" }
       }
     }
+  }
+}
+
+// Only the last section has the widest column.
+fn try_lining_up(fields: [Field]) {
+  var sections = fields.map(field => Section { groups: [[field]] })
+  sections[field_count - 1].groups[0][0].label = text("word ".repeat(20))
+  style = Style { line_up_sections: true }
+  try_form("lined-up sections", sections, style)
+
+  // This leaves just the 200 that the fields with help need.
+  if lay_out(sections, 905, style).fields().any(field => field.input.x != 705) {
+    fail WrongLayout { what: "a section wasn't lined up" }
   }
 }
 
@@ -90,6 +103,7 @@ fn main() {
   choices[field_count - 1].caption = text("")
   try_form("nearly a list", [Section { groups: [choices] }])
 
+  try_lining_up(fields)
   try_long_text()
   try_long_gap()
 }
