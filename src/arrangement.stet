@@ -4,7 +4,7 @@ import ./cells {
   Column, Labels, added_width, can_be_row, cell_width, column_of, holds_label, indent_for, is_sound,
   needed_width, no_column, room_for_body, room_for_cell, row_width,
 }
-import ./column { ColumnNeeds, column_needs, suits_labels }
+import ./column { ColumnNeeds, column_needs, suits_labels, wider_suits_labels }
 import ./form { Field, Section, Style }
 import ./packing { first_row_size, group_rows, one_each, packing, row_sizes }
 import ./passage { Passage }
@@ -14,6 +14,10 @@ pub data Arrangement { labels: Labels, rows: List<[Field]> }
 
 // Each section is arranged by itself. Lining them up then only widens columns.
 pub fn arrange_all(sections: [Section], width: Int, style: Style) -> List<Arrangement> {
+  proved require width >= 0
+  claim result.size == sections.size
+  claim every at in 0..sections.size { result[at].is_for(sections[at], width, style) }
+
   var arrangements = sections.map(section => arrange(section, width, style))
   if style.line_up_sections {
     widest = arrangements.map(arrangement => column_width(arrangement.labels)).max() else 0
@@ -26,10 +30,26 @@ pub fn arrange_all(sections: [Section], width: Int, style: Style) -> List<Arrang
 // Takes the shared column, if there's a column to widen and every row still has the room that it
 // needs. Moving only part of the way would line nothing up.
 fn Arrangement.line_up(edit self, shared_width: Int, width: Int, style: Style) {
+  proved require shared_width >= column_width(@labels)
+  proved require indent_for(shared_width, style) <= width
+  claim every section: Section {
+    if (old self).is_for(section, width, style) { @is_for(section, width, style) }
+  }
+
   if column_width(@labels) == 0 { return }
 
-  wider = Labels.beside(column_of(shared_width, style))
-  if @rows.all(row => row_width(row, wider, style) <= width) { @labels = wider }
+  wider = column_of(shared_width, style)
+  if @rows.all(row => row_width(row, :beside(wider), style) <= width) {
+    prove every section: Section {
+      if @is_for(section, width, style) {
+        Arrangement { labels: :beside(wider), rows: @rows }.is_for(section, width, style)
+      }
+    } by {
+      if @is_for(section, width, style) { wider_column_suits(self, wider, section, width, style) }
+    }
+
+    @labels = :beside(wider)
+  }
 }
 
 fn column_width(labels: Labels) -> Int {
@@ -40,15 +60,8 @@ fn column_width(labels: Labels) -> Int {
 // row of its own.
 fn arrange(section: Section, width: Int, style: Style) -> Arrangement {
   proved require width >= 0
-  claim result.holds(section.groups, width, style)
-  claim is_best_choice(result.labels, section, width, style)
-  claim if has_column(section.groups, width, style) {
-    result.rows.map(row => row.size) == sizes_of(section.groups)
-  }
-
-  claim if result.labels is :beside(_) {
-    are_best_rows(result.rows.map(row => row.size), section, width, style)
-  }
+  claim result.is_for(section, width, style)
+  claim indent_for(column_width(result.labels), style) <= width
 
   groups = section.groups
   if arrange_beside(groups, groups, width, style) is some(whole) { return whole }
@@ -75,13 +88,12 @@ fn arrange_beside(
   claim if result is some(found) {
     found.holds(groups, width, style)
       and found.labels is :beside(column)
+      and column.input_x <= width
       and is_column_for(column, units, width, style)
       and are_rows_for(found.rows.map(row => row.size), groups, units, width, style)
   }
 
-  claim if result is some(found) and units == groups {
-    found.rows.map(row => row.size) == sizes_of(groups)
-  }
+  claim if result is some(found) and units == groups { found.keeps_whole(groups) }
 
   needed = units.map(unit => row_width(unit, no_column, style)).max() else 0
   if needed > width { return none }
@@ -197,6 +209,20 @@ fn count_that_fit(fields: [Field], labels: Labels, width: Int, style: Style) -> 
 }
 
 // The rest of this file defines terms for claims.
+
+// This is the first arrangement that fits the section. If that's the very first, each group has one
+// row.
+pub spec fn Arrangement.is_for(self, section: Section, width: Int, style: Style) -> Bool {
+  @holds(section.groups, width, style)
+    and is_best_choice(@labels, section, width, style)
+    and (not has_column(section.groups, width, style) or @keeps_whole(section.groups))
+    and (@labels is :above or are_best_rows(@rows.map(row => row.size), section, width, style))
+}
+
+spec fn Arrangement.keeps_whole(self, groups: [List<Field>]) -> Bool {
+  @rows.map(row => row.size) == sizes_of(groups)
+    and every group in groups { group.is_empty() or @rows.has(group) }
+}
 
 // The rows have the groups' fields in order, and each has the room that it needs.
 spec fn Arrangement.holds(self, groups: [List<Field>], width: Int, style: Style) -> Bool {
@@ -339,6 +365,35 @@ proof fn units_fit_where_rows_do(
     every field in row {
       column.input_x + room_for_body(field, :alone, style) <= width
     }
+  }
+}
+
+// A column may be as wide as the rows leave room for.
+proof fn wider_column_suits(
+  own: Arrangement,
+  wide: Column,
+  section: Section,
+  width: Int,
+  style: Style,
+) {
+  require own.is_for(section, width, style)
+  require own.labels is :beside(column) and 0 < column.width <= wide.width
+  require wide.input_x == indent_for(wide.width, style) and wide.input_x <= width
+  require every row in own.rows { needed_width(row, :beside(wide), style) <= width }
+  claim Arrangement { labels: :beside(wide), rows: own.rows }.is_for(section, width, style)
+
+  if own.labels is :beside(narrow) {
+    prove every row in own.rows { can_be_row(row, :beside(wide), width, style) } by {
+      column_may_grow(row, narrow, wide, width, style)
+    }
+
+    groups = section.groups
+    units = if has_column(groups, width, style) { groups[..] } else { each_alone(section) }
+    prove is_column_for(narrow, units, width, style)
+    units_fit_where_rows_do(wide, own.rows, groups, units, width, style)
+    wider_suits_labels(narrow.width, wide.width, first_labels(units), style)
+    prove suits_labels(wide.width, first_labels(units), style)
+    prove is_column_for(wide, units, width, style)
   }
 }
 

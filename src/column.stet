@@ -3,7 +3,7 @@
 import ./block { natural_width, narrowest_width }
 import ./form { Style }
 import ./passage { Passage }
-import ./wrapping { unwrapped_width, wraps_well }
+import ./wrapping { more_room_never_adds_lines, unwrapped_width, wraps_well }
 
 // What some labels ask of their column.
 pub data ColumnNeeds {
@@ -106,4 +106,19 @@ spec fn all_wrap_well(labels: [Passage], column: Int, style: Style) -> Bool {
 proof fn count_wider(in_order: [Int], at: Int, column: Int) {
   require in_order.is_sorted(), 0 <= at < in_order.size
   claim (in_order.count(width => width > column) < in_order.size - at) == (column >= in_order[at])
+}
+
+pub proof fn wider_suits_labels(narrow: Int, wide: Int, labels: [Passage], style: Style) {
+  require narrow <= wide, suits_labels(narrow, labels, style)
+  claim suits_labels(wide, labels, style)
+
+  fewer_are_wider(widths_of(labels), narrow, wide)
+  prove every label in labels { wraps_well(label.words, wide, style.max_label_lines) } by {
+    more_room_never_adds_lines(label.words, narrow, wide)
+  }
+}
+
+proof fn fewer_are_wider(widths: [Int], narrow: Int, wide: Int) {
+  require narrow <= wide
+  claim widths.count(width => width > wide) <= widths.count(width => width > narrow)
 }

@@ -54,6 +54,7 @@ pub fn place_section(
   width: Length,
   style: Style,
 ) -> PlacedSection {
+  proved require arrangement.is_for(section, width, style)
   claim result.title.rect.y == top
     and result.is_within(width)
     and result.matches(section, width, style)
