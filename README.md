@@ -130,7 +130,7 @@ Each section takes the first of these that squeezes no input and leaves room for
 2. Labels beside, with groups split where they don't fit.
 3. Labels above, with groups again sharing rows where they fit.
 
-The label column fits at least two thirds of the labels without wrapping, or the shorter of two. The others may wrap between words, to at most three lines by default. The rows are chosen with the narrowest such column. It then grows, as far as those rows leave room, to unwrap each label that isn't an outlier, and to `short_label_width` if one is.
+The label column fits at least two thirds of the labels without wrapping, or the shorter of two. The others may wrap between words, to at most three lines by default. The rows are chosen with the narrowest such column. It then grows, as far as those rows leave room, to unwrap each label that isn't an outlier, and to `short_label_width` if one is. Sections are lined up after that, if you ask.
 
 A row's spare width goes first to any help with a word that would be cut, such as an e-mail address, and then to the inputs that stretch, or else to the last field's caption and messages.
 
@@ -167,6 +167,11 @@ These hold for every form, width and style, in calls that return.
 - A label wraps only if it's wider than the column, or when it's above, than the form. One that's beside its input takes at most `max_label_lines`, unless its own line breaks make more.
 - A label's width here includes room for each of its soft hyphens to show. So if a hyphen is wider than the text after it, the label may wrap where it would just have fitted.
 
+**Lining up sections**
+- Turning the setting on never makes a column narrower, and never changes which fields share a row, or which sections have their labels beside.
+- A section gets the widest of the columns that there are with it off, and the same position for its first inputs, if its own column has some width and all of its rows fit next to that one. Any other section keeps its own column, or its labels above.
+- With it off, a section has the column and the rows that it would have in a form of its own.
+
 **Errors**
 - A new layout has no errors. `show_error` shows the whole message, as under Text, just below the field's help and at the left edge of its caption, or of its input if it has none. `hide_error` takes it away.
 - They fail exactly when no field has that id, and then name it and change nothing.
@@ -175,7 +180,7 @@ These hold for every form, width and style, in calls that return.
 ## What's only tested
 The proofs start from measured words. That `font.measure` keeps all the text and finds the right places to break is tested by examples and on generated text. So is which letters of a word are ordinary spaces, and that no line starts or ends with one at a cut.
 
-tests/model.tests compares generated forms with a slow, plain model. That's what checks which of the columns that would do is chosen, what counts as an outlier, which fields share a row when labels are above (in a list too), that lines are filled, where labels and help sit within their fields, that help takes no more width than it lacks, the other gaps, and how the other inputs stretch. Other tests check that a word of any other text is split only when it has to be, and that hiding every error gives back the first layout.
+tests/model.tests compares generated forms with a slow, plain model. That's what checks which of the columns that would do is chosen, what counts as an outlier, which fields share a row when labels are above (in a list too), that lines are filled, where labels and help sit within their fields, that help takes no more width than it lacks, the other gaps, and how the other inputs stretch. Other tests check that a word of any other text is split only when it has to be, that hiding every error gives back the first layout, and that a section that takes no part in lining up has the same rectangles, apart from moving up or down.
 
 test/large.stet lays out forms of 20,000 fields, which take a few tenths of a second at most, and texts of 100,000 words.
 

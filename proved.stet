@@ -4,7 +4,7 @@
 part proofs/rows, proofs/text
 
 import ./reflow { lay_out }
-import ./src/arrangement { are_best_rows, has_column }
+import ./src/arrangement { are_best_rows, has_column, width_of_column }
 import ./src/block { Block, Line }
 import ./src/breaks { is_ordinary_space }
 import ./src/cells { needed_width, no_column, room_for_body }
@@ -140,6 +140,116 @@ spec fn rows_of_group(sizes: [Int], groups: [List<Field>], at: Int) -> Int {
 // How many rows the first few fields take.
 spec fn rows_for(sizes: [Int], fields: Int) -> Int {
   if fields <= 0 or sizes.is_empty() { 0 } else { 1 + rows_for(sizes[1..], fields - sizes[0]) }
+}
+
+// Lining up leaves each section's rows, keeps its labels beside or above, and never narrows its
+// column.
+pub proof fn lining_up_only_widens_columns(
+  sections: [Section],
+  width: Length,
+  style: Style,
+  at: Int,
+) {
+  require 0 <= at < sections.size
+
+  claim if lay_out(sections, width, Style { ..style, line_up_sections: false }) returns off
+      and lay_out(sections, width, Style { ..style, line_up_sections: true }) returns on {
+    on.sections[at].row_sizes() == off.sections[at].row_sizes()
+      and (on.sections[at].labels is :above) == (off.sections[at].labels is :above)
+      and width_of_column(on.sections[at].labels) >= width_of_column(off.sections[at].labels)
+  }
+}
+
+// A section takes the widest of the columns that there are with the setting off, exactly when it
+// has a column and its rows fit next to that one. Otherwise it keeps its own.
+pub proof fn sections_line_up_if_they_fit(
+  sections: [Section],
+  width: Length,
+  style: Style,
+  at: Int,
+  widest: Int,
+) {
+  require 0 <= at < sections.size, 0 <= widest < sections.size
+
+  claim if lay_out(sections, width, Style { ..style, line_up_sections: false }) returns off
+      and lay_out(sections, width, Style { ..style, line_up_sections: true }) returns on
+      and off.sections[widest].labels is :beside(column)
+      and (every other in off.sections { width_of_column(other.labels) <= column.width }) {
+    own = off.sections[at]
+    fields = sections[at].groups.flat_map(group => group)
+    if width_of_column(own.labels) > 0
+        and rows_fit(own.row_sizes(), fields, width - column.input_x, style) {
+      on.sections[at].labels == :beside(column)
+    } else {
+      on.sections[at].labels == own.labels
+    }
+  }
+
+  (off_style, on_style) =
+    (Style { ..style, line_up_sections: false }, Style { ..style, line_up_sections: true })
+  if lay_out(sections, width, off_style) returns off
+      and lay_out(sections, width, on_style) returns _
+      and off.sections[widest].labels is :beside(column)
+      and (every other in off.sections { width_of_column(other.labels) <= column.width }) {
+    own = arrangement.arrange_all(sections, width, off_style)
+    lined = arrangement.arrange_all(sections, width, on_style)
+    prove arrangement.are_lined_up(lined, own, width, on_style)
+    prove every other in 0..own.size { own[other].labels == off.sections[other].labels }
+    prove (own.map(each => width_of_column(each.labels)).max() else 0) == column.width
+    prove lined[at].is_lined_up(own[at], column.width, width, on_style)
+    prove own[widest].is_for(sections[widest], width, off_style)
+    prove column.input_x == cells.indent_for(column.width, style)
+    prove own[at].is_for(sections[at], width, off_style)
+    prove own[at].rows.flat_map(row => row) == sections[at].groups.flat_map(group => group)
+    prove own[at].rows.map(row => row.size) == off.sections[at].row_sizes()
+    rows_fit_by_size(own[at].rows, style)
+    prove rows_fit(
+      off.sections[at].row_sizes(),
+      sections[at].groups.flat_map(group => group),
+      width - column.input_x,
+      style,
+    )
+      == every row in own[at].rows {
+        needed_width(row, no_column, style) <= width - column.input_x
+      }
+
+    prove every row in own[at].rows {
+      needed_width(row, no_column, style) == needed_width(row, no_column, on_style)
+    }
+  }
+}
+
+// Rows of these sizes hold the fields, and each needs no more than this room after the column.
+spec fn rows_fit(sizes: [Int], fields: [Field], room: Int, style: Style) -> Bool {
+  size = sizes.first() else return fields.is_empty()
+  0 <= size <= fields.size
+    and needed_width(fields[..size], no_column, style) <= room
+    and rows_fit(sizes[1..], fields[size..], room, style)
+}
+
+proof fn rows_fit_by_size(rows: [[Field]], style: Style) {
+  claim every room: Int {
+    rows_fit(rows.map(row => row.size), rows.flat_map(row => row), room, style)
+      == every row in rows { needed_width(row, no_column, style) <= room }
+  }
+
+  if rows.size > 0 { rows_fit_by_size(rows[1..], style) }
+}
+
+// With the setting off, a section has the column and rows that it would have in a form of its own.
+pub proof fn sections_are_arranged_apart(
+  sections: [Section],
+  width: Length,
+  style: Style,
+  at: Int,
+) {
+  require 0 <= at < sections.size, not style.line_up_sections
+
+  claim if lay_out(sections, width, style) returns form
+      and lay_out(sections[at..at + 1], width, style) returns alone {
+    form.sections[at].labels == alone.sections[0].labels
+      and form.sections[at].row_sizes() == alone.sections[0].row_sizes()
+  }
 }
 
 // Apart from the error itself, whatever moves goes straight up or down, and ends up below the

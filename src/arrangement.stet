@@ -18,6 +18,9 @@ pub fn arrange_all(sections: [Section], width: Int, style: Style) -> List<Arrang
   claim result.size == sections.size
   claim every at in 0..sections.size { result[at].is_for(sections[at], width, style) }
 
+  spec own = sections.map(section => arrange(section, width, style))
+  claim if style.line_up_sections { are_lined_up(result, own, width, style) } else { result == own }
+
   var arrangements = sections.map(section => arrange(section, width, style))
   if style.line_up_sections {
     widest = arrangements.map(arrangement => column_width(arrangement.labels)).max() else 0
@@ -30,8 +33,9 @@ pub fn arrange_all(sections: [Section], width: Int, style: Style) -> List<Arrang
 // Takes the shared column, if there's a column to widen and every row still has the room that it
 // needs. Moving only part of the way would line nothing up.
 fn Arrangement.line_up(edit self, shared_width: Int, width: Int, style: Style) {
-  proved require shared_width >= column_width(@labels)
+  proved require shared_width >= width_of_column(@labels) >= 0
   proved require indent_for(shared_width, style) <= width
+  claim @is_lined_up(old self, shared_width, width, style)
   claim every section: Section {
     if (old self).is_for(section, width, style) { @is_for(section, width, style) }
   }
@@ -58,10 +62,10 @@ fn column_width(labels: Labels) -> Int {
 
 // Labels go beside if every group then fits in one row, or failing that, if every field fits in a
 // row of its own.
-fn arrange(section: Section, width: Int, style: Style) -> Arrangement {
+pub fn arrange(section: Section, width: Int, style: Style) -> Arrangement {
   proved require width >= 0
   claim result.is_for(section, width, style)
-  claim indent_for(column_width(result.labels), style) <= width
+  claim indent_for(width_of_column(result.labels), style) <= width
 
   groups = section.groups
   if arrange_beside(groups, groups, width, style) is some(whole) { return whole }
@@ -222,6 +226,42 @@ pub spec fn Arrangement.is_for(self, section: Section, width: Int, style: Style)
 spec fn Arrangement.keeps_whole(self, groups: [List<Field>]) -> Bool {
   @rows.map(row => row.size) == sizes_of(groups)
     and every group in groups { group.is_empty() or @rows.has(group) }
+}
+
+// The arrangements are lined up with the widest of their own columns.
+pub spec fn are_lined_up(all: [Arrangement], own: [Arrangement], width: Int, style: Style) -> Bool {
+  widest = own.map(each => width_of_column(each.labels)).max() else 0
+  all.size == own.size
+    and every at in 0..own.size { all[at].is_lined_up(own[at], widest, width, style) }
+}
+
+// The rows are the same. So are the labels, unless they had a column and the rows fit next to the
+// shared one.
+pub spec fn Arrangement.is_lined_up(
+  self,
+  own: Arrangement,
+  shared_width: Int,
+  width: Int,
+  style: Style,
+) -> Bool {
+  room = width - indent_for(shared_width, style)
+  fits = every row in own.rows { needed_width(row, no_column, style) <= room }
+  @rows == own.rows
+    and if width_of_column(own.labels) > 0 and fits {
+      @labels is :beside(column)
+        and column.width == shared_width
+        and column.input_x == indent_for(shared_width, style)
+    } else {
+      @labels == own.labels
+    }
+}
+
+// This is apart from column_width, so that a slip there can't change it too.
+pub spec fn width_of_column(labels: Labels) -> Int {
+  match labels {
+    :beside(column) => column.width
+    :above => 0
+  }
 }
 
 // The rows have the groups' fields in order, and each has the room that it needs.

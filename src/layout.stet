@@ -1,6 +1,6 @@
 // Stacks a form's sections.
 
-import ./arrangement { arrange_all }
+import ./arrangement { Arrangement, arrange_all }
 import ./form { Section, Style }
 import ./geometry { Length, Rect }
 import ./passage { Passage }
@@ -110,6 +110,7 @@ pub fn place_form(sections: [Section], width: Length, style: Style) -> Layout fa
   claim succeeds == have_distinct_ids(sections)
   claim if fails error { error is :duplicate_id(id) and is_repeated(id, sections) }
   claim if succeeds { result.width == width and result.matches(sections, style) }
+  claim if succeeds { result.follows(arrange_all(sections, width, style)) }
 
   if first_repeat(ids_of(sections)) is some(id) { fail :duplicate_id(id) }
 
@@ -181,6 +182,11 @@ pub spec fn Layout.matches(self, sections: [Section], style: Style) -> Bool {
     @sections[at].matches(sections[at], @width, style)
       and @sections[at].is_arranged(sections[at], @width, style)
   }
+}
+
+internal spec fn Layout.follows(self, arrangements: [Arrangement]) -> Bool {
+  @sections.size == arrangements.size
+    and every at in 0..arrangements.size { @sections[at].follows(arrangements[at]) }
 }
 
 pub spec fn Layout.has_field(self, id: Str) -> Bool {

@@ -58,7 +58,7 @@ pub fn place_section(
   claim result.title.rect.y == top
     and result.is_within(width)
     and result.matches(section, width, style)
-  claim result.is_arranged(section, width, style)
+  claim result.is_arranged(section, width, style) and result.follows(arrangement)
 
   Arrangement { labels, rows: planned } = arrangement
   title = wrap(section.title, 0, top, width)
@@ -128,6 +128,10 @@ spec fn keep_text_whole(
 
 // How many fields each row has.
 pub spec fn PlacedSection.row_sizes(self) -> [Int] { @rows.map(row => row.fields.size) }
+
+internal spec fn PlacedSection.follows(self, arrangement: Arrangement) -> Bool {
+  @labels == arrangement.labels and @row_sizes() == arrangement.rows.map(row => row.size)
+}
 
 // The section has the first arrangement that fits. If that's the very first, each group has one
 // row.
