@@ -194,25 +194,16 @@ pub proof fn sections_line_up_if_they_fit(
     own = arrangement.arrange_all(sections, width, off_style)
     lined = arrangement.arrange_all(sections, width, on_style)
     prove arrangement.are_lined_up(lined, own, width, on_style)
+
+    // This column is the one that they're lined up with.
     prove every other in 0..own.size { own[other].labels == off.sections[other].labels }
     prove (own.map(each => width_of_column(each.labels)).max() else 0) == column.width
-    prove lined[at].is_lined_up(own[at], column.width, width, on_style)
     prove own[widest].is_for(sections[widest], width, off_style)
     prove column.input_x == cells.indent_for(column.width, style)
-    prove own[at].is_for(sections[at], width, off_style)
-    prove own[at].rows.flat_map(row => row) == sections[at].groups.flat_map(group => group)
+
+    // The rows that the caller sees are the ones that were measured.
     prove own[at].rows.map(row => row.size) == off.sections[at].row_sizes()
     rows_fit_by_size(own[at].rows, style)
-    prove rows_fit(
-      off.sections[at].row_sizes(),
-      sections[at].groups.flat_map(group => group),
-      width - column.input_x,
-      style,
-    )
-      == every row in own[at].rows {
-        needed_width(row, no_column, style) <= width - column.input_x
-      }
-
     prove every row in own[at].rows {
       needed_width(row, no_column, style) == needed_width(row, no_column, on_style)
     }

@@ -429,7 +429,6 @@ proof fn wider_column_suits(
 
     groups = section.groups
     units = if has_column(groups, width, style) { groups[..] } else { each_alone(section) }
-    prove is_column_for(narrow, units, width, style)
     units_fit_where_rows_do(wide, own.rows, groups, units, width, style)
     wider_suits_labels(narrow.width, wide.width, first_labels(units), style)
     prove suits_labels(wide.width, first_labels(units), style)

@@ -112,13 +112,5 @@ pub proof fn wider_suits_labels(narrow: Int, wide: Int, labels: [Passage], style
   require narrow <= wide, suits_labels(narrow, labels, style)
   claim suits_labels(wide, labels, style)
 
-  fewer_are_wider(widths_of(labels), narrow, wide)
-  prove every label in labels { wraps_well(label.words, wide, style.max_label_lines) } by {
-    more_room_never_adds_lines(label.words, narrow, wide)
-  }
-}
-
-proof fn fewer_are_wider(widths: [Int], narrow: Int, wide: Int) {
-  require narrow <= wide
-  claim widths.count(width => width > wide) <= widths.count(width => width > narrow)
+  prove every label in labels { wraps_well(label.words, wide, style.max_label_lines) }
 }
