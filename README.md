@@ -137,13 +137,14 @@ A row's spare width goes first to any help with a word that would be cut, such a
 An error's room is fixed before it shows, so a long word in an error may be cut, even in a wide window. `min_error_width` is the setting for that: make it as wide as the longest word in your errors.
 
 ## What's proved
-These hold for every form, width and style, in calls that return.
+These hold for every form, width and style, in calls that return. A row *fits* if it has room for its labels and inputs, and also the room that the style keeps for captions, help and errors.
 
 **Order and position**
 - `lay_out` fails exactly when two fields have the same id, and names that id. `field` and `find` find a field by its id whenever there is one.
 - A section's rows hold the declared fields in the declared order, and `fields` lists them all in that order. Every part of a field is to the right of all the earlier fields in its row, and below all those in earlier rows and sections.
 - In a section whose labels are beside, the first input of every row starts at exactly the same position.
-- An input has its declared height, and at least its expected width. Its help and error have the room that the style keeps for them. Either is narrower only if the whole form is, or for a choice's help, if what the form leaves after the input and the caption gap is.
+- An input has its declared height, and at least its expected width, unless the whole form is narrower than that.
+- Help and errors have the room that the style keeps for them, unless the whole form is narrower than that. A choice's help may also have less, if that's all the form leaves after the input and the caption gap.
 - A field's rectangles, including its caption's, don't overlap each other or another field's, and they all lie inside the form. `height` is where the last section ends.
 - `mirror` puts a rectangle as far from the right edge as it was from the left, and changes nothing else.
 - The inputs in a row share a baseline, and so does the first line of each label that's beside them. Labels above a row share a baseline of their own.
@@ -151,19 +152,21 @@ These hold for every form, width and style, in calls that return.
 **Choices**
 - A caption starts one caption gap after its input, and its first line is on the input's baseline. If the whole form is too narrow for the input, that gap and an error's room, it's just below the input instead, with the form's whole width.
 - Help and errors start at the caption's left edge, below both the input and the caption. A choice's input never stretches.
-- A caption never wraps in a shared row. Alone, it has the room that it needs, or else all that's left of the form.
+- A caption never wraps in a shared row. Alone, it has at least the room that it asks for, or else all that's left of the form.
 - A word of a caption is cut only if it's wider than the caption's room, which never happens while labels are beside.
 
 **Text**
 - Each title, label, caption and help text shows every word of its `Passage`, once and in order, in its font. No line runs on past one of the passage's own line breaks, and a line's width is the sum of its pieces'. A word that's cut loses nothing but ordinary spaces at a cut.
-- A word of help is cut only if it's wider than the help's room. That room holds the help's longest word if the row has that much to spare, after the earlier fields have taken theirs.
+- A word of help is cut only if it's wider than the help's room. That room holds the help's longest word if the row has that much to spare, after the earlier fields have taken theirs. Lining up sections leaves less to spare, so it may cut a word that was whole.
 - A block's rectangle is exactly as tall as its lines, and `block.baseline` puts each line inside it, below the one before.
-- The rectangle is as wide as its lines too, unless a letter, or a `Word` that has no `letters`, is wider than the room. For a title or a label above, that room is the whole form. A label that's beside its input always fits.
+- The rectangle is wide enough for its lines, unless a letter, or a `Word` that has no `letters`, is wider than the room. For a title or a label above, that room is the whole form. A label that's beside its input always fits.
 
 **Arrangement**
-- Labels go above only if no width of column would do, either with all the groups whole or with every field in a row of its own. If one would do for whole groups, the labels are beside and each group has one row.
-- The column fits every word of the labels that it's chosen for, and two thirds of those labels without wrapping, or one of them if there are exactly two.
-- With labels beside, each row has as many of its group's fields as fit next to the narrowest column that would do, except that a list that doesn't fit in one row has a row for each choice. While the labels stay beside, a wider window never gives a group more rows.
+- A column suits the labels that it's chosen for. It holds each of their words, none of them wraps to more than `max_label_lines`, and two thirds don't wrap at all, or one if there are exactly two. Empty labels don't count.
+- If every group fits in one row next to a column that suits the groups' first labels, the labels are beside and each group has one row.
+- Otherwise the column is chosen for all of the section's labels, even those in the middle of a row. Labels go above only if no such column leaves room for each field in a row of its own.
+- With labels beside, each row has as many of its group's fields as fit next to the narrowest column that suits the labels. But a list that doesn't fit in one row has a row for each choice.
+- While the labels stay beside, a wider window never gives a group more rows.
 - A label wraps only if it's wider than the column, or when it's above, than the form. One that's beside its input takes at most `max_label_lines`, unless its own line breaks make more.
 - A label's width here includes room for each of its soft hyphens to show. So if a hyphen is wider than the text after it, the label may wrap where it would just have fitted.
 
@@ -173,14 +176,22 @@ These hold for every form, width and style, in calls that return.
 - With it off, a section has the column and the rows that it would have in a form of its own.
 
 **Errors**
-- A new layout has no errors. `show_error` shows the whole message, as under Text, just below the field's help and at the left edge of its caption, or of its input if it has none. `hide_error` takes it away.
+- A new layout has no errors. `show_error` shows the whole message, as under Text, below the field's input and help and at the left edge of its caption, or of its input if it has none. `hide_error` takes it away.
 - They fail exactly when no field has that id, and then name it and change nothing.
-- They change only that field's error, and move the later rows and sections vertically, all by as much as its row grew or shrank. Whatever moves ends up below the error. A row always ends where its lowest label, input, caption or message does.
+- They change only that field's error, and move the later rows and sections vertically, all by as much as its row grew or shrank. Whatever moves ends up below the error.
 
 ## What's only tested
-The proofs start from measured words. That `font.measure` keeps all the text and finds the right places to break is tested by examples and on generated text. So is which letters of a word are ordinary spaces, and that no line starts or ends with one at a cut.
+The proofs start from measured words. That `font.measure` keeps all the text and finds the right places to break is tested by examples and on generated text. So is which letters of a word are ordinary spaces, and that no line starts or ends with one at a cut. REVIEWS.md lists some wrong breaks that the tests miss.
 
-tests/model.tests compares generated forms with a slow, plain model. That's what checks which of the columns that would do is chosen, what counts as an outlier, which fields share a row when labels are above (in a list too), that lines are filled, where labels and help sit within their fields, that help takes no more width than it lacks, the other gaps, and how the other inputs stretch. Other tests check that a word of any other text is split only when it has to be, that hiding every error gives back the first layout, and that a section that takes no part in lining up has the same rectangles, apart from moving up or down.
+tests/model.tests compares generated forms with a slow, plain model. That's what checks:
+- which of the suitable columns is chosen, and what counts as an outlier;
+- which fields share a row when labels are above, in a list too;
+- that each line holds as many words as fit;
+- where labels and help sit within their fields, and the gaps between fields, rows and sections;
+- that a row ends where its lowest label, input, caption or message does, with no blank space below;
+- that help takes no more width than it lacks, and how inputs stretch.
+
+Other tests check that a word of a title, a label or an error is cut only when it has to be, and that hiding every error gives back the first layout. They also check that a section that takes no part in lining up has the same rectangles, apart from moving up or down.
 
 test/large.stet lays out forms of 20,000 fields, which take a few tenths of a second at most, and texts of 100,000 words.
 
