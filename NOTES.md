@@ -1,8 +1,7 @@
 # Notes
 
 ## Open questions about the spec
-- **What should a section do if its rows don't fit next to the lined-up column?** The ticket gives it that column and keeps its rows, which would squeeze an input or push it out of the form (rules 4 and 5). For now it keeps its own column, and the other sections still line up. It could instead move as far as it can, but that would cost its rows width and still leave the edge ragged.
-- **May lining up use the room that's kept for errors, help and captions?** For now it may not, so a section that would lose some of that room also keeps its own column. An error's text isn't known until it shows, and nothing can be rearranged then, so rules 5 and 7 rely on that room.
+None.
 
 ## Rules that must always hold
 A caption is one more part of its field in all of these.
@@ -21,10 +20,13 @@ A caption is one more part of its field in all of these.
 12. A caption starts just after its own input and on its baseline, unless the whole form is too narrow for the input, the caption gap and an error's room.
 13. Lining up sections never makes a column narrower, and never changes which fields share a row, or which sections have their labels beside.
 14. Unless I ask to line up sections, no section's column depends on another's.
+15. Unless it's an outlier, a label in the column takes as few lines as its section's rows leave room for.
+16. If two lined-up sections have columns of some width, the one with the narrower column has no room for the other's.
 
 ## Other rules
 - Only fields of one group share a row, and each section chooses its own column.
-- With `line_up_sections`, each section then takes the widest of those columns, in whatever order they come, and is placed as usual next to it. One takes no part if its labels are above, if its column has no width, or if one of its rows wouldn't fit. Titles stay at the left edge.
+- With `line_up_sections`, the widest of those columns then goes to each section that has room for it. The others line up among themselves in the same way, and so on, in whatever order they come. One takes no part if its labels are above, or if its column has no width. Titles stay at the left edge.
+- A section has room for a column if all of its rows fit next to it. Lining up may not use the room that's kept for errors, help and captions.
 - A row's spare width is what's left after lining up, so a word of help or of an error may be cut that would be whole with the setting off.
 - The column has to fit the typical width of the labels that it's chosen for. That's the width that fits two thirds of them, or the shorter if there are exactly two. Empty labels don't count, and nor do captions.
 - A label is an outlier if it's wider than `short_label_width`, and more than half as wide again as the typical width. So a lone label never is.
@@ -32,6 +34,7 @@ A caption is one more part of its field in all of these.
 - The column never splits a word. If the longest word doesn't fit beside the inputs, the labels go above.
 - While groups are whole, the column is chosen for the first label of each. Once one is split, it's chosen for all of the section's labels.
 - The rows are chosen with the narrowest column that suits those labels. The column then grows only to a width at which every row still fits.
+- Last, and before any lining up, it grows to the least width at which each label in it that isn't an outlier has as few lines as it would with all the room that the rows leave. Labels in the middle of a row don't count for this.
 - A label in the middle of a row is never wrapped. Its field moves to the next row instead.
 - Every field keeps room for its help and for an error (`min_help_width`, `min_error_width`), so narrow inputs that share a row may stand apart, and a lack of that room also moves labels above.
 - A choice needs its input's width, the caption gap, and then the most that its error, its help or its caption needs. In a shared row a caption needs its unwrapped width. Alone it needs no more than `min_caption_width`, unless its longest word is wider.
