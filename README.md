@@ -130,7 +130,7 @@ Each section takes the first of these that squeezes no input and leaves room for
 2. Labels beside, with groups split where they don't fit.
 3. Labels above, with groups again sharing rows where they fit.
 
-The label column fits at least two thirds of the labels without wrapping, or the shorter of two. The others may wrap between words, to at most three lines by default. The rows are chosen with the narrowest such column. It then grows, as far as those rows leave room, to unwrap each label that isn't an outlier, and to `short_label_width` if one is. Sections are lined up after that, if you ask.
+The label column fits at least two thirds of the labels without wrapping, or the shorter of two. The others may wrap between words, to at most three lines by default. The rows are chosen with the narrowest such column. It then grows, as far as those rows leave room, to unwrap each label that isn't an outlier, and to `short_label_width` if one is. If a label in it that isn't an outlier still wraps, it grows just enough for that label to take as few lines as the rows allow. Sections are lined up after that, if you ask.
 
 A row's spare width goes first to any help with a word that would be cut, such as an e-mail address, and then to the inputs that stretch, or else to the last field's caption and messages.
 

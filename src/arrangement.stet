@@ -126,7 +126,9 @@ fn grow_column(needs: ColumnNeeds, rows: [[Field]], width: Int, style: Style) ->
 
   widest = rows.map(row => row_width(row, no_column, style)).max() else 0
   prove widest >= 0 and every row in rows { needed_width(row, no_column, style) <= widest }
-  column = column_of(needs.width_in(room_for_column(widest, width, style), style), style)
+  room = room_for_column(widest, width, style)
+  labels = rows.map(row => row[0].label)
+  column = column_of(needs.save_lines(labels, needs.width_in(room, style), room, style), style)
   prove every row in rows { can_be_row(row, :beside(column), width, style) } by {
     column_may_grow(row, narrowest, column, width, style)
   }

@@ -72,6 +72,9 @@ pub fn longest_word_width(passage: Passage) -> Int {
   passage.words.map(word => room_for(word)).max() else 0
 }
 
+// How many lines a passage takes in this room, if none of its words is split.
+pub fn line_count(passage: Passage, room: Int) -> Int { fill_lines(passage.words, room).size }
+
 // The least room, from `at_least` up, in which a passage splits no word and takes at most
 // max_lines. If its own line breaks make more lines than that, it may not wrap at all.
 pub fn narrowest_width(passage: Passage, at_least: Int, max_lines: Int) -> Int {
@@ -100,11 +103,7 @@ pub fn narrowest_width(passage: Passage, at_least: Int, max_lines: Int) -> Int {
     }
 
     middle = low + (high - low) / 2
-    if fill_lines(passage.words, middle).size <= max_lines {
-      high = middle
-    } else {
-      low = middle + 1
-    }
+    if line_count(passage, middle) <= max_lines { high = middle } else { low = middle + 1 }
   }
 
   low

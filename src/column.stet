@@ -1,6 +1,6 @@
 // Chooses the width of a label column.
 
-import ./block { natural_width, narrowest_width }
+import ./block { line_count, natural_width, narrowest_width }
 import ./form { Style }
 import ./passage { Passage }
 import ./wrapping { more_room_never_adds_lines, unwrapped_width, wraps_well }
@@ -57,6 +57,26 @@ pub fn ColumnNeeds.width_in(self, room: Int, style: Style) -> Int {
   }
 
   column
+}
+
+// Widens a column just enough for each of these labels to take as few lines as it would with all of
+// the room, unless it's an outlier.
+pub fn ColumnNeeds.save_lines(
+  self,
+  labels: [Passage],
+  column: Int,
+  room: Int,
+  style: Style,
+) -> Int {
+  var wider = column
+  for label in labels {
+    width = natural_width(label)
+    if width > wider and not is_outlier(width, @typical, style) {
+      wider = narrowest_width(label, wider, line_count(label, room))
+    }
+  }
+
+  wider
 }
 
 // The least width that fits two thirds of these, or the shorter of two.

@@ -110,12 +110,17 @@ fn plan_beside(section: Section, units: [List<Field>], width: Int, style: Style)
 
   rows = rows_for(section, beside(narrowest, style), width, style)
   outliers = widths.filter(label => label > style.short_label_width and 2 * label > 3 * typical)
-  var chosen = narrowest
+  var chosen = narrowest, room = narrowest
   for column in narrowest..=width {
     is_wanted = (widths.has(column) and not outliers.has(column))
       or (not outliers.is_empty() and column <= style.short_label_width)
-    if is_wanted and all_fit(rows, column, width, style) { chosen = column }
+    if not all_fit(rows, column, width, style) { continue }
+    room = column
+    if is_wanted { chosen = column }
   }
+
+  ordinary = rows.map(row => row[0].label).filter(label => not outliers.has(unwrapped_width(label)))
+  while ordinary.any(label => lines_in(label, chosen) != lines_in(label, room)) { chosen += 1 }
 
   Plan { labels: beside(chosen, style), rows }
 }
