@@ -116,12 +116,11 @@ fn lay_out_lined_up(sections: [Section], width: reflow.Length) -> reflow.Layout 
 
     Email address  _______________    Email address  _______________
 
-Sections then take the widest of the columns that they would have had. Labels wrap in the new width, the rest of each row moves right, and inputs that stretch give up the difference. Titles stay at the left edge. It never changes which sections have their labels beside, or which fields share a row.
+The widest of the columns that the sections would have had then goes to each one that has room for it. The others line up among themselves in the same way, and so on, whatever their order. Labels wrap in the new width, the rest of each row moves right, and inputs that stretch give up the difference. Titles stay at the left edge. It never changes which sections have their labels beside, or which fields share a row.
 
-A section stays as it was if:
-- its labels are above;
-- its column has no width, as when it has only check boxes with empty labels;
-- one of its rows wouldn't fit next to the wider column, counting the room that's kept for captions, help and errors. The other sections still line up. If it's a row of check boxes that holds one back, a smaller `min_error_width` often makes room.
+A section has room for a column if all of its rows fit next to it, counting the room that's kept for captions, help and errors. If it's a row of check boxes that holds one back, a smaller `min_error_width` often makes room.
+
+A section takes no part if its labels are above, or if its column has no width, as when it has only check boxes with empty labels.
 
 ## How it chooses
 Each section takes the first of these that squeezes no input and leaves room for its caption and messages.

@@ -6,6 +6,7 @@ import ./cells {
 }
 import ./column { ColumnNeeds, column_needs, suits_labels, wider_suits_labels }
 import ./form { Field, Section, Style }
+import ./lining_up { Leeway, line_up }
 import ./packing { first_row_size, group_rows, one_each, packing, row_sizes }
 import ./passage { Passage }
 import ./wrapping { unwrapped_width }
@@ -23,37 +24,19 @@ pub fn arrange_all(sections: [Section], width: Int, style: Style) -> List<Arrang
 
   var arrangements = sections.map(section => arrange(section, width, style))
   if style.line_up_sections {
-    widest = arrangements.map(arrangement => column_width(arrangement.labels)).max() else 0
-    for edit arrangement in arrangements { arrangement.line_up(widest, width, style) }
+    columns = line_up(arrangements.map(arrangement => arrangement.leeway(width, style)))
+    for at, edit arrangement in arrangements { arrangement.widen_column(columns[at], style) }
   }
 
   arrangements
 }
 
-// Takes the shared column, if there's a column to widen and every row still has the room that it
-// needs. Moving only part of the way would line nothing up.
-fn Arrangement.line_up(edit self, shared_width: Int, width: Int, style: Style) {
-  proved require shared_width >= width_of_column(@labels) >= 0
-  proved require indent_for(shared_width, style) <= width
-  claim @is_lined_up(old self, shared_width, width, style)
-  claim every section: Section {
-    if (old self).is_for(section, width, style) { @is_for(section, width, style) }
-  }
+fn Arrangement.leeway(self, width: Int, style: Style) -> Leeway {
+  Leeway { own: column_width(@labels), room: room_left_by(@rows, width, style) }
+}
 
-  if column_width(@labels) == 0 { return }
-
-  wider = column_of(shared_width, style)
-  if @rows.all(row => row_width(row, :beside(wider), style) <= width) {
-    prove every section: Section {
-      if @is_for(section, width, style) {
-        Arrangement { labels: :beside(wider), rows: @rows }.is_for(section, width, style)
-      }
-    } by {
-      if @is_for(section, width, style) { wider_column_suits(self, wider, section, width, style) }
-    }
-
-    @labels = :beside(wider)
-  }
+fn Arrangement.widen_column(edit self, column: Int, style: Style) {
+  if column > 0 { @labels = :beside(column_of(column, style)) }
 }
 
 fn column_width(labels: Labels) -> Int {
@@ -124,9 +107,7 @@ fn grow_column(needs: ColumnNeeds, rows: [[Field]], width: Int, style: Style) ->
   claim result.input_x <= width
   claim every row in rows { can_be_row(row, :beside(result), width, style) }
 
-  widest = rows.map(row => row_width(row, no_column, style)).max() else 0
-  prove widest >= 0 and every row in rows { needed_width(row, no_column, style) <= widest }
-  room = room_for_column(widest, width, style)
+  room = room_left_by(rows, width, style)
   labels = rows.map(row => row[0].label)
   column = column_of(needs.save_lines(labels, needs.width_in(room, style), room, style), style)
   prove every row in rows { can_be_row(row, :beside(column), width, style) } by {
@@ -134,6 +115,13 @@ fn grow_column(needs: ColumnNeeds, rows: [[Field]], width: Int, style: Style) ->
   }
 
   column
+}
+
+// The widest column next to which each of these rows has the room that it needs.
+fn room_left_by(rows: [[Field]], width: Int, style: Style) -> Int {
+  widest = rows.map(row => row_width(row, no_column, style)).max() else 0
+  prove widest >= 0 and every row in rows { needed_width(row, no_column, style) <= widest }
+  room_for_column(widest, width, style)
 }
 
 // An empty column has no gap after it, so it fits even where the gap wouldn't.

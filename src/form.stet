@@ -52,7 +52,7 @@ pub data Style {
   // The room that a caption needs when its field has a row to itself, unless it's shorter.
   min_caption_width: Length = 160,
 
-  // Whether sections share the widest of their label columns, so that their inputs line up.
+  // Whether sections share their label columns where there's room, so that their inputs line up.
   line_up_sections: Bool = false,
 }
 

@@ -1,6 +1,6 @@
 // Lays out forms far larger than any screen's, and prints how long that takes.
 
-import reflow { Field, Font, Input, Passage, Section, Style, lay_out }
+import reflow { Field, Font, Input, Passage, Section, Style, Word, lay_out }
 
 const field_count = 20_000
 
@@ -57,6 +57,26 @@ fn try_lining_up(fields: [Field]) {
   }
 }
 
+// Each section has a different column, and no room for a wider one.
+fn try_ragged_sections() {
+  width = field_count + 112
+  sections = List.filled_by(field_count, number => {
+    label = Passage { words: [Word { text: "Label", width: number + 1 }] }
+    input = Input { width: width - number - 13, height: 30, baseline: 20 }
+    Section { groups: [[Field { id: "{number}", label, input }]] }
+  })
+
+  start = Clock.monotonic()
+  layout = lay_out(sections, width, Style { line_up_sections: true })
+  Console.print("ragged sections: {Clock.monotonic() - start}")
+
+  for number, field in layout.fields() {
+    if field.input.x != number + 13 {
+      fail WrongLayout { what: "section {number} didn't keep its column" }
+    }
+  }
+}
+
 fn try_long_text() {
   essay = text("word ".repeat(100_000))
   field = Field { ..numbered_field(0), label: essay, caption: essay, help: essay }
@@ -104,6 +124,7 @@ fn main() {
   try_form("nearly a list", [Section { groups: [choices] }])
 
   try_lining_up(fields)
+  try_ragged_sections()
   try_long_text()
   try_long_gap()
 }

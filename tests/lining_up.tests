@@ -3,6 +3,7 @@
 
 import reflow { Field, Font, Input, Layout, Length, Passage, Rect, Section, Style, lay_out }
 import ../src/helpers { rows_of, ungrouped }
+import ./forms { Small }
 
 fn text(words: Str) -> Passage {
   Font { line_height: 18, baseline: 14 }.measure(words, part => 7 * part.char_count())
@@ -150,4 +151,49 @@ test "a form with no columns has nothing to line up" {
 
   sections = [Section { title: text("Empty"), groups: [[]] }, ungrouped([box("Play sounds")])]
   expect lined_up(sections, 600).sections == lay_out(sections, 600).sections
+}
+
+// The next two are worked examples too.
+
+fn long_question() -> List<Section> {
+  [
+    ungrouped([field("Name", 200), field("City", 200)]),
+    ungrouped([field("How did you first hear about our company and its products?", 100)]),
+    ungrouped([field("Email address", 200)]),
+  ]
+}
+
+fn edges_of(layout: Layout) -> List<Int> {
+  layout.sections.map(section => section.fields()[0].input.x)
+}
+
+test "sections with no room for the widest column line up among themselves" {
+  expect edges_of(lined_up(long_question(), each(520, 600))) == [103, 418, 103]
+  expect edges_of(lined_up(long_question(), 620)) == [418, 418, 418]
+}
+
+test "those that are still left line up too, in whatever order they come" {
+  (note_width, note_x) = each((520, 54), (550, 40))
+  sections =
+    long_question() + [ungrouped([field("Street", 520)]), ungrouped([field("Note", note_width)])]
+  expect edges_of(lined_up(sections, 600)) == [103, 418, 103, 54, note_x]
+  expect edges_of(lined_up(sections.reversed(), 600)) == [note_x, 54, 103, 418, 103]
+}
+
+test "a column that its own section gave up is shared by no other" {
+  sections = long_question() + [ungrouped([field("Preferred contact language", 100)])]
+  expect edges_of(lined_up(sections, 600)) == [103, 418, 103, 418]
+}
+
+test "a narrower column has no room for a wider one" (fields: List<(Small, Small)>) {
+  var sections = List<Section>()
+  for at, (letters, input) in fields {
+    sections.push(ungrouped([Field { ..field("a".repeat(letters), 100 + 7 * input), id: "{at}" }]))
+  }
+
+  inputs = lined_up(sections, 500).fields().map(placed => placed.input).filter(input => input.x > 0)
+  for input in inputs {
+    expect input.right() <= 500
+    expect inputs.all(other => other.x <= input.x or other.x + input.width > 500)
+  }
 }

@@ -138,16 +138,21 @@ fn column_to_line_up(plan: Plan) -> Int? {
   if plan.labels is :beside(column) and column.width > 0 { column.width } else { none }
 }
 
-// A section that's lined up has the widest of the columns, if its rows fit next to that.
+// The widest column goes to each section whose rows fit next to it, and so on with those that are
+// left.
 fn plans_for(sections: [Section], width: Int, style: Style) -> List<Plan> {
-  own = sections.map(section => plan_for(section, width, style))
-  if not style.line_up_sections { return own }
+  var plans = sections.map(section => plan_for(section, width, style))
+  if not style.line_up_sections { return plans }
 
-  widest = own.filter_map(column_to_line_up).max() else return own
-  own.map(plan => {
-    joins = column_to_line_up(plan) is not none and all_fit(plan.rows, widest, width, style)
-    Plan { labels: if joins { beside(widest, style) } else { plan.labels }, rows: plan.rows }
-  })
+  var left =
+    List.filled_by(plans.size, at => at).filter(at => column_to_line_up(plans[at]) is not none)
+  while left.filter_map(at => column_to_line_up(plans[at])).max() is some(widest) {
+    joining = left.filter(at => all_fit(plans[at].rows, widest, width, style))
+    for at in joining { plans[at].labels = beside(widest, style) }
+    left.retain(at => not joining.has(at))
+  }
+
+  plans
 }
 
 fn rows_for(section: Section, labels: Labels, width: Int, style: Style) -> List<List<Field>> {
