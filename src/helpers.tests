@@ -31,3 +31,15 @@ pub fn rows_of(layout: Layout) -> Text {
   rows = layout.sections.flat_map(section => section.rows)
   rows.map(row => row.fields.map(placed => placed.id).join(" ")).join(" | ")
 }
+
+// Every character that has one of Unicode's properties.
+pub fn with_property(name: Str) -> List<Char> {
+  var chars = List<Char>()
+  for range in (unicode.property_ranges(name) else panic("Unicode has this property")).chunks(2) {
+    for code in range[0]..=range[1] {
+      chars.push(Char.of(u32(code)) else panic("only characters have it"))
+    }
+  }
+
+  chars
+}
