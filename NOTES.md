@@ -1,7 +1,7 @@
 # Notes
 
 ## Open questions about the spec
-None.
+- **Does rule 17 cover the word joiners, U+2060 and U+FEFF?** For now it doesn't, since their whole job is to prevent a break, and they still do.
 
 ## Rules that must always hold
 A caption is one more part of its field in all of these.
@@ -22,6 +22,7 @@ A caption is one more part of its field in all of these.
 14. Unless I ask to line up sections, no section's column depends on another's.
 15. Unless it's an outlier, a label in the column takes as few lines as its section's rows leave room for.
 16. If two lined-up sections have columns of some width, the one with the narrower column has no room for the other's.
+17. Invisible joiners, selectors and direction marks don't change where my text wraps, except that a letter or an emoji is never cut apart.
 
 ## Other rules
 - Only fields of one group share a row, and each section chooses its own column.
@@ -47,5 +48,6 @@ A caption is one more part of its field in all of these.
 - Empty text, groups and sections take no room, and an empty label column has no gap after it. A section whose fields have no height isn't empty, and keeps its gaps.
 - Text is trimmed of spaces, zero-width spaces and soft hyphens, and its own line breaks are kept. It wraps at spaces, zero-width spaces, hyphens and soft hyphens, and between Chinese or Japanese letters. Thai and similar scripts need zero-width spaces between words.
 - It doesn't wrap beside a no-break space, a non-breaking hyphen or a word joiner, unless an ordinary or zero-width space stands there too.
+- An invisible character stays with the letter that it touches, or else moves to the next letter on its line. From the blank end of a line only direction marks are kept, on its last letter. A text with nothing visible in it is empty.
 - Brackets, quotation marks, marks that end a phrase and a word's leading hyphen stay with their word. One that's set off by a space, as in French, counts as part of that word. A mark that starts a word, as in ".png", may start a line.
 - A word that's wider than a whole line, counting its soft hyphen, is split between letters, with no hyphen. If it's cut at an ordinary space, that space is on neither line. A no-break space is text, and stays.

@@ -1,23 +1,40 @@
 // Finds where a line of text may break. These are the common cases of Unicode's rules (UAX 14).
 
 import unicode
+import ./invisible {
+  as_written, direction_marks, invisible_part, is_invisible, joins, visible_part,
+}
 
 // What happens at the end of a segment, besides that the line may break there.
 pub type Ending = plain | soft_hyphen | line_break
 
-// Neither the text nor the space after it holds any of the invisible marks that control breaks.
-pub data Segment { text: Text = "", space: Text = "", ending: Ending = :plain }
+// Neither the text nor the space after it holds any of the marks that control breaks. Each
+// invisible character is part of a letter, and never of an ordinary space.
+pub data Segment {
+  text: Text = "",
+  letter_starts: List<Size> = [],
+  space: Text = "",
+  ending: Ending = :plain,
+}
 
+pub fn Segment.letter(self, at: Int) -> Str {
+  @text[@letter_starts[at]..(@letter_starts.get(at + 1) else @text.size)]
+}
+
+// Breaks are chosen by the visible text alone.
 pub fn segments(text: Str) -> List<Segment> {
   var done = List<Segment>(), segment = Segment {}, previous = ' '
-  var has_zero_width_space = false
-  var rest = text  // From the current letter on.
-  for letter in unicode.graphemes(text) {
+  var has_zero_width_space = false, last_written: Str = ""
+  (leading, body) = unicode.split_prefix_where(text, is_invisible)
+  var strays = copy leading  // Invisible characters that have no letter yet.
+  var rest = body            // From the current letter on.
+  for letter in unicode.graphemes(visible_part(text)) {
+    written = as_written(letter, rest)
     c = letter.chars.first() else panic("a grapheme has at least one character")
     match c {
       '\n'..='\r' | '\u{85}' | '\u{2028}' | '\u{2029}' => {
-        done.push(Segment { text: segment.text, ending: :line_break })
-        segment = Segment {}
+        segment.end_line(replace(edit strays, ""))
+        done.push(replace(edit segment, Segment {}))
       }
       '\u{ad}' => if segment.space.is_empty()
           and not segment.text.is_empty()
@@ -30,30 +47,69 @@ pub fn segments(text: Str) -> List<Segment> {
         segment.ending = :plain
       }
       else => {
-        if not segment.text.is_empty()
-            and (has_zero_width_space or may_break(segment, previous, c, rest)) {
-          done.push(replace(edit segment, Segment {}))
+        if not joins(last_written, letter) {
+          if not segment.text.is_empty()
+              and (has_zero_width_space or may_break(segment, previous, c, rest)) {
+            done.push(replace(edit segment, Segment {}))
+          }
+
+          segment.keep_space()
+          segment.letter_starts.push(segment.text.size)
         }
 
-        segment.text.add(replace(edit segment.space, "") + letter)
+        segment.text.add(replace(edit strays, ""))
+        segment.text.add(written)
         segment.ending = :plain
         previous = c
         has_zero_width_space = false
       }
     }
 
-    rest = rest[letter.size..]
+    // A blank may not be drawn, so what follows it waits for the next letter.
+    if is_ordinary_space(letter) or controls_breaks(c) { strays.add(invisible_part(written)) }
+
+    last_written = written
+    rest = rest[written.size..]
   }
 
-  if not segment.text.is_empty() {
-    done.push(Segment { text: segment.text, ending: :line_break })
-  }
-
+  segment.end_line(strays)
+  if not segment.text.is_empty() { done.push(segment) }
   done
 }
 
-// A space, a line break, or one of the invisible marks that control breaks.
-pub fn is_blank(c: Char) -> Bool { c.is_space() or c is '\u{ad}' | '\u{200b}' }
+// A space that the line may not break at becomes part of the segment.
+fn Segment.keep_space(edit self) {
+  for c in @space.chars {
+    @letter_starts.push(@text.size)
+    @text.push_char(c)
+  }
+
+  @space.clear()
+}
+
+fn Segment.end_line(edit self, strays: Str) {
+  marks = direction_marks(strays)
+  if @text.is_empty() and not marks.is_empty() { @letter_starts.push(0) }
+  @text.add(marks)
+  @space.clear()
+  @ending = :line_break
+}
+
+// Takes the blanks off both ends of a text, even those that an invisible character stands outside.
+// A text with nothing else in it becomes empty.
+pub fn trim(text: Str) -> Text {
+  (head, rest) = unicode.split_prefix_where(text, c => is_blank(c) or is_invisible(c))
+  if rest.is_empty() { return "" }
+
+  (body, tail) = unicode.split_suffix_where(rest, c => is_blank(c) or is_invisible(c))
+  (touching, blank_end) = unicode.split_prefix_where(tail, is_invisible)
+  invisible_part(head) + body + touching + direction_marks(blank_end)
+}
+
+fn is_blank(c: Char) -> Bool { c.is_space() or controls_breaks(c) }
+
+// The soft hyphen and the zero-width space.
+fn controls_breaks(c: Char) -> Bool { c is '\u{ad}' | '\u{200b}' }
 
 // Whether a letter is a space that isn't drawn if the line breaks there.
 pub fn is_ordinary_space(letter: Str) -> Bool {
@@ -73,7 +129,7 @@ fn may_break(segment: Segment, before: Char, after: Char, rest: Str) -> Bool {
   // French puts a space inside its quotation marks, and before some other closing marks. But in
   // ".png" the mark closes nothing.
   if not segment.space.is_empty() {
-    if segment.text == "«" or segment.text == "‹" { return false }
+    if segment.letter_starts.size == 1 and before is '«' | '‹' { return false }
     return not is_closing_mark(after) or starts_word(after, rest)
   }
 

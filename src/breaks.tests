@@ -69,7 +69,8 @@ const letters = ["a", "7", "я", "ب", "क", "ก", "우", "郵", "の", "カ",
 test "a line may break at the space before any word, whatever marks it starts with" {
   marks = "{Char(each(u8('!')..=u8('~')))}".repeat(each(0, 1, 3))
   for letter in letters.filter(letter => letter != "✅") {
-    expect segments("one {marks}{letter} two")[0] == Segment { text: "one", space: " " }
+    expect segments("one {marks}{letter} two")[0]
+      == Segment { text: "one", letter_starts: [0, 1, 2], space: " " }
   }
 }
 
@@ -137,7 +138,10 @@ test "a soft hyphen beside a space or a line break is ignored" {
   expect found.all(segment => segment.ending is not :soft_hyphen)
 }
 
-fn is_visible(c: Char) -> Bool { not c.is_space() and c is not '\u{ad}' | '\u{200b}' }
+// tests/invisible.tests says which of the invisible characters are kept.
+fn is_visible(c: Char) -> Bool {
+  not c.is_space() and c is not '\u{ad}' | '\u{200b}' and not is_invisible(c)
+}
 
 test "no visible character is lost" (text: Text) {
   kept = segments(text).map(segment => segment.text).join("")

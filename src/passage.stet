@@ -1,7 +1,6 @@
 // Text that has been measured, so that it can be wrapped at any width without asking the font
 // again.
 
-import unicode
 import ./breaks
 import ./geometry { Length }
 
@@ -34,13 +33,16 @@ internal fn Passage.ascent(self) -> Int {
 
 // Splits text wherever a line may break, and measures the parts with width_of.
 pub fn Font.measure(self, text: Str, width_of: fn(Str) -> Length) -> Passage {
-  words = breaks.segments(unicode.trim_where(text, breaks.is_blank)).map(segment => Word {
+  words = breaks.segments(breaks.trim(text)).map(segment => Word {
     text: segment.text,
     width: measured(segment.text, width_of).width,
     space: measured(segment.space, width_of),
     hyphen: measured(if segment.ending is :soft_hyphen { "-" } else { "" }, width_of),
     ends_line: segment.ending is :line_break,
-    letters: unicode.graphemes(segment.text).map(letter => measured(letter, width_of)),
+    letters: List.filled_by(
+      segment.letter_starts.size,
+      at => measured(segment.letter(at), width_of),
+    ),
   })
 
   Passage { font: self, words }

@@ -1,6 +1,7 @@
 import sim
 import tasks
 import ./helpers { text, width_of }
+import ./invisible { is_invisible }
 
 fn words_of(words: Str) -> List<Text> { text(words).words.map(word => word.text) }
 
@@ -69,7 +70,10 @@ test "a word's letters have to spell it, if it has any" {
   expect not can_spell_no_with(["N", "o", "t"])
 }
 
-fn is_visible(c: Char) -> Bool { not c.is_space() and c is not '\u{ad}' | '\u{200b}' }
+// tests/invisible.tests says which of the invisible characters are kept.
+fn is_visible(c: Char) -> Bool {
+  not c.is_space() and c is not '\u{ad}' | '\u{200b}' and not is_invisible(c)
+}
 
 // The proof that wrapping loses no text starts from words like these.
 test "measuring keeps all the text, and a word's letters spell it" (source: Text, repeats: u8) {

@@ -103,6 +103,19 @@ fn try_long_gap() {
   }
 }
 
+// Invisible characters wait for a letter, or join many emoji into one.
+fn try_invisible_text() {
+  for piece in [" \u{200e}", "\u{200e}\u{301}", "💻\u{200d}"] {
+    start = Clock.monotonic()
+    words = text("a{piece.repeat(200_000)}b").words
+    Console.print("invisible characters: {Clock.monotonic() - start}")
+
+    if words.map(word => word.text).join("") != "a{piece.trim().repeat(200_000)}b" {
+      fail WrongLayout { what: "an invisible character was lost" }
+    }
+  }
+}
+
 fn main() {
   fields = List.filled_by(field_count, numbered_field)
   try_form("one group", [Section { groups: [fields] }])
@@ -127,4 +140,5 @@ fn main() {
   try_ragged_sections()
   try_long_text()
   try_long_gap()
+  try_invisible_text()
 }

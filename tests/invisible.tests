@@ -27,8 +27,8 @@ const scraps: List<Text> = (
     + "| | | |  |\u{a0}|\u{ad}|\u{200b}|\u{2060}|\r|\n"
 ).split('|').map(scrap => copy scrap)
 
-test "text wraps as it does without its invisible characters" {
-  var rng = random.new(each(0..2000)), marked = ""
+fn random_text(seed: Int) -> Text {
+  var rng = random.new(seed), marked = ""
   for _ in 0..rng.below(16) {
     if rng.below(3) == 0 {
       kind = [joiners[..], selectors[..], direction_marks[..]][rng.below(3)]
@@ -38,9 +38,36 @@ test "text wraps as it does without its invisible characters" {
     }
   }
 
+  marked
+}
+
+test "text wraps as it does without its invisible characters" {
+  marked = random_text(each(0..2000))
   for width in 0..12 {
     expect lines_of(marked, width).map(visible) == lines_of(visible(marked), width)
   }
+}
+
+test "no invisible character is lost from a line that ends in a letter" {
+  marked = random_text(each(0..500)).replace("\r", "x\r").replace("\n", "x\n") + "x"
+  for width in 0..12 {
+    expect lines_of(marked, width).join("").chars.filter(c => invisible.has(c))
+      == marked.chars.filter(c => invisible.has(c))
+  }
+}
+
+test "one that touches no letter moves to the next on its line" {
+  expect lines_of("\u{200f} a \u{fe0f} b\n\u{200e}  c", 100)
+    == ["\u{200f}a  \u{fe0f}b", "  \u{200e}c"]
+}
+
+test "only direction marks are kept from the blank end of a line" {
+  end = each("", "\nb")
+  expect lines_of("Step 1 \u{fe0f}\u{2069} \u{200d}{end}", 100)[0] == "Step 1\u{2069}"
+}
+
+test "a text with nothing visible takes no room" {
+  expect lines_of(each("\u{2068}\u{2069}", "\u{200d}", " \u{fe0f}\n\u{200e}"), 100).is_empty()
 }
 
 test "an invisible character that touches a letter stays beside it" {
@@ -53,5 +80,6 @@ test "an invisible character that touches a letter stays beside it" {
 test "a letter or an emoji is never cut apart" {
   letter =
     each("👩\u{200d}💻", "❤\u{fe0f}\u{200d}🔥", "1\u{fe0f}\u{20e3}", "葛\u{e0100}", "क्\u{200d}ष")
-  expect lines_of(letter.repeat(3), 1) == [letter, letter, letter]
+  start = each("", "\u{2068}")
+  expect lines_of(start + letter.repeat(3), 1) == [start + letter, letter, letter]
 }
