@@ -38,3 +38,16 @@ test "a direction mark doesn't part a bracket or a full stop from its word" {
   expect title_lines("请输入您的\u{2068}姓名\u{2069}。", 49) == ["请输入您的姓", "名。"]
   expect title_lines("保存先は「\u{2068}書類\u{2069}」です", 35) == ["保存先は", "「書類」で", "す"]
 }
+
+test "an opening quotation mark goes down with its word" {
+  fields = ["Nom", "Ville", "Autre mode d’« expédition rapide »"].map(label => field(label))
+  expect lines_of(lay_out([ungrouped(fields)], 600).fields()[2].label)
+    == ["Autre mode", "d’« expédition", "rapide »"]
+  expect title_lines("Répondez « Oui »/« Non »", 140) == ["Répondez", "« Oui »/« Non »"]
+  expect title_lines("Il a dit “ bonjour ”", 84) == ["Il a dit", "“ bonjour ”"]
+}
+
+test "a line may still break after a mark that closes a German quotation" {
+  expect title_lines("Wählen Sie „Weiter“ oder »Zurück« unten", 56)
+    == ["Wählen", "Sie", "„Weiter“", "oder", "»Zurück«", "unten"]
+}
