@@ -1,3 +1,5 @@
+import ./helpers { with_property }
+
 fn split(text: Str) -> Text { segments(text).map(segment => segment.text).join("|") }
 
 test "punctuation stays with its word" {
@@ -98,6 +100,35 @@ test "a mark that's set off by a space still stays with its word" {
       expect split("{letter}{soft_hyphen} {mark} two") == "{letter} {mark}|two"
     }
   }
+}
+
+// Each kind of space, apostrophe, opening bracket and slash, and the start of a line.
+fn before_quotations() -> List<Text> {
+  brackets = with_property("Open_Punctuation").filter(c => c is not '„' | '‚' | '⹂')
+  chars = with_property("White_Space") + brackets + "\u{200b}'’ʼ＇/\u{ff0f}".char_list()
+  chars.map(c => "one{c}") + ["", "one\n  "]
+}
+
+test "a mark that opens a quotation stays with the word after its space" {
+  mark = each("«", "‹", "“")
+  space = each(" ", "  ", "\u{2009}")
+  for before in before_quotations() {
+    for letter in letters {
+      expect split("{before}{mark}{space}{letter} two").ends_with("{mark}{space}{letter}|two")
+    }
+  }
+}
+
+test "after a word or the end of a phrase, the same mark closes a quotation" {
+  mark = each("«", "‹", "“")
+  for before in ["a", "7", "я", "a.", "a?", "a)", "a‘", "a‹", "a-", "„"] {
+    expect split("{before}{mark} two") == "{before}{mark}|two"
+  }
+}
+
+test "a French mark also opens a quotation where a line may break before it" {
+  mark = each("«", "‹")
+  expect split("点{mark} 保") == "点|{mark} 保"
 }
 
 test "a line may break between any two Chinese or Japanese letters" {
