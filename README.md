@@ -135,6 +135,11 @@ A row's spare width goes first to any help with a word that would be cut, such a
 
 An error's room is fixed before it shows, so a long word in an error may be cut, even in a wide window. `min_error_width` is the setting for that: make it as wide as the longest word in your errors.
 
+## Quotation marks
+French sets a quotation mark off by a space, and the mark should still stay with its word. But «, ‹ and “ close a quotation in German. So `font.measure` takes one that has a space after it to open a quotation if it starts its line of the text, or follows any kind of space, an apostrophe, an opening bracket or a slash. A « or ‹ also does where a line may break just before it, as after a Chinese letter.
+
+That rule doesn't know the language. A closing mark in one of those places, as in `„Hans’“ oder`, is kept with the next word, and a zero-width space after it lets the line break there. An opening mark anywhere else, as in `Note:« oui »`, may end a line, unless its space is a no-break one.
+
 ## What's proved
 These hold for every form, width and style, in calls that return. A row *fits* if it has room for its labels and inputs, and also the room that the style keeps for captions, help and errors.
 

@@ -25,6 +25,7 @@ pub fn Segment.letter(self, at: Int) -> Str {
 pub fn segments(text: Str) -> List<Segment> {
   var done = List<Segment>(), segment = Segment {}, previous = ' '
   var has_zero_width_space = false, last_written: Str = ""
+  var has_opened = false  // Whether the previous letter opens a quotation.
   (leading, body) = unicode.split_prefix_where(text, is_invisible)
   var strays = copy leading  // Invisible characters that have no letter yet.
   var rest = body            // From the current letter on.
@@ -47,9 +48,11 @@ pub fn segments(text: Str) -> List<Segment> {
         segment.ending = :plain
       }
       else => {
+        follows_blank =
+          segment.text.is_empty() or not segment.space.is_empty() or has_zero_width_space
         if not joins(last_written, letter) {
           if not segment.text.is_empty()
-              and (has_zero_width_space or may_break(segment, previous, c, rest)) {
+              and (has_zero_width_space or may_break(segment, previous, has_opened, c, rest)) {
             done.push(replace(edit segment, Segment {}))
           }
 
@@ -60,6 +63,7 @@ pub fn segments(text: Str) -> List<Segment> {
         segment.text.add(replace(edit strays, ""))
         segment.text.add(written)
         segment.ending = :plain
+        has_opened = opens_quotation(c, if follows_blank { ' ' } else { previous })
         previous = c
         has_zero_width_space = false
       }
@@ -123,13 +127,13 @@ fn is_glue(c: Char) -> Bool {
 
 // Whether a line may break between a segment that ends in `before`, and the rest of the text, which
 // starts with `after`.
-fn may_break(segment: Segment, before: Char, after: Char, rest: Str) -> Bool {
+fn may_break(segment: Segment, before: Char, has_opened: Bool, after: Char, rest: Str) -> Bool {
   if unicode.category(before) is :open_punctuation { return false }
 
   // French puts a space inside its quotation marks, and before some other closing marks. But in
   // ".png" the mark closes nothing.
   if not segment.space.is_empty() {
-    if segment.letter_starts.size == 1 and before is '«' | '‹' { return false }
+    if has_opened or (before is '«' | '‹' and segment.letter_starts.size == 1) { return false }
     return not is_closing_mark(after) or starts_word(after, rest)
   }
 
@@ -142,6 +146,19 @@ fn may_break(segment: Segment, before: Char, after: Char, rest: Str) -> Bool {
   segment.ending is :soft_hyphen
     or is_written_without_spaces(before)
     or is_written_without_spaces(after)
+}
+
+// These marks close a quotation in German, so only what comes before one tells which it does.
+fn opens_quotation(mark: Char, before: Char) -> Bool {
+  mark is '«' | '‹' | '“'
+    and (before.is_space()
+      or before is '\'' | '’' | 'ʼ' | '＇' | '/' | '\u{ff0f}'
+      or is_opening_bracket(before))
+}
+
+// Unicode puts the low quotation marks in the same category.
+fn is_opening_bracket(c: Char) -> Bool {
+  unicode.category(c) is :open_punctuation and c is not '„' | '‚' | '⹂'
 }
 
 fn is_dash(c: Char) -> Bool { c is '-' | '\u{2010}' | '–' | '—' }

@@ -126,6 +126,11 @@ test "after a word or the end of a phrase, the same mark closes a quotation" {
   }
 }
 
+test "a zero-width or no-break space overrules the guess" {
+  expect split("„Hans’“ oder") == "„Hans’“ oder" and split("„Hans’“\u{200b} oder") == "„Hans’“|oder"
+  expect split("Note:« oui") == "Note:«|oui" and split("Note:«\u{a0}oui") == "Note:«\u{a0}oui"
+}
+
 test "a French mark also opens a quotation where a line may break before it" {
   mark = each("«", "‹")
   expect split("点{mark} 保") == "点|{mark} 保"
