@@ -51,3 +51,14 @@ test "a line may still break after a mark that closes a German quotation" {
   expect title_lines("Wählen Sie „Weiter“ oder »Zurück« unten", 56)
     == ["Wählen", "Sie", "„Weiter“", "oder", "»Zurück«", "unten"]
 }
+
+test "a mark that ends a phrase doesn't get a line to itself" {
+  expect title_lines("電子郵件地址︰", 42) == ["電子郵件地", "址︰"]
+  expect title_lines("お名前です‼", 35) == ["お名前で", "す‼"]
+  expect title_lines("ስም ያስገቡ ።", 49) == ["ስም", "ያስገቡ ።"]
+}
+
+test "a full-width quotation mark wraps as the narrow one does" {
+  expect title_lines("点击\u{ff02}保存\u{ff02}按钮", 21)
+    == ["点", "击\u{ff02}保", "存\u{ff02}按", "钮"]
+}
