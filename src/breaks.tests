@@ -1,3 +1,4 @@
+import unicode
 import ./helpers { with_property }
 
 fn split(text: Str) -> Text { segments(text).map(segment => segment.text).join("|") }
@@ -52,6 +53,41 @@ test "no line starts with a mark that ends a phrase" {
     "々",
   )
   expect split("a {mark} b") == "a {mark}|b"
+}
+
+// The marks that Unicode says end a phrase, and the wide, small and upright forms of those and of
+// the percent sign.
+fn phrase_endings() -> List<Char> {
+  endings = with_property("Terminal_Punctuation") + ['%']
+  forms = with_property("Other_Punctuation")
+    .filter(c => { unicode.nfkc("{c}").chars.all(plain => endings.has(plain)) })
+
+  endings + forms
+}
+
+test "each of Unicode's marks that end a phrase stays with its word, even after a space" {
+  space = each("", " ")
+  gap = each(" ", "\u{200b}")
+  for mark in phrase_endings() {
+    for letter in letters {
+      expect split("{letter}{space}{mark}{gap}two") == "{letter}{space}{mark}|two"
+    }
+  }
+}
+
+test "a narrow mark that Japanese uses stays with its word, even if the next follows at once" {
+  mark = each("‼", "⁉", "⁇", "⁈", "｡", "､")
+  expect split("です {mark}次") == "で|す {mark}|次"
+}
+
+test "a full-width quotation mark wraps as the narrow one does" {
+  (wide, narrow) = each(("\u{ff02}", "\""), ("＇", "'"))
+  sides = letters.map(letter => copy letter) + ["", "a ", " a", "a-", "a\u{ad}", "。", "（"]
+  for before in sides {
+    for after in sides {
+      expect split(before + wide + after).replace(wide, narrow) == split(before + narrow + after)
+    }
+  }
 }
 
 test "a Japanese mark stays with the word before it, even if another follows at once" {
