@@ -49,5 +49,5 @@ A caption is one more part of its field in all of these.
 - Text is trimmed of spaces, zero-width spaces and soft hyphens, and its own line breaks are kept. It wraps at spaces, zero-width spaces, hyphens and soft hyphens, and between Chinese or Japanese letters. Thai and similar scripts need zero-width spaces between words.
 - It doesn't wrap beside a no-break space, a non-breaking hyphen or a word joiner, unless an ordinary or zero-width space stands there too.
 - An invisible character stays with the letter that it touches, or else moves to the next letter on its line. From the blank end of a line only direction marks are kept, on its last letter. A text with nothing visible in it is empty.
-- Brackets, quotation marks, marks that end a phrase and a word's leading hyphen stay with their word. One that's set off by a space, as in French, counts as part of that word, and README.md says which quotation marks open. A mark that starts a word, as in ".png", may start a line.
+- Brackets, quotation marks, marks that end a phrase in any script and a word's leading hyphen stay with their word. One that's set off by a space, as in French, counts as part of that word, and README.md says which quotation marks open. A mark that starts a word, as in ".png", may start a line. The full-width "＂" and "＇" wrap as the narrow ones do.
 - A word that's wider than a whole line, counting its soft hyphen, is split between letters, with no hyphen. If it's cut at an ordinary space, that space is on neither line. A no-break space is text, and stays.

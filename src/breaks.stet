@@ -138,10 +138,12 @@ fn may_break(segment: Segment, before: Char, has_opened: Bool, after: Char, rest
   }
 
   if unicode.category(before) is :initial_punctuation or is_closing_mark(after) { return false }
-  if [before, after].any(c => is_glue(c) or c is '"' | '\'') { return false }
+  if [before, after].any(c => is_glue(c) or c is '"' | '\'' | '\u{ff02}' | '＇') { return false }
 
   // A line may break in "well-known", but not in "10-20" or "-ort".
-  if is_dash(before) { return unicode.is_letter(after) and has_letter(segment.text) }
+  if is_dash(before) {
+    return unicode.is_letter(after) and segment.text.chars.any(is_letter_or_digit)
+  }
 
   segment.ending is :soft_hyphen
     or is_written_without_spaces(before)
@@ -165,21 +167,34 @@ fn is_dash(c: Char) -> Bool { c is '-' | '\u{2010}' | '–' | '—' }
 
 // A mark that stays with the word before it.
 fn is_closing_mark(c: Char) -> Bool {
-  unicode.category(c) is :close_punctuation | :final_punctuation
-    or "!?:;,.%…、。，．：；！？％・ー々｡､･ｰ।॥".chars.has(c)
-    or c is '\u{60c}' | '\u{61b}' | '\u{61f}'  // The Arabic comma, semicolon and question mark.
+  match unicode.category(c) {
+    :close_punctuation | :final_punctuation => true
+    :other_punctuation => is_terminal(c) or "%％﹪…‥・･︐︑︓︔︙︰".chars.has(c)
+    else => c is 'ー' | 'ｰ' | '々'
+  }
 }
 
-// Whether the mark at the start of this text leads into a word. A wide one never does, since
-// Chinese and Japanese put no space after theirs.
+// The first and last code point of each range, in order.
+const terminal_ranges =
+  unicode.property_ranges("Terminal_Punctuation") else panic("Unicode has this property")
+
+// The full stops, commas, question marks and the like, of every script.
+fn is_terminal(c: Char) -> Bool {
+  at = terminal_ranges.partition_point(edge => edge < Int(c))
+  at % 2 == 1 or terminal_ranges.get(at) == Int(c)
+}
+
+// Whether the mark at the start of this text leads into a word. Chinese and Japanese put no space
+// after theirs, so a wide one never does, and nor does one such as "‼" before their letters.
 fn starts_word(mark: Char, text: Str) -> Bool {
-  unicode.char_width(mark) < 2
-    and has_letter(unicode.split_prefix_where(text, c => not c.is_space()).0)
+  if unicode.char_width(mark) == 2 { return false }
+
+  word = unicode.split_prefix_where(text, c => not c.is_space() and c != '\u{200b}').0
+  first = word.chars.first_where(c => is_letter_or_digit(c)) else return false
+  not (mark is '‼' | '⁇' | '⁈' | '⁉' | '｡' | '､' and is_written_without_spaces(first))
 }
 
-fn has_letter(text: Str) -> Bool {
-  text.chars.any(c => unicode.is_letter(c) or unicode.is_digit(c))
-}
+fn is_letter_or_digit(c: Char) -> Bool { unicode.is_letter(c) or unicode.is_digit(c) }
 
 // Chinese and Japanese may break between any two letters. Korean is as wide, but has spaces.
 fn is_written_without_spaces(c: Char) -> Bool {
