@@ -62,3 +62,21 @@ test "a full-width quotation mark wraps as the narrow one does" {
   expect title_lines("点击\u{ff02}保存\u{ff02}按钮", 21)
     == ["点", "击\u{ff02}保", "存\u{ff02}按", "钮"]
 }
+
+test "an indent is dropped if the word after it doesn't fit" {
+  expect title_lines("Fix these:\n    Postleitzahl", 96) == ["Fix these:", "Postleitzahl"]
+  expect title_lines("a\n    b", 28) == ["a", "b"]
+}
+
+test "an indent that fits stays, and so does an empty line" {
+  expect title_lines("Fix these:\n    Postleitzahl", 112) == ["Fix these:", "    Postleitzahl"]
+  expect title_lines("a\n    b", 35) == ["a", "    b"]
+  expect title_lines("a\n\nb", each(7, 28)) == ["a", "", "b"]
+}
+
+test "a label column makes room for an indent" {
+  fields = ["Nom", "Ort", "Fix:\n    Postleitzahl"].map(label => field(label))
+  expect lines_of(lay_out([ungrouped(fields)], 324).fields()[2].label)
+    == ["Fix:", "    Postleitzahl"]
+  expect lay_out([ungrouped(fields)], 323).sections[0].labels is :above
+}
