@@ -144,6 +144,39 @@ test "lines are the text with the ordinary spaces at each break left out, and no
   }
 }
 
+// This font rounds up, so a word is narrower than its letters, and wider than what's left once its
+// indent's spaces are taken away.
+fn rounded(words: Str) -> Passage {
+  Font { line_height: 20, baseline: 15 }.measure(
+    words,
+    part => (13 * part.char_count()).ceil_div(2),
+  )
+}
+
+test "a line keeps an indent that fits, and otherwise wraps as if it had none" (
+  scraps: List<Scrap>,
+) {
+  indent = each(" ", "    ", "\u{3000} ")
+  first = each("b", "bcdefg", "Post\u{ad}leit", "« b", "\u{a0}b", "郵")
+  line = first + scraps.first_items(8).map(scrap => scrap.source).join("") + "x"
+  (indented, plain) = (rounded("a\n{indent}{line}"), rounded("a\n{line}"))
+  for room in 0..80 {
+    lines = wrap(indented, 0, 0, room).lines
+    if indented.words[1].width + indented.words[1].hyphen.width <= room {
+      expect lines[1].text.starts_with(indent + plain.words[1].text)
+    } else {
+      expect lines == wrap(plain, 0, 0, room).lines
+    }
+  }
+}
+
+test "a word that's built by hand has an indent only at the start of a line" {
+  word = Word { ..spelled("  bc", 10), width: 40, hyphen: Piece { text: "-", width: 10 } }
+  before = Word { text: "a", width: 10, ends_line: each(true, false) }
+  lines = wrap(Passage { words: [before, word] }, 0, 0, 40).lines.map(line => line.text)
+  expect lines.join("|") == if before.ends_line { "a|bc-" } else { "a  b|c" }
+}
+
 test "the narrowest width is the first that a plain search finds" (tokens: List<Token>, limit: u8) {
   max_lines = 1 + Int(limit) % 4
   label = text(tokens.first_items(12).map(token => token.source).join(""))
