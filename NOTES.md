@@ -2,6 +2,7 @@
 
 ## Open questions about the spec
 - **Does rule 17 cover the word joiners, U+2060 and U+FEFF?** For now it doesn't, since their whole job is to prevent a break, and they still do.
+- **Should help and captions still ask for room for an indent?** The ticket says so only of a label column. For now they do, as before, so a word of help is cut if its row could spare the width for the word, but not for its indent too.
 
 ## Rules that must always hold
 A caption is one more part of its field in all of these.
@@ -50,4 +51,5 @@ A caption is one more part of its field in all of these.
 - It doesn't wrap beside a no-break space, a non-breaking hyphen or a word joiner, unless an ordinary or zero-width space stands there too.
 - An invisible character stays with the letter that it touches, or else moves to the next letter on its line. From the blank end of a line only direction marks are kept, on its last letter. A text with nothing visible in it is empty.
 - Brackets, quotation marks, marks that end a phrase in any script and a word's leading hyphen stay with their word. One that's set off by a space, as in French, counts as part of that word, and README.md says which quotation marks open. A mark that starts a word, as in ".png", may start a line. The full-width "＂" and "＇" wrap as the narrow ones do.
+- If a line's first word doesn't fit after its indent of ordinary spaces, the indent is dropped. Wherever room is made for a word, as in a label column or for help or a caption, its indent counts as part of it.
 - A word that's wider than a whole line, counting its soft hyphen, is split between letters, with no hyphen. If it's cut at an ordinary space, that space is on neither line. A no-break space is text, and stays.

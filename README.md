@@ -52,7 +52,7 @@ When the window's width changes, call `lay_out` again and show the errors again.
 
 | Call | What it does |
 |-|-|
-| `font.measure(text, width_of)` | Makes a `Passage`. If your toolkit measures words for you, build one from a `Font` and `Word`s instead. A word's `letters`, if it has any, have to spell it. |
+| `font.measure(text, width_of)` | Makes a `Passage`. If your toolkit measures words for you, build one from a `Font` and `Word`s instead. A word's `letters`, if it has any, have to spell it, and ordinary spaces that start a line's first word are its indent. |
 | `lay_out(sections, width, style)` | Returns a `Layout`, and fails only if two fields have the same id. `Style` is optional, and its defaults suit pixels. |
 | `layout.show_error(id, message)`, `layout.hide_error(id)` | Change one field's error. They fail if no field has that id. |
 | `layout.sections`, `layout.height()` | Each section has a `title`, its `rows`, and `labels`, which is `:beside(column)` or `:above`. |

@@ -118,7 +118,36 @@ fn break_lines(words: [Word], room: Int) -> List<Line> {
   }
 
   if words.all(word => room_for(word) <= room) { return fill_lines(words, room) }
-  fill_lines(words.flat_map(word => split_to_fit(word, room)), room)
+
+  var parts = List<Word>()
+  for at, word in words {
+    starts_line = at == 0 or words[at - 1].ends_line
+    if starts_line and room_for(word) > room and without_indent(word) is some(unindented) {
+      parts.append(split_to_fit(unindented, room))
+    } else {
+      parts.append(split_to_fit(word, room))
+    }
+  }
+
+  fill_lines(parts, room)
+}
+
+// What's left of a word after its first ordinary spaces, if it has any and that isn't all it has.
+fn without_indent(word: Word) -> Word? {
+  first = try word.letters.find_where(letter => not is_ordinary_space(letter.text))
+  if first == 0 { return none }
+
+  letters = word.letters[first..]
+  Word {
+    text: letters.map(letter => letter.text).join(""),
+    width: word.unindented_width
+      else Length.of(letters.sum(letter => letter.width))
+      else word.width,
+    space: word.space,
+    hyphen: word.hyphen,
+    ends_line: word.ends_line,
+    letters,
+  }
 }
 
 // A word needs room for its hyphen too, since the line may have to break after it.
@@ -146,8 +175,8 @@ fn split_to_fit(word: Word, room: Int) -> List<Word> {
   parts
 }
 
-// Puts a space after the last part, where it shows only if the line goes on. An indent has no part
-// to follow, so it gets an empty one, and so does a space that would make too long a Length.
+// Puts a space after the last part, where it shows only if the line goes on. It gets an empty part
+// of its own if there's none to follow, or if joining it would make too long a Length.
 fn add_space(edit parts: List<Word>, space: Piece) {
   claim parts == with_space(old parts, space)
 

@@ -63,8 +63,8 @@ test "a no-break space and a space with an accent are text, even where a word is
   expect lines_of("« \u{301}", 10) == ["«", " \u{301}"]
 }
 
-test "an indent stays before a word that's cut" {
-  expect lines_of("a\n  bcdef", 40) == ["a", "  bc", "def"]
+test "an indent is dropped before a word that's cut" {
+  expect lines_of("a\n  bcdef", 40) == ["a", "bcde", "f"]
 }
 
 fn spelled(letters: Str, letter_width: Length) -> Word {
@@ -128,12 +128,19 @@ table Scrap | source: Str {
 
 fn may_be_dropped(c: Char) -> Bool { c is ' ' | '\u{2009}' | '\u{3000}' }
 
+// One line of a text, without its indent if its first word doesn't fit after that.
+fn as_indented(line: Str, room: Int) -> Text {
+  fits = text("x\n{line}\nx").words[1].width <= room
+  if fits { line } else { unicode.split_prefix_where(line, may_be_dropped).1 }
+}
+
 test "lines are the text with the ordinary spaces at each break left out, and nothing else" (
   scraps: List<Scrap>,
 ) {
   source = "x" + scraps.map(scrap => scrap.source).join("") + "x"
   for room in 0..=120 by 10 {
-    var rest: Str = source
+    indented = source.split('\n').map(line => as_indented(line, room)).join("\n")
+    var rest: Str = indented
     for line in wrap(text(source), 0, 0, room).lines {
       expect rest.starts_with(line.text) and line.width == helpers.width_of(line.text)
       expect not (line.text.chars.last() is some(last) and may_be_dropped(last))

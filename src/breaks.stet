@@ -13,6 +13,7 @@ pub type Ending = plain | soft_hyphen | line_break
 pub data Segment {
   text: Text = "",
   letter_starts: List<Size> = [],
+  indent_size: Size = 0,  // How many bytes of ordinary spaces the text starts with.
   space: Text = "",
   ending: Ending = :plain,
 }
@@ -83,6 +84,7 @@ pub fn segments(text: Str) -> List<Segment> {
 
 // A space that the line may not break at becomes part of the segment.
 fn Segment.keep_space(edit self) {
+  if @text.is_empty() { @indent_size = @space.size }
   for c in @space.chars {
     @letter_starts.push(@text.size)
     @text.push_char(c)

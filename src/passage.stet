@@ -17,6 +17,10 @@ pub data Word {
   hyphen: Piece = Piece {},  // Follows the word if the line breaks here.
   ends_line: Bool = false,
   letters: List<Piece> = [],  // What to split the word into if it's wider than a whole line.
+
+  // If a line's first letters are ordinary spaces, they're an indent, which is dropped if its word
+  // doesn't fit. This is the width of what's left. If it's none, the other letters are added up.
+  unindented_width: Length? = none,
 }
   where letters.is_empty() or letters.flat_map(letter => copy letter.text.bytes) == text.bytes,
     "a word's letters have to spell it"
@@ -43,6 +47,11 @@ pub fn Font.measure(self, text: Str, width_of: fn(Str) -> Length) -> Passage {
       segment.letter_starts.size,
       at => measured(segment.letter(at), width_of),
     ),
+    unindented_width: if segment.indent_size == 0 {
+      none
+    } else {
+      measured(segment.text[segment.indent_size..], width_of).width
+    },
   })
 
   Passage { font: self, words }
