@@ -160,7 +160,8 @@ These hold for every form, width and style, in calls that return. A row *fits* i
 - A word of a caption is cut only if it's wider than the caption's room, which never happens while labels are beside.
 
 **Text**
-- Each title, label, caption and help text shows every word of its `Passage`, once and in order, in its font. No line runs on past one of the passage's own line breaks, and a line's width is the sum of its pieces'. A word that's cut loses nothing but ordinary spaces at a cut.
+- Each title, label, caption and help text shows every word of its `Passage`, once and in order, in its font. No line runs on past one of the passage's own line breaks, and a line's width is the sum of its pieces'. Nothing is lost but an indent, and the ordinary spaces where a word is cut.
+- In help and captions, an indent is dropped exactly when its word doesn't fit after it. The word is then cut only if it's too wide on its own.
 - A word of help is cut only if it's wider than the help's room. That room holds the help's longest word if the row has that much to spare, after the earlier fields have taken theirs. Lining up sections leaves less to spare, so it may cut a word that was whole.
 - A block's rectangle is exactly as tall as its lines, and `block.baseline` puts each line inside it, below the one before.
 - The rectangle is wide enough for its lines, unless a letter, or a `Word` that has no `letters`, is wider than the room. For a title or a label above, that room is the whole form. A label that's beside its input always fits.
@@ -176,7 +177,8 @@ These hold for every form, width and style, in calls that return. A row *fits* i
 
 **Lining up sections**
 - Turning the setting on never makes a column narrower, and never changes which fields share a row, or which sections have their labels beside.
-- A section gets the widest of the columns that there are with it off, and the same position for its first inputs, if its own column has some width and all of its rows fit next to that one. Any other section keeps its own column, or its labels above.
+- A section whose column has some width ends up with a column that some section has both with the setting off and with it on, and with that section's position for its first inputs. All of its rows fit next to it. Any other section keeps its empty column, or its labels above.
+- If two lined-up sections have columns of some width, the one with the narrower column has no room for the other's.
 - With it off, a section has the column and the rows that it would have in a form of its own.
 
 **Errors**

@@ -14,6 +14,7 @@ import ./src/layout { Layout, Place }
 import ./src/packing { first_row_size, group_rows, packing, row_sizes }
 import ./src/passage { Passage, Piece, Word }
 import ./src/row { PlacedField }
+import ./src/section { PlacedSection }
 import ./src/wrapping {
   are_lines_of, is_line_of, is_wrapping, parts_of, with_space, spaced_text, split_word, split_words,
   unwrapped_width,
@@ -160,54 +161,78 @@ pub proof fn lining_up_only_widens_columns(
   }
 }
 
-// A section takes the widest of the columns that there are with the setting off, exactly when it
-// has a column and its rows fit next to that one. Otherwise it keeps its own.
-pub proof fn sections_line_up_if_they_fit(
+// A section takes part in lining up if its column has some width. It ends up with a column that
+// some section has with the setting off as well as on, and its rows fit next to that.
+pub proof fn sections_share_their_own_columns(
   sections: [Section],
   width: Length,
   style: Style,
   at: Int,
-  widest: Int,
 ) {
-  require 0 <= at < sections.size, 0 <= widest < sections.size
+  require 0 <= at < sections.size
 
   claim if lay_out(sections, width, Style { ..style, line_up_sections: false }) returns off
-      and lay_out(sections, width, Style { ..style, line_up_sections: true }) returns on
-      and off.sections[widest].labels is :beside(column)
-      and (every other in off.sections { width_of_column(other.labels) <= column.width }) {
-    own = off.sections[at]
-    fields = sections[at].groups.flat_map(group => group)
-    if width_of_column(own.labels) > 0
-        and rows_fit(own.row_sizes(), fields, width - column.input_x, style) {
-      on.sections[at].labels == :beside(column)
+      and lay_out(sections, width, Style { ..style, line_up_sections: true }) returns on {
+    if width_of_column(off.sections[at].labels) == 0 {
+      on.sections[at].labels == off.sections[at].labels
     } else {
-      on.sections[at].labels == own.labels
+      on.sections[at].labels is :beside(column)
+        and has_room(on.sections[at], sections[at], width - column.input_x, style)
+        and any owner in 0..sections.size {
+          off.sections[owner].labels == on.sections[owner].labels == :beside(column)
+        }
     }
   }
 
   (off_style, on_style) =
     (Style { ..style, line_up_sections: false }, Style { ..style, line_up_sections: true })
   if lay_out(sections, width, off_style) returns off
-      and lay_out(sections, width, on_style) returns _
-      and off.sections[widest].labels is :beside(column)
-      and (every other in off.sections { width_of_column(other.labels) <= column.width }) {
+      and lay_out(sections, width, on_style) returns on {
     own = arrangement.arrange_all(sections, width, off_style)
     lined = arrangement.arrange_all(sections, width, on_style)
     prove arrangement.are_lined_up(lined, own, width, on_style)
-
-    // This column is the one that they're lined up with.
     prove every other in 0..own.size { own[other].labels == off.sections[other].labels }
-    prove (own.map(each => width_of_column(each.labels)).max() else 0) == column.width
-    prove own[widest].is_for(sections[widest], width, off_style)
-    prove column.input_x == cells.indent_for(column.width, style)
+    prove every other in 0..own.size { lined[other].labels == on.sections[other].labels }
+    prove every other in 0..own.size {
+      if own[other].labels is :beside(column) {
+        column.input_x == cells.indent_for(column.width, style)
+      }
+    }
 
-    // The rows that the caller sees are the ones that were measured.
-    prove own[at].rows.map(row => row.size) == off.sections[at].row_sizes()
-    rows_fit_by_size(own[at].rows, style)
-    prove every row in own[at].rows {
+    prove lined[at].rows.map(row => row.size) == on.sections[at].row_sizes()
+    rows_fit_by_size(lined[at].rows, style)
+    prove every row in lined[at].rows {
       needed_width(row, no_column, style) == needed_width(row, no_column, on_style)
     }
   }
+}
+
+// Of two lined-up sections, the one with the narrower column has no room for the other's.
+pub proof fn sections_line_up_if_they_fit(
+  sections: [Section],
+  width: Length,
+  style: Style,
+  at: Int,
+  other: Int,
+) {
+  require 0 <= at < sections.size, 0 <= other < sections.size, style.line_up_sections
+
+  claim if lay_out(sections, width, style) returns form
+      and form.sections[other].labels is :beside(wider)
+      and 0 < width_of_column(form.sections[at].labels) < wider.width {
+    not has_room(form.sections[at], sections[at], width - wider.input_x, style)
+  }
+
+  if lay_out(sections, width, style) returns form {
+    lined = arrangement.arrange_all(sections, width, style)
+    prove lined[at].rows.map(row => row.size) == form.sections[at].row_sizes()
+    rows_fit_by_size(lined[at].rows, style)
+  }
+}
+
+// Each of a section's rows needs no more than this room after the column.
+spec fn has_room(placed: PlacedSection, section: Section, room: Int, style: Style) -> Bool {
+  rows_fit(placed.row_sizes(), section.groups.flat_map(group => group), room, style)
 }
 
 // Rows of these sizes hold the fields, and each needs no more than this room after the column.

@@ -26,14 +26,26 @@ proof fn letters_keep_text(letters: [Piece], marks: [u8]) {
   }
 }
 
-proof fn word_keeps_text(word: Word, room: Int, marks: [u8]) {
+proof fn word_keeps_text(word: Word, starts_line: Bool, room: Int, marks: [u8]) {
   require has_only(word, marks)
-  claim keep_text(split_word(word, room), word.text.bytes, marks)
+  claim keep_text(split_word(word, starts_line, room), word.text.bytes, marks)
 
   if word.letters.size > 0 {
-    letters_keep_text(word.letters, marks)
-    space_keeps_text(parts_of(word.letters), word.space, word.text.bytes, marks)
+    indent = wrapping.indent_of(word, starts_line)
+    letters = word.letters[indent..]
+    spaces_are_no_text(word.letters[..indent], marks)
+    prove word.text.bytes
+      == word.letters[..indent].flat_map(letter => letter.text.bytes)
+        + letters.flat_map(letter => letter.text.bytes)
+    letters_keep_text(letters, marks)
+    space_keeps_text(parts_of(letters), word.space, word.text.bytes, marks)
   }
+}
+
+proof fn spaces_are_no_text(letters: [Piece], marks: [u8]) {
+  require spaces_have_only(letters, marks),
+    every letter in letters { is_ordinary_space(letter.text) }
+  claim without(letters.flat_map(letter => letter.text.bytes), marks).is_empty()
 }
 
 proof fn splitting_keeps_text(words: [Word], room: Int, marks: [u8]) {
@@ -42,7 +54,7 @@ proof fn splitting_keeps_text(words: [Word], room: Int, marks: [u8]) {
 
   if words.last() is some(last) {
     splitting_keeps_text(words[..words.size - 1], room, marks)
-    word_keeps_text(last, room, marks)
+    word_keeps_text(last, not wrapping.goes_on(words[..words.size - 1]), room, marks)
   }
 }
 

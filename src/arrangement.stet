@@ -24,19 +24,34 @@ pub fn arrange_all(sections: [Section], width: Int, style: Style) -> List<Arrang
 
   var arrangements = sections.map(section => arrange(section, width, style))
   if style.line_up_sections {
-    columns = line_up(arrangements.map(arrangement => arrangement.leeway(width, style)))
-    for at, edit arrangement in arrangements { arrangement.widen_column(columns[at], style) }
+    line_up_all(edit arrangements, width, style)
+    prove every at in 0..sections.size { arrangements[at].is_for(sections[at], width, style) } by {
+      widening_suits(arrangements[at], own[at], sections[at], width, style)
+    }
   }
 
   arrangements
 }
 
-fn Arrangement.leeway(self, width: Int, style: Style) -> Leeway {
-  Leeway { own: column_width(@labels), room: room_left_by(@rows, width, style) }
+fn line_up_all(edit all: List<Arrangement>, width: Int, style: Style) {
+  spec own = old all
+  proved require every each in all { each.has_room(width, style) }
+  claim are_lined_up(all, own, width, style)
+
+  columns = line_up(all.map(each => each.leeway(width, style)))
+  for at in 0..all.size {
+    invariant all.size == own.size and every later in at..own.size { all[later] == own[later] }
+    invariant every done in 0..at {
+      all[done].is_widened(own[done], width, style)
+        and width_of_column(all[done].labels) == columns[done]
+    }
+
+    if columns[at] > 0 { all[at].labels = :beside(column_of(columns[at], style)) }
+  }
 }
 
-fn Arrangement.widen_column(edit self, column: Int, style: Style) {
-  if column > 0 { @labels = :beside(column_of(column, style)) }
+fn Arrangement.leeway(self, width: Int, style: Style) -> Leeway {
+  Leeway { own: column_width(@labels), room: room_left_by(@rows, width, style) }
 }
 
 fn column_width(labels: Labels) -> Int {
@@ -48,7 +63,7 @@ fn column_width(labels: Labels) -> Int {
 pub fn arrange(section: Section, width: Int, style: Style) -> Arrangement {
   proved require width >= 0
   claim result.is_for(section, width, style)
-  claim indent_for(width_of_column(result.labels), style) <= width
+  claim result.has_room(width, style)
 
   groups = section.groups
   if arrange_beside(groups, groups, width, style) is some(whole) { return whole }
@@ -119,6 +134,11 @@ fn grow_column(needs: ColumnNeeds, rows: [[Field]], width: Int, style: Style) ->
 
 // The widest column next to which each of these rows has the room that it needs.
 fn room_left_by(rows: [[Field]], width: Int, style: Style) -> Int {
+  claim result >= 0
+  claim every column: Int {
+    if column > 0 { have_room(rows, column, width, style) == (column <= result) }
+  }
+
   widest = rows.map(row => row_width(row, no_column, style)).max() else 0
   prove widest >= 0 and every row in rows { needed_width(row, no_column, style) <= widest }
   room_for_column(widest, width, style)
@@ -218,32 +238,50 @@ spec fn Arrangement.keeps_whole(self, groups: [List<Field>]) -> Bool {
     and every group in groups { group.is_empty() or @rows.has(group) }
 }
 
-// The arrangements are lined up with the widest of their own columns.
+// A section with a column gets one that some section had and kept, and has no room for any wider
+// one that's in use.
 pub spec fn are_lined_up(all: [Arrangement], own: [Arrangement], width: Int, style: Style) -> Bool {
-  widest = own.map(each => width_of_column(each.labels)).max() else 0
-  all.size == own.size
-    and every at in 0..own.size { all[at].is_lined_up(own[at], widest, width, style) }
+  all.size == own.size and every at in 0..own.size {
+    column = width_of_column(all[at].labels)
+    all[at].is_widened(own[at], width, style)
+      and (column == 0
+        or ((any owner in 0..own.size {
+          width_of_column(own[owner].labels) == width_of_column(all[owner].labels) == column
+        })
+          and every other in all {
+            width_of_column(other.labels) <= column
+              or not have_room(own[at].rows, width_of_column(other.labels), width, style)
+          }))
+  }
 }
 
-// The rows are the same. So are the labels, unless they had a column and the rows fit next to the
-// shared one.
-pub spec fn Arrangement.is_lined_up(
-  self,
-  own: Arrangement,
-  shared_width: Int,
-  width: Int,
-  style: Style,
-) -> Bool {
-  room = width - indent_for(shared_width, style)
-  fits = every row in own.rows { needed_width(row, no_column, style) <= room }
+// The rows are the same. So are the labels, unless they had a column, which may be as much wider as
+// the rows have room for.
+pub spec fn Arrangement.is_widened(self, own: Arrangement, width: Int, style: Style) -> Bool {
   @rows == own.rows
-    and if width_of_column(own.labels) > 0 and fits {
+    and if width_of_column(own.labels) > 0 {
       @labels is :beside(column)
-        and column.width == shared_width
-        and column.input_x == indent_for(shared_width, style)
+        and column.width >= width_of_column(own.labels)
+        and column.input_x == indent_for(column.width, style)
+        and have_room(@rows, column.width, width, style)
     } else {
       @labels == own.labels
     }
+}
+
+// If the labels are beside, the rows fit next to their column.
+spec fn Arrangement.has_room(self, width: Int, style: Style) -> Bool {
+  if @labels is :beside(column) {
+    column.width >= 0 and have_room(@rows, column.width, width, style)
+  } else {
+    true
+  }
+}
+
+// Each of the rows fits next to a column of this width.
+pub spec fn have_room(rows: [[Field]], column: Int, width: Int, style: Style) -> Bool {
+  room = width - indent_for(column, style)
+  room >= 0 and every row in rows { needed_width(row, no_column, style) <= room }
 }
 
 // This is apart from column_width, so that a slip there can't change it too.
@@ -395,6 +433,21 @@ proof fn units_fit_where_rows_do(
     every field in row {
       column.input_x + room_for_body(field, :alone, style) <= width
     }
+  }
+}
+
+proof fn widening_suits(
+  after: Arrangement,
+  own: Arrangement,
+  section: Section,
+  width: Int,
+  style: Style,
+) {
+  require own.is_for(section, width, style), after.is_widened(own, width, style)
+  claim after.is_for(section, width, style)
+
+  if width_of_column(own.labels) > 0 and after.labels is :beside(wide) {
+    wider_column_suits(own, wide, section, width, style)
   }
 }
 

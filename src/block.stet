@@ -73,7 +73,11 @@ pub fn longest_word_width(passage: Passage) -> Int {
 }
 
 // How many lines a passage takes in this room, if none of its words is split.
-pub fn line_count(passage: Passage, room: Int) -> Int { fill_lines(passage.words, room).size }
+pub fn line_count(passage: Passage, room: Int) -> Int {
+  claim result == filling(passage.words, room).lines
+
+  fill_lines(passage.words, room).size
+}
 
 // The least room, from `at_least` up, in which a passage splits no word and takes at most
 // max_lines. If its own line breaks make more lines than that, it may not wrap at all.
@@ -121,47 +125,41 @@ fn break_lines(words: [Word], room: Int) -> List<Line> {
 
   var parts = List<Word>()
   for at, word in words {
-    starts_line = at == 0 or words[at - 1].ends_line
-    if starts_line and room_for(word) > room and without_indent(word) is some(unindented) {
-      parts.append(split_to_fit(unindented, room))
-    } else {
-      parts.append(split_to_fit(word, room))
-    }
+    invariant parts == split_words(words[..at], room)
+
+    parts.append(split_to_fit(word, at == 0 or words[at - 1].ends_line, room))
   }
 
   fill_lines(parts, room)
 }
 
-// What's left of a word after its first ordinary spaces, if it has any and that isn't all it has.
-fn without_indent(word: Word) -> Word? {
-  first = try word.letters.find_where(letter => not is_ordinary_space(letter.text))
-  if first == 0 { return none }
-
-  letters = word.letters[first..]
-  Word {
-    text: letters.map(letter => letter.text).join(""),
-    width: word.unindented_width
-      else Length.of(letters.sum(letter => letter.width))
-      else word.width,
-    space: word.space,
-    hyphen: word.hyphen,
-    ends_line: word.ends_line,
-    letters,
-  }
-}
-
 // A word needs room for its hyphen too, since the line may have to break after it.
 fn room_for(word: Word) -> Int { word.width + word.hyphen.width }
 
-fn split_to_fit(word: Word, room: Int) -> List<Word> {
-  claim result == split_word(word, room)
+// A word that doesn't fit loses its indent, and is then split only if it's too wide on its own.
+fn split_to_fit(word: Word, starts_line: Bool, room: Int) -> List<Word> {
+  claim result == split_word(word, starts_line, room)
   claim result.size > 0 and if can_split_to(word, room) { words_fit(result, room) }
 
   if room_for(word) <= room or word.letters.is_empty() { return [word] }
 
+  var letters = word.letters[..]
+  if starts_line
+      and letters.find_where(letter => not is_ordinary_space(letter.text)) is some(first)
+      and first > 0 {
+    letters = letters[first..]
+    width =
+      word.unindented_width else Length.of(letters.sum(letter => letter.width)) else word.width
+    if width + word.hyphen.width <= room {
+      text = letters.map(letter => letter.text).join("")
+      prove text.bytes == letters.flat_map(letter => letter.text.bytes)
+      return [Word { ..word, text, width, letters: [] }]
+    }
+  }
+
   var parts = List<Word>()
-  for at, letter in word.letters {
-    invariant parts == parts_of(word.letters[..at])
+  for at, letter in letters {
+    invariant parts == parts_of(letters[..at])
 
     if is_ordinary_space(letter.text) {
       add_space(edit parts, letter)

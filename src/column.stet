@@ -3,7 +3,7 @@
 import ./block { line_count, natural_width, narrowest_width }
 import ./form { Style }
 import ./passage { Passage }
-import ./wrapping { more_room_never_adds_lines, unwrapped_width, wraps_well }
+import ./wrapping { more_room_never_adds_lines, unwrapped_width, words_fit, wraps_well }
 
 // What some labels ask of their column.
 pub data ColumnNeeds {
@@ -68,8 +68,13 @@ pub fn ColumnNeeds.save_lines(
   room: Int,
   style: Style,
 ) -> Int {
+  proved require 0 <= column <= room and every label in labels { words_fit(label.words, column) }
+  claim column <= result <= room
+
   var wider = column
   for label in labels {
+    invariant column <= wider <= room
+
     width = natural_width(label)
     if width > wider and not is_outlier(width, @typical, style) {
       wider = narrowest_width(label, wider, line_count(label, room))

@@ -11,16 +11,43 @@ pub spec fn is_wrapping(lines: [Line], words: [Word]) -> Bool {
   any room: Int { are_lines_of(lines, split_words(words, room)) }
 }
 
-// The words, with those that are wider than the room replaced by their letters.
+// The words, with those that are wider than the room replaced by what's drawn of them.
 pub spec fn split_words(words: [Word], room: Int) -> [Word] {
-  words.flat_map(word => split_word(word, room))
+  claim if words_fit(words, room) { result == words }
+
+  last = words.last() else return []
+  others = words[..words.size - 1]
+  split_words(others, room) + split_word(last, not goes_on(others), room)
 }
 
-pub spec fn split_word(word: Word, room: Int) -> [Word] {
+// A word that doesn't fit loses its indent. If it still doesn't, it's replaced by its letters.
+pub spec fn split_word(word: Word, starts_line: Bool, room: Int) -> [Word] {
   if word.letters.is_empty() or word.width + word.hyphen.width <= room { return [word] }
 
-  parts = with_space(parts_of(word.letters), word.space)
+  letters = word.letters[indent_of(word, starts_line)..]
+  width = word.unindented_width else Length.of(letters.sum(letter => letter.width)) else word.width
+  if letters.size < word.letters.size and width + word.hyphen.width <= room {
+    return [Word { ..word, text: spelling(letters), width, letters: [] }]
+  }
+
+  parts = with_space(parts_of(letters), word.space)
   parts[..parts.size - 1] + [Word { ..parts[parts.size - 1], ends_line: word.ends_line }]
+}
+
+// How many of a word's letters are an indent. A word of nothing but spaces has none.
+pub spec fn indent_of(word: Word, starts_line: Bool) -> Int {
+  if not starts_line { return 0 }
+  word.letters.find_where(letter => not is_ordinary_space(letter.text)) else 0
+}
+
+// The letters of a word always fit in a Text, but a spec needs a value for any others too.
+pub spec fn spelling(letters: [Piece]) -> Text {
+  spec bytes = letters.flat_map(letter => letter.text.bytes)
+  claim if bytes.size <= Size.max_items() { result.bytes == bytes }
+
+  last = letters.last() else return ""
+  before = spelling(letters[..letters.size - 1])
+  if before.size + last.text.size <= Size.max_items() { before + last.text } else { "" }
 }
 
 // Each letter is a word of its own, except that an ordinary space goes between words.
