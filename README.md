@@ -173,6 +173,7 @@ These hold for every form, width and style, in calls that return. A row *fits* i
 - With labels beside, each row has as many of its group's fields as fit next to the narrowest column that suits the labels. But a list that doesn't fit in one row has a row for each choice.
 - While the labels stay beside, a wider window never gives a group more rows.
 - A label wraps only if it's wider than the column, or when it's above, than the form. One that's beside its input takes at most `max_label_lines`, unless its own line breaks make more.
+- Unless it's an outlier, a label in the column takes no more lines than it would in any other column that its section's rows fit next to, lined up or not.
 - A label's width here includes room for each of its soft hyphens to show. So if a hyphen is wider than the text after it, the label may wrap where it would just have fitted.
 
 **Lining up sections**
@@ -187,18 +188,18 @@ These hold for every form, width and style, in calls that return. A row *fits* i
 - They change only that field's error, and move the later rows and sections vertically, all by as much as its row grew or shrank. Whatever moves ends up below the error.
 
 ## What's only tested
-The proofs start from measured words. That `font.measure` keeps all the text and finds the right places to break is tested by examples and on generated text. So is which letters of a word are ordinary spaces, and that no line starts or ends with one at a cut. REVIEWS.md lists some wrong breaks that the tests miss.
+The proofs start from measured words. That `font.measure` keeps all the text and finds the right places to break is tested by examples and on generated text. So is which letters of a word are ordinary spaces, and that no line starts or ends with one at a cut. So is that invisible joiners, selectors and direction marks don't change where text wraps, if your font gives them no width. Two wrong breaks in REVIEWS.md are still there: after a full-width currency sign, and after a leading hyphen that follows a no-break space.
 
 tests/model.tests compares generated forms with a slow, plain model. That's what checks:
-- which of the suitable columns is chosen, and what counts as an outlier;
+- which of the suitable columns is chosen, such as that it's no wider than its labels call for;
 - which fields share a row when labels are above, in a list too;
 - that each line holds as many words as fit;
 - where labels and help sit within their fields, and the gaps between fields, rows and sections;
 - that a row ends where its lowest label, input, caption or message does, with no blank space below;
 - that help takes no more width than it lacks, and how inputs stretch.
 
-Other tests check that a word of a title, a label or an error is cut only when it has to be, and that hiding every error gives back the first layout. They also check that a section that takes no part in lining up has the same rectangles, apart from moving up or down.
+Other tests check that a word of a title, a label or an error is cut, or loses its indent, only when it has to, and that hiding every error gives back the first layout. They also check that a section that takes no part in lining up has the same rectangles, apart from moving up or down.
 
-test/large.stet lays out forms of 20,000 fields, which take a few tenths of a second at most, and texts of 100,000 words.
+test/large.stet lays out forms of 20,000 fields or lined-up sections, which take a few tenths of a second at most, and texts of 100,000 words.
 
 Overflow and indexes are checked at run time where they aren't proved, as are the range of a length, that a baseline lies within its line or input, and that a word's `letters` spell it. A value that breaks one of those rules panics where it's built.

@@ -4,20 +4,21 @@
 part proofs/rows, proofs/text
 
 import ./reflow { lay_out }
-import ./src/arrangement { are_best_rows, has_column, width_of_column }
+import ./src/arrangement { are_best_rows, chosen_labels, has_column, width_of_column }
 import ./src/block { Block, Line }
 import ./src/breaks { is_ordinary_space }
 import ./src/cells { needed_width, no_column, room_for_body }
+import ./src/column { is_ordinary }
 import ./src/form { Field, Section, Style }
 import ./src/geometry { Length, Rect, is_above, is_left_of, spans }
 import ./src/layout { Layout, Place }
 import ./src/packing { first_row_size, group_rows, packing, row_sizes }
 import ./src/passage { Passage, Piece, Word }
-import ./src/row { PlacedField }
+import ./src/row { PlacedField, Row }
 import ./src/section { PlacedSection }
 import ./src/wrapping {
   are_lines_of, is_line_of, is_wrapping, parts_of, with_space, spaced_text, split_word, split_words,
-  unwrapped_width,
+  unwrapped_width, filling,
 }
 
 pub type Part = label | input | caption | help | error
@@ -141,6 +142,70 @@ spec fn rows_of_group(sizes: [Int], groups: [List<Field>], at: Int) -> Int {
 // How many rows the first few fields take.
 spec fn rows_for(sizes: [Int], fields: Int) -> Int {
   if fields <= 0 or sizes.is_empty() { 0 } else { 1 + rows_for(sizes[1..], fields - sizes[0]) }
+}
+
+// Unless it's an outlier, the label that starts a row takes no more lines than it would in any
+// other column that the section's rows leave room for.
+pub proof fn labels_take_the_fewest_lines(
+  sections: [Section],
+  width: Length,
+  style: Style,
+  at: Int,
+  row: Int,
+  other: Length,
+) {
+  require 0 <= at < sections.size, other > 0
+
+  claim if lay_out(sections, width, style) returns form
+      and form.sections[at].labels is :beside(_)
+      and 0 <= row < form.sections[at].rows.size
+      and has_room(form.sections[at], sections[at], width - other - style.label_gap, style) {
+    placed = form.sections[at]
+    label = sections[at].groups.flat_map(group => group)[placed.row_sizes()[..row].sum()].label
+    not is_ordinary(label, chosen_labels(sections[at], width, style), style)
+      or placed.rows[row].fields[0].label.lines.size <= filling(label.words, other).lines
+  }
+
+  if lay_out(sections, width, style) returns form and 0 <= row < form.sections[at].rows.size {
+    placed = form.sections[at]
+    planned = arrangement.arrange_all(sections, width, style)[at]
+    prove planned.rows.map(fields => fields.size) == placed.row_sizes()
+    rows_fit_by_size(planned.rows, style)
+
+    start = placed.row_sizes()[..row].sum()
+    row_starts_at(planned.rows, row)
+    placed_row_starts_at(placed.rows, row)
+    first = planned.rows[row][0]
+    prove sections[at].groups.flat_map(group => group)[start] == first
+    prove placed.rows[row].fields[0].matches(first, placed.labels, width, style)
+    among = chosen_labels(sections[at], width, style)
+    prove planned.saves_lines(among, width, style) and planned.labels == placed.labels
+    if placed.labels is :beside(column)
+        and has_room(placed, sections[at], width - other - style.label_gap, style)
+        and is_ordinary(first.label, among, style) {
+      prove needed_width(planned.rows[row], no_column, style) >= 0
+      prove arrangement.have_room(planned.rows, other, width, style)
+      prove filling(first.label.words, column.width).lines
+        <= filling(first.label.words, other).lines
+      prove placed.rows[row].fields[0].label.lines.size
+        <= filling(first.label.words, column.width).lines
+    }
+  }
+}
+
+proof fn row_starts_at(rows: [[Field]], at: Int) {
+  require 0 <= at < rows.size, rows[at].size > 0
+  claim rows.flat_map(row => row).get(rows.map(row => row.size)[..at].sum()) == rows[at][0]
+
+  if at > 0 { row_starts_at(rows[1..], at - 1) }
+}
+
+proof fn placed_row_starts_at(rows: [Row], at: Int) {
+  require 0 <= at < rows.size
+  claim rows.flat_map(row => row.fields).get(rows.map(row => row.fields.size)[..at].sum())
+    == rows[at].fields[0]
+
+  if at > 0 { placed_row_starts_at(rows[1..], at - 1) }
 }
 
 // Lining up leaves each section's rows, keeps its labels beside or above, and never narrows its

@@ -4,12 +4,14 @@ import ./cells {
   Column, Labels, added_width, can_be_row, cell_width, column_of, holds_label, indent_for, is_sound,
   needed_width, no_column, room_for_body, room_for_cell, row_width,
 }
-import ./column { ColumnNeeds, column_needs, suits_labels, wider_suits_labels }
+import ./column {
+  ColumnNeeds, column_needs, is_near, is_ordinary, suits_labels, wider_suits_labels,
+}
 import ./form { Field, Section, Style }
 import ./lining_up { Leeway, line_up }
 import ./packing { first_row_size, group_rows, one_each, packing, row_sizes }
 import ./passage { Passage }
-import ./wrapping { unwrapped_width }
+import ./wrapping { filling, unwrapped_width }
 
 pub data Arrangement { labels: Labels, rows: List<[Field]> }
 
@@ -18,6 +20,9 @@ pub fn arrange_all(sections: [Section], width: Int, style: Style) -> List<Arrang
   proved require width >= 0
   claim result.size == sections.size
   claim every at in 0..sections.size { result[at].is_for(sections[at], width, style) }
+  claim every at in 0..sections.size {
+    result[at].saves_lines(chosen_labels(sections[at], width, style), width, style)
+  }
 
   spec own = sections.map(section => arrange(section, width, style))
   claim if style.line_up_sections { are_lined_up(result, own, width, style) } else { result == own }
@@ -25,6 +30,18 @@ pub fn arrange_all(sections: [Section], width: Int, style: Style) -> List<Arrang
   var arrangements = sections.map(section => arrange(section, width, style))
   if style.line_up_sections {
     line_up_all(edit arrangements, width, style)
+    prove every at in 0..sections.size {
+      arrangements[at].saves_lines(chosen_labels(sections[at], width, style), width, style)
+    } by {
+      widening_saves_lines(
+        arrangements[at],
+        own[at],
+        chosen_labels(sections[at], width, style),
+        width,
+        style,
+      )
+    }
+
     prove every at in 0..sections.size { arrangements[at].is_for(sections[at], width, style) } by {
       widening_suits(arrangements[at], own[at], sections[at], width, style)
     }
@@ -64,6 +81,7 @@ pub fn arrange(section: Section, width: Int, style: Style) -> Arrangement {
   proved require width >= 0
   claim result.is_for(section, width, style)
   claim result.has_room(width, style)
+  claim result.saves_lines(chosen_labels(section, width, style), width, style)
 
   groups = section.groups
   if arrange_beside(groups, groups, width, style) is some(whole) { return whole }
@@ -95,6 +113,7 @@ fn arrange_beside(
       and are_rows_for(found.rows.map(row => row.size), groups, units, width, style)
   }
 
+  claim if result is some(found) { found.saves_lines(first_labels(units), width, style) }
   claim if result is some(found) and units == groups { found.keeps_whole(groups) }
 
   needed = units.map(unit => row_width(unit, no_column, style)).max() else 0
@@ -116,11 +135,15 @@ fn arrange_beside(
 
 fn grow_column(needs: ColumnNeeds, rows: [[Field]], width: Int, style: Style) -> Column {
   spec narrowest = column_of(needs.narrowest, style)
-  proved require needs.narrowest >= 0 and narrowest.input_x <= width
+  proved require needs.typical >= 0 and needs.narrowest >= 0 and narrowest.input_x <= width
   proved require every row in rows { can_be_row(row, :beside(narrowest), width, style) }
   claim result.width >= needs.narrowest and result.input_x == indent_for(result.width, style)
   claim result.input_x <= width
   claim every row in rows { can_be_row(row, :beside(result), width, style) }
+  claim every row in rows {
+    not is_near(row[0].label, needs.typical, style)
+      or takes_fewest_lines(row[0].label, result.width, rows, width, style)
+  }
 
   room = room_left_by(rows, width, style)
   labels = rows.map(row => row[0].label)
@@ -236,6 +259,36 @@ pub spec fn Arrangement.is_for(self, section: Section, width: Int, style: Style)
 spec fn Arrangement.keeps_whole(self, groups: [List<Field>]) -> Bool {
   @rows.map(row => row.size) == sizes_of(groups)
     and every group in groups { group.is_empty() or @rows.has(group) }
+}
+
+// Each label in the column takes as few lines as the rows leave room for, unless it's an outlier
+// among these.
+pub spec fn Arrangement.saves_lines(self, among: [Passage], width: Int, style: Style) -> Bool {
+  opaque
+  @labels is :above or every row in @rows {
+    row.is_empty()
+      or not is_ordinary(row[0].label, among, style)
+      or takes_fewest_lines(row[0].label, width_of_column(@labels), @rows, width, style)
+  }
+}
+
+spec fn takes_fewest_lines(
+  label: Passage,
+  column: Int,
+  rows: [[Field]],
+  width: Int,
+  style: Style,
+) -> Bool {
+  every other in 1..=width {
+    not have_room(rows, other, width, style)
+      or filling(label.words, column).lines <= filling(label.words, other).lines
+  }
+}
+
+// The labels that a section's column is chosen for.
+pub spec fn chosen_labels(section: Section, width: Int, style: Style) -> [Passage] {
+  groups = section.groups
+  first_labels(if has_column(groups, width, style) { groups[..] } else { each_alone(section) })
 }
 
 // A section with a column gets one that some section had and kept, and has no room for any wider
@@ -449,6 +502,17 @@ proof fn widening_suits(
   if width_of_column(own.labels) > 0 and after.labels is :beside(wide) {
     wider_column_suits(own, wide, section, width, style)
   }
+}
+
+proof fn widening_saves_lines(
+  after: Arrangement,
+  own: Arrangement,
+  among: [Passage],
+  width: Int,
+  style: Style,
+) {
+  require own.saves_lines(among, width, style), after.is_widened(own, width, style)
+  claim after.saves_lines(among, width, style)
 }
 
 // A column may be as wide as the rows leave room for.

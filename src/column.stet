@@ -3,7 +3,7 @@
 import ./block { line_count, natural_width, narrowest_width }
 import ./form { Style }
 import ./passage { Passage }
-import ./wrapping { more_room_never_adds_lines, unwrapped_width, words_fit, wraps_well }
+import ./wrapping { filling, more_room_never_adds_lines, unwrapped_width, words_fit, wraps_well }
 
 // What some labels ask of their column.
 pub data ColumnNeeds {
@@ -16,16 +16,21 @@ pub data ColumnNeeds {
 }
 
 pub fn column_needs(labels: [Passage], style: Style) -> ColumnNeeds {
-  claim result.narrowest >= 0
+  claim result.narrowest >= 0 and result.typical >= 0
   claim every column: Int {
     if column >= 0 {
       suits_labels(column, labels, style) == (column >= result.narrowest)
     }
   }
 
+  claim every label: Passage {
+    is_ordinary(label, labels, style) == is_near(label, result.typical, style)
+  }
+
   widths = labels.filter(label => not label.is_empty()).map(label => natural_width(label))
   prove widths == widths_of(labels)
   typical = typical_width(widths)
+  prove fits_enough(typical, widths_of(labels))
 
   var column = typical
   for at, label in labels {
@@ -68,12 +73,18 @@ pub fn ColumnNeeds.save_lines(
   room: Int,
   style: Style,
 ) -> Int {
+  proved require @typical >= 0
   proved require 0 <= column <= room and every label in labels { words_fit(label.words, column) }
   claim column <= result <= room
+  claim have_fewest_lines(labels, result, room, @typical, style)
+  claim result == column or not have_fewest_lines(labels, result - 1, room, @typical, style)
 
   var wider = column
-  for label in labels {
+  for at, label in labels {
     invariant column <= wider <= room
+    invariant every other in column..=room {
+      have_fewest_lines(labels[..at], other, room, @typical, style) == (other >= wider)
+    }
 
     width = natural_width(label)
     if width > wider and not is_outlier(width, @typical, style) {
@@ -113,6 +124,36 @@ fn is_outlier(width: Int, typical: Int, style: Style) -> Bool {
 pub spec fn suits_labels(column: Int, labels: [Passage], style: Style) -> Bool {
   opaque
   fits_enough(column, widths_of(labels)) and all_wrap_well(labels, column, style)
+}
+
+// The label isn't an outlier among these. It's short, or at most half as wide again as any column
+// that fits enough of them.
+pub spec fn is_ordinary(label: Passage, labels: [Passage], style: Style) -> Bool {
+  opaque
+  width = unwrapped_width(label.words)
+  width <= style.short_label_width or every column in 0..width {
+    not fits_enough(column, widths_of(labels)) or 2 * width <= 3 * column
+  }
+}
+
+// The same, given their typical width.
+pub spec fn is_near(label: Passage, typical: Int, style: Style) -> Bool {
+  width = unwrapped_width(label.words)
+  width <= style.short_label_width or 2 * width <= 3 * typical
+}
+
+// No label but an outlier takes more lines in the column than it would with all of the room.
+pub spec fn have_fewest_lines(
+  labels: [Passage],
+  column: Int,
+  room: Int,
+  typical: Int,
+  style: Style,
+) -> Bool {
+  every label in labels {
+    not is_near(label, typical, style)
+      or filling(label.words, column).lines <= filling(label.words, room).lines
+  }
 }
 
 spec fn widths_of(labels: [Passage]) -> [Int] {

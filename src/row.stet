@@ -8,7 +8,7 @@ import ./cells {
 import ./form { Field, Style }
 import ./geometry { Rect, is_above, is_left_of, spans }
 import ./passage { Passage }
-import ./wrapping { own_line_count, unwrapped_width, words_fit }
+import ./wrapping { filling, own_line_count, unwrapped_width, words_fit }
 
 // All of a field lies between `left` and `right`, and no other field of its row does.
 pub data PlacedField {
@@ -343,6 +343,7 @@ spec fn shows_label(
   block.shows(label, width) and match labels {
     :beside(column) => block.is_wide_enough()
       and block.lines.size <= max(style.max_label_lines, own_lines)
+      and block.lines.size <= filling(label.words, column.width).lines
       and (block.lines.size == own_lines or unwrapped_width(label.words) > column.width)
     :above => block.lines.size == own_lines or unwrapped_width(label.words) > width
   }
