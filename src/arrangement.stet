@@ -57,7 +57,6 @@ fn line_up_all(edit all: List<Arrangement>, width: Int, style: Style) {
 
   columns = line_up(all.map(each => each.leeway(width, style)))
   for at in 0..all.size {
-    invariant all.size == own.size and every later in at..own.size { all[later] == own[later] }
     invariant every done in 0..at {
       all[done].is_widened(own[done], width, style)
         and width_of_column(all[done].labels) == columns[done]
@@ -538,8 +537,6 @@ proof fn wider_column_suits(
     units = if has_column(groups, width, style) { groups[..] } else { each_alone(section) }
     units_fit_where_rows_do(wide, own.rows, groups, units, width, style)
     wider_suits_labels(narrow.width, wide.width, first_labels(units), style)
-    prove suits_labels(wide.width, first_labels(units), style)
-    prove is_column_for(wide, units, width, style)
   }
 }
 

@@ -81,7 +81,6 @@ pub fn ColumnNeeds.save_lines(
 
   var wider = column
   for at, label in labels {
-    invariant column <= wider <= room
     invariant every other in column..=room {
       have_fewest_lines(labels[..at], other, room, @typical, style) == (other >= wider)
     }

@@ -26,6 +26,8 @@ fn shared_columns(sections: [Leeway]) -> List<Int> {
     invariant is_falling(shared)
       and serve(shared, in_order[at..])
       and belong_to(shared, in_order[at..])
+
+    // The sort is why a shared column is never too narrow for a section that comes later.
     invariant every column in shared {
       every later in in_order[..at] { later.own <= column }
     }
