@@ -1,7 +1,7 @@
 // Text that has been measured, so that it can be wrapped at any width without asking the font
 // again.
 
-import ./breaks
+import ./breaks { Segment }
 import ./geometry { Length }
 
 // The baseline is measured down from the top of a line.
@@ -37,9 +37,15 @@ internal fn Passage.ascent(self) -> Int {
 
 // Splits text wherever a line may break, and measures the parts with width_of.
 pub fn Font.measure(self, text: Str, width_of: fn(Str) -> Length) -> Passage {
-  words = breaks.segments(breaks.trim(text)).map(segment => Word {
-    text: segment.text,
-    width: measured(segment.text, width_of).width,
+  var words = List<Word>()
+  for segment in take breaks.segments(breaks.trim(text)) { words.push(word_of(segment, width_of)) }
+  Passage { font: self, words }
+}
+
+fn word_of(take segment: Segment, width_of: fn(Str) -> Length) -> Word {
+  unindented = segment.text[segment.indent_size..]
+  Word {
+    width: if segment.text.is_empty() { 0 } else { width_of(segment.text) },
     space: measured(segment.space, width_of),
     hyphen: measured(if segment.ending is :soft_hyphen { "-" } else { "" }, width_of),
     ends_line: segment.ending is :line_break,
@@ -47,14 +53,9 @@ pub fn Font.measure(self, text: Str, width_of: fn(Str) -> Length) -> Passage {
       segment.letter_starts.size,
       at => measured(segment.letter(at), width_of),
     ),
-    unindented_width: if segment.indent_size == 0 {
-      none
-    } else {
-      measured(segment.text[segment.indent_size..], width_of).width
-    },
-  })
-
-  Passage { font: self, words }
+    unindented_width: if segment.indent_size > 0 { width_of(unindented) } else { none },
+    text: take segment.text,
+  }
 }
 
 fn measured(text: Str, width_of: fn(Str) -> Length) -> Piece {
