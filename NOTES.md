@@ -3,6 +3,7 @@
 ## Open questions about the spec
 - **Does rule 17 cover the word joiners, U+2060 and U+FEFF?** For now it doesn't, since their whole job is to prevent a break, and they still do.
 - **Should help and captions still ask for room for an indent?** The ticket says so only of a label column. For now they do, as before, so a word of help is cut if its row could spare the width for the word, but not for its indent too.
+- **Does a « or ‹ with a space after it open a quotation after a Chinese letter?** The ticket's rule doesn't list that place. For now it does wherever a line may break just before it, as it always has, since it could otherwise have a line to itself.
 
 ## Rules that must always hold
 A caption is one more part of its field in all of these.

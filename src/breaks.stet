@@ -135,6 +135,7 @@ fn may_break(segment: Segment, before: Char, has_opened: Bool, after: Char, rest
   // French puts a space inside its quotation marks, and before some other closing marks. But in
   // ".png" the mark closes nothing.
   if not segment.space.is_empty() {
+    // A « that a line may break before, as after a Chinese letter, would otherwise stand alone.
     if has_opened or (before is '«' | '‹' and segment.letter_starts.size == 1) { return false }
     return not is_closing_mark(after) or starts_word(after, rest)
   }
