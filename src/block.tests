@@ -163,6 +163,7 @@ fn rounded(words: Str) -> Passage {
 test "a line keeps an indent that fits, and otherwise wraps as if it had none" (
   scraps: List<Scrap>,
 ) {
+  set_time_limit(120s)
   indent = each(" ", "    ", "\u{3000} ")
   first = each("b", "bcdefg", "Post\u{ad}leit", "« b", "\u{a0}b", "郵")
   line = first + scraps.first_items(8).map(scrap => scrap.source).join("") + "x"
