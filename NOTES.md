@@ -1,10 +1,5 @@
 # Notes
 
-## Open questions about the spec
-- **Does rule 17 cover the word joiners, U+2060 and U+FEFF?** For now it doesn't, since their whole job is to prevent a break, and they still do.
-- **Should help and captions still ask for room for an indent?** The ticket says so only of a label column. For now they do, as before, so a word of help is cut if its row could spare the width for the word, but not for its indent too.
-- **Does a « or ‹ with a space after it open a quotation after a Chinese letter?** The ticket's rule doesn't list that place. For now it does wherever a line may break just before it, as it always has, since it could otherwise have a line to itself.
-
 ## Rules that must always hold
 A caption is one more part of its field in all of these.
 
@@ -15,7 +10,7 @@ A caption is one more part of its field in all of these.
 5. Nothing overlaps, and nothing sticks out of the form. Text stays inside its rectangle, unless a piece that can't be split is wider than its room.
 6. The inputs in a row, and the labels beside them, sit on one baseline. Labels above a row share one of their own.
 7. Wrapping loses none of my text, and an error that I show appears in full.
-8. My labels go above only when they have to.
+8. My labels stay beside if every group fits in one row next to a column that suits the groups' first labels. Otherwise they go above only if no column that suits all of the section's labels leaves room for each field in a row of its own.
 9. A label that's beside its input wraps to no more lines than my style allows.
 10. While a section's labels stay beside, a wider window never gives one of its groups more rows.
 11. The longest word of my help is cut only if its row hasn't the width to spare for it.
@@ -24,7 +19,7 @@ A caption is one more part of its field in all of these.
 14. Unless I ask to line up sections, no section's column depends on another's.
 15. Unless it's an outlier, a label in the column takes as few lines as its section's rows leave room for.
 16. If two lined-up sections have columns of some width, the one with the narrower column has no room for the other's.
-17. Invisible joiners, selectors and direction marks don't change where my text wraps, except that a letter or an emoji is never cut apart.
+17. Invisible joiners, selectors and direction marks don't change where my text wraps, except that a letter or an emoji is never cut apart. The word joiners, U+2060 and U+FEFF, aren't among them, and do prevent a break.
 
 ## Other rules
 - Only fields of one group share a row, and each section chooses its own column.
@@ -35,7 +30,7 @@ A caption is one more part of its field in all of these.
 - A label is an outlier if it's wider than `short_label_width`, and more than half as wide again as the typical width. So a lone label never is.
 - If one of its labels is an outlier, the column also grows to `short_label_width`, or as near to that as its rows leave room for.
 - The column never splits a word. If the longest word doesn't fit beside the inputs, the labels go above.
-- While groups are whole, the column is chosen for the first label of each. Once one is split, it's chosen for all of the section's labels.
+- The column is chosen for the first label of each group, if every group then fits in one row. Otherwise it's chosen for all of the section's labels, and a group may still stay whole next to it.
 - The rows are chosen with the narrowest column that suits those labels. The column then grows only to a width at which every row still fits.
 - Last, and before any lining up, it grows to the least width at which each label in it that isn't an outlier has as few lines as it would with all the room that the rows leave. Labels in the middle of a row don't count for this.
 - A label in the middle of a row is never wrapped. Its field moves to the next row instead.
@@ -51,6 +46,6 @@ A caption is one more part of its field in all of these.
 - Text is trimmed of spaces, zero-width spaces and soft hyphens, and its own line breaks are kept. It wraps at spaces, zero-width spaces, hyphens and soft hyphens, and between Chinese or Japanese letters. Thai and similar scripts need zero-width spaces between words.
 - It doesn't wrap beside a no-break space, a non-breaking hyphen or a word joiner, unless an ordinary or zero-width space stands there too.
 - An invisible character stays with the letter that it touches, or else moves to the next letter on its line. From the blank end of a line only direction marks are kept, on its last letter. A text with nothing visible in it is empty.
-- Brackets, quotation marks, marks that end a phrase in any script and a word's leading hyphen stay with their word. One that's set off by a space, as in French, counts as part of that word, and README.md says which quotation marks open. A mark that starts a word, as in ".png", may start a line. The full-width "＂" and "＇" wrap as the narrow ones do.
+- Brackets, quotation marks, marks that end a phrase in any script and a word's leading hyphen stay with their word. One that's set off by a space, as in French, counts as part of that word, and README.md says which quotation marks open. A « or ‹ does wherever a line may break before it. A mark that starts a word, as in ".png", may start a line. The full-width "＂" and "＇" wrap as the narrow ones do.
 - If a line's first word doesn't fit after its indent of ordinary spaces, the indent is dropped. Wherever room is made for a word, as in a label column or for help or a caption, its indent counts as part of it.
 - A word that's wider than a whole line, counting its soft hyphen, is split between letters, with no hyphen. If it's cut at an ordinary space, that space is on neither line. A no-break space is text, and stays.
