@@ -1,70 +1,68 @@
 import unicode
-import ./helpers { text }
+import ./helpers { large_text, large_width, lines_of }
 
-fn lines_of(words: Str, room: Int) -> List<Text> {
-  wrap(text(words), 0, 0, room).lines.map(line => line.text)
-}
+fn wrapped(words: Str, room: Int) -> List<Text> { lines_of(wrap(large_text(words), 0, 0, room)) }
 
 test "a line takes as many words as fit" {
-  expect lines_of("one two three", 130) == ["one two three"]
-  expect lines_of("one two three", each(70, 129)) == ["one two", "three"]
-  expect lines_of("one two three", 69) == ["one", "two", "three"]
+  expect wrapped("one two three", 130) == ["one two three"]
+  expect wrapped("one two three", each(70, 129)) == ["one two", "three"]
+  expect wrapped("one two three", 69) == ["one", "two", "three"]
 }
 
 test "a block is as big as its lines" {
-  block = wrap(text("one two three"), 5, 100, 90)
+  block = wrap(large_text("one two three"), 5, 100, 90)
   expect block.rect == Rect { x: 5, y: 100, width: 70, height: 40 }
   expect block.baseline() == 115 and block.baseline(1) == 135
-  expect wrap(text(""), 5, 100, 90).rect == Rect { x: 5, y: 100, width: 0, height: 0 }
+  expect wrap(large_text(""), 5, 100, 90).rect == Rect { x: 5, y: 100, width: 0, height: 0 }
 }
 
-test "line breaks and blank lines are kept" { expect lines_of("a\n\nb c", 500) == ["a", "", "b c"] }
+test "line breaks and blank lines are kept" { expect wrapped("a\n\nb c", 500) == ["a", "", "b c"] }
 
 test "a soft hyphen shows only where the line breaks" {
-  expect lines_of("Post\u{ad}leit\u{ad}zahl", 120) == ["Postleitzahl"]
-  expect lines_of("Post\u{ad}leit\u{ad}zahl", 90) == ["Postleit-", "zahl"]
-  expect lines_of("Post\u{ad}leit\u{ad}zahl", 89) == ["Post-", "leitzahl"]
+  expect wrapped("Post\u{ad}leit\u{ad}zahl", 120) == ["Postleitzahl"]
+  expect wrapped("Post\u{ad}leit\u{ad}zahl", 90) == ["Postleit-", "zahl"]
+  expect wrapped("Post\u{ad}leit\u{ad}zahl", 89) == ["Post-", "leitzahl"]
 }
 
 test "a soft hyphen adds nothing to a real one" {
-  expect lines_of("E-\u{ad}Mail", 40) == ["E-", "Mail"]
+  expect wrapped("E-\u{ad}Mail", 40) == ["E-", "Mail"]
 }
 
 test "a soft hyphen where the line can't break never shows" {
-  expect lines_of("(ab\u{ad})\u{200b}cd", 50) == ["(ab)", "cd"]
+  expect wrapped("(ab\u{ad})\u{200b}cd", 50) == ["(ab)", "cd"]
 }
 
 test "a word is split only if it's wider than a whole line" {
-  expect lines_of("in Hausnummer 5", 100) == ["in", "Hausnummer", "5"]
-  expect lines_of("in Hausnummer 5", 80) == ["in Hausn", "ummer 5"]
-  expect lines_of("in Postfach Hausnummer", 80) == ["in", "Postfach", "Hausnumm", "er"]
+  expect wrapped("in Hausnummer 5", 100) == ["in", "Hausnummer", "5"]
+  expect wrapped("in Hausnummer 5", 80) == ["in Hausn", "ummer 5"]
+  expect wrapped("in Postfach Hausnummer", 80) == ["in", "Postfach", "Hausnumm", "er"]
 }
 
 test "a list of file types wraps at its spaces" {
-  expect lines_of("Use .png .jpg .webp", 110) == ["Use .png", ".jpg .webp"]
+  expect wrapped("Use .png .jpg .webp", 110) == ["Use .png", ".jpg .webp"]
 }
 
 test "a line break after a split word is kept" {
-  expect lines_of("abcde\nf", 40) == ["abcd", "e", "f"]
+  expect wrapped("abcde\nf", 40) == ["abcd", "e", "f"]
 }
 
 test "a word that's cut at a run of spaces shows none of them" {
-  expect lines_of("ab   :", each(20..60)) == ["ab", ":"]
-  expect lines_of("«  abcd", 50) == ["«  ab", "cd"]
+  expect wrapped("ab   :", each(20..60)) == ["ab", ":"]
+  expect wrapped("«  abcd", 50) == ["«  ab", "cd"]
 }
 
 test "the room of a space that's left out goes to the next letters" {
-  expect lines_of("ab !?", 20) == ["ab", "!?"]
+  expect wrapped("ab !?", 20) == ["ab", "!?"]
 }
 
 test "a no-break space and a space with an accent are text, even where a word is cut" {
-  expect lines_of("ab\u{a0}:", 20) == ["ab", "\u{a0}:"]
-  expect lines_of("ab\u{a0}:", 30) == ["ab\u{a0}", ":"]
-  expect lines_of("« \u{301}", 10) == ["«", " \u{301}"]
+  expect wrapped("ab\u{a0}:", 20) == ["ab", "\u{a0}:"]
+  expect wrapped("ab\u{a0}:", 30) == ["ab\u{a0}", ":"]
+  expect wrapped("« \u{301}", 10) == ["«", " \u{301}"]
 }
 
 test "an indent is dropped before a word that's cut" {
-  expect lines_of("a\n  bcdef", 40) == ["a", "bcde", "f"]
+  expect wrapped("a\n  bcdef", 40) == ["a", "bcde", "f"]
 }
 
 fn spelled(letters: Str, letter_width: Length) -> Word {
@@ -75,18 +73,18 @@ fn spelled(letters: Str, letter_width: Length) -> Word {
 test "a word that's built by hand loses a space only where it's cut" {
   passage = Passage { words: [spelled("a b ", 10), spelled("c", 10)] }
   (room, lines) = each((20, "a|b|c"), (40, "a b|c"), (50, "a b c"))
-  expect wrap(passage, 0, 0, room).lines.map(line => line.text).join("|") == lines
+  expect lines_of(wrap(passage, 0, 0, room)).join("|") == lines
 }
 
 test "the widest spaces don't overflow when their word is cut" {
   block = wrap(Passage { words: [spelled("a  b", 0x7fff_ffff)] }, 0, 0, 10)
-  expect block.lines.map(line => line.text).join("") == "ab"
+  expect lines_of(block).join("") == "ab"
 }
 
 test "what can't be split overflows, and the block says so" {
   block = wrap(Passage { words: [Word { text: "logo", width: 80 }] }, 0, 0, 50)
   expect block.rect.width == 50 and block.overflows()
-  expect lines_of("ab", 0) == ["a", "b"]
+  expect wrapped("ab", 0) == ["a", "b"]
 }
 
 table Token | source: Str | visible: Str {
@@ -100,12 +98,12 @@ table Token | source: Str | visible: Str {
 
 test "wrapping loses no text, and every line fits" (tokens: List<Token>, extra_room: u8) {
   room = 20 + Int(extra_room)
-  block = wrap(text(tokens.map(token => token.source).join("")), 0, 0, room)
+  block = wrap(large_text(tokens.map(token => token.source).join("")), 0, 0, room)
 
-  drawn = block.lines.map(line => line.text).join("")
+  drawn = lines_of(block).join("")
   expect drawn.replace(" ", "").replace("-", "") == tokens.map(token => token.visible).join("")
   for line in block.lines {
-    expect line.width == helpers.width_of(line.text) and line.width <= room
+    expect line.width == large_width(line.text) and line.width <= room
   }
 }
 
@@ -130,7 +128,7 @@ fn may_be_dropped(c: Char) -> Bool { c is ' ' | '\u{2009}' | '\u{3000}' }
 
 // One line of a text, without its indent if its first word doesn't fit after that.
 fn as_indented(line: Str, room: Int) -> Text {
-  fits = text("x\n{line}\nx").words[1].width <= room
+  fits = large_text("x\n{line}\nx").words[1].width <= room
   if fits { line } else { unicode.split_prefix_where(line, may_be_dropped).1 }
 }
 
@@ -141,8 +139,8 @@ test "lines are the text with the ordinary spaces at each break left out, and no
   for room in 0..=120 by 10 {
     indented = source.split('\n').map(line => as_indented(line, room)).join("\n")
     var rest: Str = indented
-    for line in wrap(text(source), 0, 0, room).lines {
-      expect rest.starts_with(line.text) and line.width == helpers.width_of(line.text)
+    for line in wrap(large_text(source), 0, 0, room).lines {
+      expect rest.starts_with(line.text) and line.width == large_width(line.text)
       expect not (line.text.chars.last() is some(last) and may_be_dropped(last))
       rest = unicode.split_prefix_where(rest[line.text.size..], may_be_dropped).1.trim_prefix("\n")
     }
@@ -181,13 +179,13 @@ test "a line keeps an indent that fits, and otherwise wraps as if it had none" (
 test "a word that's built by hand has an indent only at the start of a line" {
   word = Word { ..spelled("  bc", 10), width: 40, hyphen: Piece { text: "-", width: 10 } }
   before = Word { text: "a", width: 10, ends_line: each(true, false) }
-  lines = wrap(Passage { words: [before, word] }, 0, 0, 40).lines.map(line => line.text)
+  lines = lines_of(wrap(Passage { words: [before, word] }, 0, 0, 40))
   expect lines.join("|") == if before.ends_line { "a|bc-" } else { "a  b|c" }
 }
 
 test "the narrowest width is the first that a plain search finds" (tokens: List<Token>, limit: u8) {
   max_lines = 1 + Int(limit) % 4
-  label = text(tokens.first_items(12).map(token => token.source).join(""))
+  label = large_text(tokens.first_items(12).map(token => token.source).join(""))
   unwrapped = wrap(label, 0, 0, 10_000).lines
 
   var room = 0

@@ -1,5 +1,5 @@
 import unicode
-import ./helpers { with_property }
+import ./helpers { is_visible, with_property }
 
 fn split(text: Str) -> Text { segments(text).map(segment => segment.text).join("|") }
 
@@ -208,11 +208,6 @@ test "a soft hyphen beside a space or a line break is ignored" {
   found = segments(each("a\u{ad} b", "a \u{ad}b", "a\u{ad}\nb", "a\n\u{ad}b"))
   expect found.map(segment => segment.text) == ["a", "b"]
   expect found.all(segment => segment.ending is not :soft_hyphen)
-}
-
-// tests/invisible.tests says which of the invisible characters are kept.
-fn is_visible(c: Char) -> Bool {
-  not c.is_space() and c is not '\u{ad}' | '\u{200b}' and not is_invisible(c)
 }
 
 test "no visible character is lost" (text: Text) {

@@ -1,7 +1,7 @@
-import ./helpers { text }
+import ./helpers { large_text }
 
 fn column_for(labels: [Str], room: Int, style: Style = Style {}) -> Int? {
-  needs = column_needs(labels.map(label => text(label)), style)
+  needs = column_needs(labels.map(label => large_text(label)), style)
   if needs.narrowest > room { none } else { needs.width_in(room, style) }
 }
 

@@ -1,9 +1,8 @@
 import sim
 import tasks
-import ./helpers { text, width_of }
-import ./invisible { is_invisible }
+import ./helpers { is_visible, large_text, large_width }
 
-fn words_of(words: Str) -> List<Text> { text(words).words.map(word => word.text) }
+fn words_of(words: Str) -> List<Text> { large_text(words).words.map(word => word.text) }
 
 test "text is split where a line may break" {
   expect words_of("Postal code") == ["Postal", "code"]
@@ -34,26 +33,26 @@ test "nothing blank around a text changes it" (
 ) {
   padded =
     before.map(blank => blank.source).join("") + middle + after.map(blank => blank.source).join("")
-  expect text(padded) == text(middle)
+  expect large_text(padded) == large_text(middle)
 }
 
 test "words and the spaces after them are measured apart" {
-  word = text("Postal  code").words[0]
+  word = large_text("Postal  code").words[0]
   expect word.width == 60 and word.space == Piece { text: "  ", width: 20 }
 }
 
 test "a soft hyphen takes no room in its word" {
-  word = text("Post\u{ad}leitzahl").words[0]
+  word = large_text("Post\u{ad}leitzahl").words[0]
   expect word.text == "Post" and word.width == 40 and word.hyphen == Piece { text: "-", width: 10 }
 }
 
 test "a line break ends a line, and isn't drawn" {
-  words = text(each("a b\nc", "a b \r\nc")).words
+  words = large_text(each("a b\nc", "a b \r\nc")).words
   expect words.map(word => (word.text, word.ends_line)) == [("a", false), ("b", true), ("c", true)]
 }
 
 test "an accent stays with its letter" {
-  expect text("e\u{301}t").words[0].letters.map(letter => letter.text) == ["e\u{301}", "t"]
+  expect large_text("e\u{301}t").words[0].letters.map(letter => letter.text) == ["e\u{301}", "t"]
 }
 
 fn can_spell_no_with(letters: [Str]) -> Bool {
@@ -70,23 +69,18 @@ test "a word's letters have to spell it, if it has any" {
   expect not can_spell_no_with(["N", "o", "t"])
 }
 
-// tests/invisible.tests says which of the invisible characters are kept.
-fn is_visible(c: Char) -> Bool {
-  not c.is_space() and c is not '\u{ad}' | '\u{200b}' and not is_invisible(c)
-}
-
 // The proof that wrapping loses no text starts from words like these.
 test "measuring keeps all the text, and a word's letters spell it" (source: Text, repeats: u8) {
   long = source.first_bytes(40).repeat(Int(repeats))
-  words = text(long).words
+  words = large_text(long).words
   expect words.map(word => word.text).join("").chars.filter(is_visible)
     == long.chars.filter(is_visible)
 
   for word in words {
     expect word.letters.map(letter => letter.text).join("") == word.text
-    expect word.width == width_of(word.text) and word.space.text.chars.all(c => c.is_space())
+    expect word.width == large_width(word.text) and word.space.text.chars.all(c => c.is_space())
     expect (word.letters + [word.space, word.hyphen]).all(
-      piece => piece.width == width_of(piece.text)
+      piece => piece.width == large_width(piece.text)
     )
   }
 }

@@ -1,24 +1,9 @@
 // The owner's worked examples. They use the default style, and every character is 7 wide.
 
-import reflow { Block, Field, Font, Input, Layout, Length, Passage, Section, lay_out }
-import ../src/helpers { rows_of, ungrouped }
-
-fn text(words: Str) -> Passage {
-  Font { line_height: 20, baseline: 15 }.measure(words, part => 7 * part.char_count())
+import reflow { Field, Section, lay_out }
+import ../src/helpers {
+  column_of, field, input_xs, lines_of, rows_of, stretching, text, title_of, ungrouped,
 }
-
-fn field(label: Str, width: Length) -> Field {
-  Field { id: label, label: text(label), input: Input { width, height: 30, baseline: 20 } }
-}
-
-// The width of the first section's column, or none if its labels are above.
-fn column_of(layout: Layout) -> Int? {
-  if layout.sections[0].labels is :beside(column) { column.width } else { none }
-}
-
-fn input_xs(layout: Layout) -> List<Int> { layout.fields().map(placed => placed.input.x) }
-
-fn lines_of(block: Block) -> List<Text> { block.lines.map(line => line.text) }
 
 fn contact() -> Section {
   Section {
@@ -103,22 +88,18 @@ test "help gets nothing if the row can't spare enough" {
 }
 
 test "help comes before an input that stretches" {
-  var name = field("Name", 120)
-  name.input.stretches = true
+  name = stretching(field("Name", 120))
   layout = lay_out([Section { groups: [[name, invoice()]] }], 600)
   expect input_xs(layout) == [40, 334] and layout.fields()[0].input.width == 217
   expect lines_of(layout.fields()[1].help) == ["Write to", address]
 }
 
-fn title_lines(title: Str, width: Length) -> List<(Text, Int)> {
-  layout = lay_out([Section { title: text(title), groups: [] }], width)
-  layout.sections[0].title.lines.map(line => (line.text, Int(line.width)))
-}
-
 test "a word that's cut at a space doesn't start the next line with it" {
-  expect title_lines("« Télécharger »", 96) == [("« Télécharger", 91), ("»", 7)]
+  expect title_of(text("« Télécharger »"), 96).lines.map(line => (line.text, line.width))
+    == [("« Télécharger", 91), ("»", 7)]
 }
 
 test "a word that's cut at a space doesn't end its line with it" {
-  expect title_lines("Adresse :", each(56, 49)) == [("Adresse", 49), (":", 7)]
+  expect title_of(text("Adresse :"), each(56, 49)).lines.map(line => (line.text, line.width))
+    == [("Adresse", 49), (":", 7)]
 }

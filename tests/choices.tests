@@ -1,41 +1,10 @@
 // Check boxes, switches and lists. The tests that are numbered are the owner's worked examples. All
 // use the default style, and every character is 7 wide.
 
-import reflow { Block, Field, Font, Input, Layout, Length, Passage, Rect, Section, lay_out }
-import ../src/helpers { rows_of, ungrouped }
-
-fn text(words: Str) -> Passage {
-  Font { line_height: 18, baseline: 14 }.measure(words, part => 7 * part.char_count())
-}
-
-fn field(label: Str, width: Length) -> Field {
-  Field { id: label, label: text(label), input: Input { width, height: 28, baseline: 19 } }
-}
-
-// A check box whose id is its caption.
-fn box(caption: Str, label: Str = "", help: Str = "") -> Field {
-  Field {
-    id: caption,
-    label: text(label),
-    input: Input { width: 18, height: 18, baseline: 14 },
-    caption: text(caption),
-    help: text(help),
-  }
-}
-
-fn grouped(fields: [Field]) -> Section { Section { groups: [fields] } }
-
-fn corner(rect: Rect) -> (Int, Int) { (rect.x, rect.y) }
-
-fn input_corners(layout: Layout) -> List<(Int, Int)> {
-  layout.fields().map(placed => corner(placed.input))
-}
-
-fn lines_of(block: Block) -> List<Text> { block.lines.map(line => line.text) }
-
-// The width of the first section's column, or none if its labels are above.
-fn column_of(layout: Layout) -> Int? {
-  if layout.sections[0].labels is :beside(column) { column.width } else { none }
+import reflow { Field, Input, Layout, Length, Rect, Section, lay_out }
+import ../src/helpers {
+  box, column_of, corner, field, grouped, input_corners, lines_of, rows_of, stretching, text,
+  ungrouped,
 }
 
 test "1: a caption wraps after its box, and help starts at its edge" {
@@ -105,9 +74,7 @@ test "4: otherwise each choice has a row, even where two would fit together" {
 }
 
 test "5: a choice never stretches, and leaves the spare width to an input that does" {
-  var group = [box("Other"), field("", 120)]
-  for edit member in group { member.input.stretches = true }
-
+  group = [stretching(box("Other")), stretching(field("", 120))]
   [choice, other] = lay_out([grouped(group)], 400).fields() else panic("there are two fields")
   expect choice.input == Rect { x: 0, y: 5, width: 18, height: 18 }
   expect corner(choice.caption.rect) == (26, 5)
@@ -197,9 +164,7 @@ test "a choice's help takes spare width for its longest word, from the caption's
 }
 
 test "a field whose caption is blank isn't a choice" {
-  var plain = field("Name", 120)
-  plain.input.stretches = true
-  blank = Field { ..plain, caption: text(" ") }
+  blank = Field { ..stretching(field("Name", 120)), caption: text(" ") }
   expect not blank.is_choice()
   expect lay_out([grouped([blank])], 400).fields()[0].input.width == 360
 }

@@ -1,13 +1,17 @@
 import reflow { Field, Input, Layout, Rect, Section, lay_out }
-import ../src/helpers { field, rows_of, text, ungrouped }
+import ../src/helpers { large_field, large_text, lines_of, rows_of, ungrouped }
 
 fn form() -> Layout {
-  city = field("City", 150, help: "Or the nearest town or village")
+  city = large_field("City", 150, help: "Or the nearest town or village")
   address = Section {
-    groups: [[field("Street", 240)], [city, field("Zip", 60)], [field("Land", 150)]],
+    groups: [
+      [large_field("Street", 240)],
+      [city, large_field("Zip", 60)],
+      [large_field("Land", 150)],
+    ],
   }
 
-  lay_out([address, ungrouped([field("Phone", 150)], title: "Contact")], 430)
+  lay_out([address, ungrouped([large_field("Phone", 150)], title: large_text("Contact"))], 430)
 }
 
 fn input_tops(layout: Layout) -> List<Int> { layout.fields().map(placed => placed.input.y) }
@@ -16,7 +20,7 @@ test "an error goes below the help, and pushes down only the later rows" {
   var layout = form()
   expect input_tops(layout) == [0, 42, 42, 128, 218]
 
-  layout.show_error("City", text("Required"))
+  layout.show_error("City", large_text("Required"))
   expect layout.field("City")?.error.rect == Rect { x: 72, y: 120, width: 80, height: 20 }
   expect layout.field("City")?.help == form().field("City")?.help
   expect input_tops(layout) == [0, 42, 42, 152, 242]
@@ -25,29 +29,28 @@ test "an error goes below the help, and pushes down only the later rows" {
 
 test "an error that fits in its row's height moves nothing" {
   var layout = form()
-  layout.show_error("Zip", text("Required"))
+  layout.show_error("Zip", large_text("Required"))
   expect input_tops(layout) == input_tops(form()) and layout.height() == form().height()
 }
 
 test "an error that's far too wide wraps, and leaves the arrangement alone" {
   var layout = form()
-  layout.show_error("Zip", text("Postleitzahlenbereich unbekannt"))
-  expect layout.field("Zip")?.error.lines.map(line => line.text)
-    == ["Postleitza", "hlenbereic", "h", "unbekannt"]
+  layout.show_error("Zip", large_text("Postleitzahlenbereich unbekannt"))
+  expect lines_of(layout.fields()[2].error) == ["Postleitza", "hlenbereic", "h", "unbekannt"]
   expect rows_of(layout) == "Street | City Zip | Land | Phone"
   expect layout.sections[0].labels == form().sections[0].labels
 }
 
 test "a narrow input keeps room for an error" {
-  layout = lay_out([Section { groups: [[field("Day", 30), field("Month", 30)]] }], 600)
+  layout = lay_out([Section { groups: [[large_field("Day", 30), large_field("Month", 30)]] }], 600)
   expect layout.fields()[0].right - layout.fields()[0].input.x == 96
 }
 
 test "a new error replaces the old, and hiding it puts everything back" {
   var layout = form(), direct = form()
-  layout.show_error("Street", text("One\nTwo\nThree"))
-  layout.show_error("Street", text("Required"))
-  direct.show_error("Street", text("Required"))
+  layout.show_error("Street", large_text("One\nTwo\nThree"))
+  layout.show_error("Street", large_text("Required"))
+  direct.show_error("Street", large_text("Required"))
   expect layout == direct
 
   layout.hide_error("Street")
@@ -57,7 +60,7 @@ test "a new error replaces the old, and hiding it puts everything back" {
 
 test "an error for an unknown field is refused" {
   var layout = form()
-  expect layout.show_error("Town", text("Required")) fails :unknown_id("Town")
+  expect layout.show_error("Town", large_text("Required")) fails :unknown_id("Town")
   expect layout.hide_error("Town") fails :unknown_id("Town")
   expect layout == form()
 }
@@ -65,17 +68,22 @@ test "an error for an unknown field is refused" {
 test "a long error keeps every line, and its row makes room for them all" {
   numbers = List.filled_by(each(1, 5, 300), number => "{number}")
   var layout = form()
-  layout.show_error("Street", text(numbers.join("\n")))
+  layout.show_error("Street", large_text(numbers.join("\n")))
 
   error = layout.field("Street")?.error else panic("the field is there")
-  expect error.lines.map(line => line.text) == numbers
+  expect lines_of(error) == numbers
   expect error.rect.y == 34 and error.rect.height == 20 * numbers.size
   expect layout.sections[0].rows[1].top == error.rect.bottom() + 12
 }
 
 test "an error in a section of no height is set apart from the next section" {
-  hidden = Field { id: "token", label: text(""), input: Input { width: 0, height: 0, baseline: 0 } }
-  var layout = lay_out([ungrouped([hidden]), ungrouped([field("Name", 100)])], 400)
-  layout.show_error("token", text("Expired"))
+  hidden = Field {
+    id: "token",
+    label: large_text(""),
+    input: Input { width: 0, height: 0, baseline: 0 },
+  }
+
+  var layout = lay_out([ungrouped([hidden]), ungrouped([large_field("Name", 100)])], 400)
+  layout.show_error("token", large_text("Expired"))
   expect layout.sections[0].bottom() == 24 and layout.sections[1].top() == 52
 }

@@ -1,8 +1,13 @@
 import reflow { Column, Field, Font, Input, Section, lay_out }
-import ../src/helpers { field, rows_of, ungrouped, width_of }
+import ../src/helpers { input_xs, large_field, large_width, rows_of, stretching, ungrouped }
 
 fn address() -> Section {
-  Section { groups: [[field("Street", 240)], [field("City", 150), field("Postcode", 100)]] }
+  Section {
+    groups: [
+      [large_field("Street", 240)],
+      [large_field("City", 150), large_field("Postcode", 100)],
+    ],
+  }
 }
 
 test "a group shares a row, and only its first label is in the column" {
@@ -16,11 +21,12 @@ test "a group shares a row, and only its first label is in the column" {
 test "a group that doesn't fit is split, and the column suits the label that joins it" {
   layout = lay_out([address()], each(332, 429))
   expect rows_of(layout) == "Street | City | Postcode"
-  expect layout.fields().map(placed => placed.input.x) == [92, 92, 92]
+  expect input_xs(layout) == [92, 92, 92]
 }
 
 test "a section of any size splits a group before it moves its labels above" {
-  more: List<List<Field>> = List.filled_by(each(0, 3, 200), number => [field("{number}", 100)])
+  more: List<List<Field>> =
+    List.filled_by(each(0, 3, 200), number => [large_field("{number}", 100)])
   section = lay_out([Section { groups: address().groups + more }], 429).sections[0]
   expect section.labels == :beside(Column { width: 80, input_x: 92 })
   expect section.rows.size == 3 + more.size
@@ -36,35 +42,38 @@ test "a group shares a row with its labels above too" {
 }
 
 test "a group whose first label is empty needs no room for a column or its gap" {
-  range = Section { groups: [[field("", 100), field("to", 100)]] }
+  range = Section { groups: [[large_field("", 100), large_field("to", 100)]] }
   layout = lay_out([range], each(248, 259, 260))
   expect layout.sections[0].labels == :beside(Column { width: 0, input_x: 0 })
-  expect layout.fields().map(placed => placed.input.x) == [0, 148]
+  expect input_xs(layout) == [0, 148]
   expect lay_out([range], 247).sections[0].rows.size == 2
 }
 
 test "a long group fills each row in turn" {
-  group = ["a", "b", "c", "d", "e"].map(label => field(label, 100))
+  group = ["a", "b", "c", "d", "e"].map(label => large_field(label, 100))
   expect rows_of(lay_out([Section { groups: [group] }], 300)) == "a b | c d | e"
 }
 
 test "fields that don't belong together never share a row" {
-  expect rows_of(lay_out([ungrouped([field("a", 100), field("b", 100)])], 5000)) == "a | b"
+  expect rows_of(lay_out([ungrouped([large_field("a", 100), large_field("b", 100)])], 5000))
+    == "a | b"
 }
 
 test "inputs of different heights share a baseline" {
-  tall = Field { ..field("Note", 100), input: Input { width: 100, height: 80, baseline: 26 } }
-  layout =
-    lay_out([Section { groups: [[field("Wide", 600)], [field("Day", 100), tall]] }], each(600, 900))
+  tall = Field { ..large_field("Note", 100), input: Input { width: 100, height: 80, baseline: 26 } }
+  layout = lay_out(
+    [Section { groups: [[large_field("Wide", 600)], [large_field("Day", 100), tall]] }],
+    each(600, 900),
+  )
   [_, day, note] = layout.fields() else panic("there are three fields")
   expect day.baseline == note.baseline and day.input.y == note.input.y + 6
   expect day.label.baseline() == note.label.baseline()
 }
 
 test "labels above a shared row have one baseline, whatever their fonts" {
-  large = Font { line_height: 40, baseline: 32 }.measure("Month", width_of)
-  group = [field("Day", 100), Field { ..field("Month", 100), label: large }]
-  layout = lay_out([Section { groups: [[field("Wide", 300)], group] }], 300)
+  large = Font { line_height: 40, baseline: 32 }.measure("Month", large_width)
+  group = [large_field("Day", 100), Field { ..large_field("Month", 100), label: large }]
+  layout = lay_out([Section { groups: [[large_field("Wide", 300)], group] }], 300)
   [_, day, month] = layout.fields() else panic("there are three fields")
 
   expect layout.sections[0].labels is :above
@@ -73,19 +82,15 @@ test "labels above a shared row have one baseline, whatever their fonts" {
 }
 
 test "help text keeps the next field at a distance" {
-  group = [field("PIN", 100, help: "Four digits or more"), field("Again", 100)]
+  group = [large_field("PIN", 100, help: "Four digits or more"), large_field("Again", 100)]
   [pin, again] = lay_out([Section { groups: [group] }], 600).fields() else panic("there are two")
   expect pin.help.lines.size == 1 and again.label.rect.x == pin.help.rect.right() + 16
 }
 
-fn stretching(label: Str, width: Int) -> Field {
-  Field { ..field(label, 0), input: Input { width, height: 30, baseline: 20, stretches: true } }
-}
-
 test "an input that stretches takes the spare width of its row" {
   groups: List<List<Field>> = [
-    [stretching("Street", 240)],
-    [stretching("City", 150), field("Postcode", 100)],
+    [stretching(large_field("Street", 240))],
+    [stretching(large_field("City", 150)), large_field("Postcode", 100)],
   ]
   expect lay_out([Section { groups }], 500)
       .fields()
@@ -94,16 +99,20 @@ test "an input that stretches takes the spare width of its row" {
 }
 
 test "inputs that stretch share the spare width to the last unit" {
-  group = [stretching("a", 100), stretching("b", 200), stretching("c", 100)]
+  group = [
+    stretching(large_field("a", 100)),
+    stretching(large_field("b", 200)),
+    stretching(large_field("c", 100)),
+  ]
   expect lay_out([Section { groups: [group] }], 509).fields().map(placed => placed.input.width)
     == [103, 204, 104]
 }
 
 test "a column never splits a group to grow for an outlier" {
   groups: List<List<Field>> = [
-    [field("Age", 100)],
-    [field("Name on the card", 100)],
-    [field("City", 150), field("Zip", 100)],
+    [large_field("Age", 100)],
+    [large_field("Name on the card", 100)],
+    [large_field("City", 150), large_field("Zip", 100)],
   ]
 
   layout = lay_out([Section { groups }], 400)
@@ -113,9 +122,9 @@ test "a column never splits a group to grow for an outlier" {
 
 test "fields take width for their help in order, and one that can't leaves it for the next" {
   group = [
-    field("a", 100, help: "x".repeat(26)),
-    field("b", 100, help: "x".repeat(22)),
-    field("c", 100),
+    large_field("a", 100, help: "x".repeat(26)),
+    large_field("b", 100, help: "x".repeat(22)),
+    large_field("c", 100),
   ]
 
   (spare, rooms) = each((19, [200, 200]), (59, [200, 220]), (79, [260, 200]), (80, [260, 220]))
@@ -124,9 +133,12 @@ test "fields take width for their help in order, and one that can't leaves it fo
 }
 
 test "under a label that's above, help takes only what the label's width doesn't give it" {
-  group = [field("The account to be billed", 100, help: "x".repeat(26)), field("Year", 100)]
+  group = [
+    large_field("The account to be billed", 100, help: "x".repeat(26)),
+    large_field("Year", 100),
+  ]
   (width, year_x, help_lines) = each((375, 256, 2), (376, 276, 1))
-  layout = lay_out([Section { groups: [[field("Wide", width)], group] }], width)
+  layout = lay_out([Section { groups: [[large_field("Wide", width)], group] }], width)
   expect layout.sections[0].labels is :above and layout.fields()[2].input.x == year_x
   expect layout.fields()[1].help.lines.size == help_lines
 }

@@ -1,24 +1,8 @@
 // Invisible joiners, selectors and direction marks don't change where text wraps.
 
 import random
-import reflow { Font, Section, lay_out }
-import ../src/helpers { with_property }
-
-// These are Unicode's own lists, so they can't share a slip in the package's.
-const joiners = with_property("Join_Control") + ['\u{34f}']
-const selectors = with_property("Variation_Selector")
-const direction_marks = with_property("Bidi_Control")
-const invisible = joiners + selectors + direction_marks
-
-fn visible(text: Str) -> Text {
-  text.chars.filter(c => not invisible.has(c)).map(c => "{c}").join("")
-}
-
-// Each visible character is 1 wide.
-fn lines_of(title: Str, width: reflow.Length) -> List<Text> {
-  measured = Font { line_height: 1, baseline: 1 }.measure(title, part => visible(part).char_count())
-  layout = lay_out([Section { title: measured, groups: [] }], width)
-  layout.sections[0].title.lines.map(line => line.text)
+import ../src/helpers {
+  direction_marks, invisible, joiners, selectors, title_lines, without_invisible,
 }
 
 // Something for each rule of wrapping. None starts with an emoji, which a joiner would join.
@@ -43,43 +27,44 @@ fn random_text(seed: Int) -> Text {
 
 test "text wraps as it does without its invisible characters" {
   marked = random_text(each(0..2000))
-  for width in 0..12 {
-    expect lines_of(marked, width).map(visible) == lines_of(visible(marked), width)
+  for width in 0..7 * 12 by 7 {
+    expect title_lines(marked, width).map(without_invisible)
+      == title_lines(without_invisible(marked), width)
   }
 }
 
 test "no invisible character is lost from a line that ends in a letter" {
   marked = random_text(each(0..500)).replace("\r", "x\r").replace("\n", "x\n") + "x"
-  for width in 0..12 {
-    expect lines_of(marked, width).join("").chars.filter(c => invisible.has(c))
+  for width in 0..7 * 12 by 7 {
+    expect title_lines(marked, width).join("").chars.filter(c => invisible.has(c))
       == marked.chars.filter(c => invisible.has(c))
   }
 }
 
 test "one that touches no letter moves to the next on its line" {
-  expect lines_of("\u{200f} a \u{fe0f} b\n\u{200e}  c", 100)
+  expect title_lines("\u{200f} a \u{fe0f} b\n\u{200e}  c", 700)
     == ["\u{200f}a  \u{fe0f}b", "  \u{200e}c"]
 }
 
 test "only direction marks are kept from the blank end of a line" {
   end = each("", "\nb")
-  expect lines_of("Step 1 \u{fe0f}\u{2069} \u{200d}{end}", 100)[0] == "Step 1\u{2069}"
+  expect title_lines("Step 1 \u{fe0f}\u{2069} \u{200d}{end}", 700)[0] == "Step 1\u{2069}"
 }
 
 test "a text with nothing visible takes no room" {
-  expect lines_of(each("\u{2068}\u{2069}", "\u{200d}", " \u{fe0f}\n\u{200e}"), 100).is_empty()
+  expect title_lines(each("\u{2068}\u{2069}", "\u{200d}", " \u{fe0f}\n\u{200e}"), 700).is_empty()
 }
 
 test "an invisible character that touches a letter stays beside it" {
-  mark = invisible[each(0..invisible.size)]
+  mark = invisible.keys()[each(0..invisible.size)]
   text = "{mark}a{mark}b{mark} {mark}c :{mark}\n{mark}郵{mark}。{mark}"
-  expect lines_of(text, 100).join("\n") == text
-  expect lines_of(text, 1).join("") == text.replace(" ", "").replace("\n", "")
+  expect title_lines(text, 700).join("\n") == text
+  expect title_lines(text, 7).join("") == text.replace(" ", "").replace("\n", "")
 }
 
 test "a letter or an emoji is never cut apart" {
   letter =
     each("👩\u{200d}💻", "❤\u{fe0f}\u{200d}🔥", "1\u{fe0f}\u{20e3}", "葛\u{e0100}", "क्\u{200d}ष")
   start = each("", "\u{2068}")
-  expect lines_of(start + letter.repeat(3), 1) == [start + letter, letter, letter]
+  expect title_lines(start + letter.repeat(3), 7) == [start + letter, letter, letter]
 }

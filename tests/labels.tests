@@ -1,8 +1,12 @@
 import reflow { Column, Field, Input, Rect, Section, Style, lay_out }
-import ../src/helpers { field, ungrouped }
+import ../src/helpers { large_field, lines_of, ungrouped }
 
 fn person() -> Section {
-  ungrouped([field("First name", 200), field("Name as it is on your card", 150), field("Age", 50)])
+  ungrouped([
+    large_field("First name", 200),
+    large_field("Name as it is on your card", 150),
+    large_field("Age", 50),
+  ])
 }
 
 test "labels sit beside their inputs, which start at one position" {
@@ -14,15 +18,15 @@ test "labels sit beside their inputs, which start at one position" {
 
 test "an outlier wraps, with its first line on the input's baseline" {
   [_, card, age] = lay_out([person()], 600).fields() else panic("there are three fields")
-  expect card.label.lines.map(line => line.text) == ["Name as it", "is on your", "card"]
+  expect lines_of(card.label) == ["Name as it", "is on your", "card"]
   expect card.input.y == 42 and card.baseline == 62 and card.label.baseline() == 62
   expect age.input.y == card.label.rect.bottom() + 12
 }
 
 test "an outlier takes no more lines than the caller allows" {
   (max_label_lines, column) = each((1, 310), (2, 170), (3, 110), (4, 90), (5, 80))
-  question = field("How did you first hear about us", 100)
-  section = ungrouped([field("Age", 100), field("Sex", 100), question])
+  question = large_field("How did you first hear about us", 100)
+  section = ungrouped([large_field("Age", 100), large_field("Sex", 100), question])
   style = Style { max_label_lines, short_label_width: 50 }
   layout = lay_out([section], 600, style)
 
@@ -32,7 +36,7 @@ test "an outlier takes no more lines than the caller allows" {
 }
 
 test "an input moves down to meet a taller label's baseline" {
-  toggle = Field { ..field("Wi-Fi", 0), input: Input { width: 20, height: 10, baseline: 10 } }
+  toggle = Field { ..large_field("Wi-Fi", 0), input: Input { width: 20, height: 10, baseline: 10 } }
   placed = lay_out([ungrouped([toggle])], 600).fields()[0]
   expect placed.label.rect.y == 0 and placed.input == Rect { x: 62, y: 5, width: 20, height: 10 }
 }
@@ -43,13 +47,14 @@ test "labels move above just when an input would be squeezed" {
 }
 
 test "labels move above when help text would be squeezed" {
-  section = ungrouped([field("Sync", 20, help: "Keeps your settings the same on all your devices")])
+  section =
+    ungrouped([large_field("Sync", 20, help: "Keeps your settings the same on all your devices")])
   expect lay_out([section], 252).sections[0].labels is :beside(_)
   expect lay_out([section], 251).sections[0].labels is :above
 }
 
 test "each section decides for itself" {
-  layout = lay_out([person(), ungrouped([field("PIN", 60)])], 250)
+  layout = lay_out([person(), ungrouped([large_field("PIN", 60)])], 250)
   expect layout.sections.map(section => section.labels)
     == [:above, :beside(Column { width: 30, input_x: 42 })]
 }

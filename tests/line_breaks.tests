@@ -1,46 +1,29 @@
 // The owner's worked examples of where text wraps. They use the default style, and every character
 // is 7 wide, except that the invisible ones have no width.
 
-import reflow { Block, Column, Field, Font, Input, Length, Passage, Section, lay_out }
-import unicode
-import ../src/helpers { ungrouped }
-
-fn visible(words: Str) -> Text {
-  words.chars.filter(c => not unicode.is_default_ignorable(c)).map(c => "{c}").join("")
-}
-
-fn text(words: Str) -> Passage {
-  Font { line_height: 18, baseline: 14 }.measure(words, part => 7 * visible(part).char_count())
-}
-
-fn field(label: Str) -> Field {
-  Field { id: label, label: text(label), input: Input { width: 200, height: 28, baseline: 19 } }
-}
-
-fn lines_of(block: Block) -> List<Text> { block.lines.map(line => visible(line.text)) }
-
-fn title_lines(title: Str, width: Length) -> List<Text> {
-  lines_of(lay_out([Section { title: text(title), groups: [] }], width).sections[0].title)
-}
+import reflow { Column, lay_out }
+import ../src/helpers { field, input_xs, lines_of, title_lines, ungrouped, without_invisible }
 
 test "text wraps at a space that's followed by an invisible character" {
   mark = each("\u{fe0f}", "\u{200c}", "\u{200d}")
-  expect title_lines("Account {mark}settings", 70) == ["Account", "settings"]
+  expect title_lines("Account {mark}settings", 70).map(without_invisible) == ["Account", "settings"]
 }
 
 test "a stray non-joiner in a Persian label doesn't send the labels above" {
-  layout = lay_out([ungrouped([field("نام"), field("نام \u{200c}خانوادگی")])], 280)
+  layout = lay_out([ungrouped([field("نام", 200), field("نام \u{200c}خانوادگی", 200)])], 280)
   expect layout.sections[0].labels == :beside(Column { width: 56, input_x: 68 })
-  expect layout.fields().map(placed => placed.input.x) == [68, 68]
+  expect input_xs(layout) == [68, 68]
 }
 
 test "a direction mark doesn't part a bracket or a full stop from its word" {
-  expect title_lines("请输入您的\u{2068}姓名\u{2069}。", 49) == ["请输入您的姓", "名。"]
-  expect title_lines("保存先は「\u{2068}書類\u{2069}」です", 35) == ["保存先は", "「書類」で", "す"]
+  expect title_lines("请输入您的\u{2068}姓名\u{2069}。", 49).map(without_invisible)
+    == ["请输入您的姓", "名。"]
+  expect title_lines("保存先は「\u{2068}書類\u{2069}」です", 35).map(without_invisible)
+    == ["保存先は", "「書類」で", "す"]
 }
 
 test "an opening quotation mark goes down with its word" {
-  fields = ["Nom", "Ville", "Autre mode d’« expédition rapide »"].map(label => field(label))
+  fields = ["Nom", "Ville", "Autre mode d’« expédition rapide »"].map(label => field(label, 200))
   expect lines_of(lay_out([ungrouped(fields)], 600).fields()[2].label)
     == ["Autre mode", "d’« expédition", "rapide »"]
   expect title_lines("Répondez « Oui »/« Non »", 140) == ["Répondez", "« Oui »/« Non »"]
@@ -75,7 +58,7 @@ test "an indent that fits stays, and so does an empty line" {
 }
 
 test "a label column makes room for an indent" {
-  fields = ["Nom", "Ort", "Fix:\n    Postleitzahl"].map(label => field(label))
+  fields = ["Nom", "Ort", "Fix:\n    Postleitzahl"].map(label => field(label, 200))
   expect lines_of(lay_out([ungrouped(fields)], 324).fields()[2].label)
     == ["Fix:", "    Postleitzahl"]
   expect lay_out([ungrouped(fields)], 323).sections[0].labels is :above

@@ -1,44 +1,19 @@
 // Lining up sections. The tests that are numbered are the owner's worked examples. All use the
 // default style apart from that setting, and every character is 7 wide.
 
-import reflow { Field, Font, Input, Layout, Length, Passage, Rect, Section, Style, lay_out }
-import ../src/helpers { rows_of, ungrouped }
+import reflow { Field, Layout, Length, Section, Style, lay_out }
+import ../src/helpers {
+  box, columns_of, corner, field, input_corners, input_xs, lines_of, rows_of, stretching, text,
+  ungrouped,
+}
 import ./forms { Small }
-
-fn text(words: Str) -> Passage {
-  Font { line_height: 18, baseline: 14 }.measure(words, part => 7 * part.char_count())
-}
-
-fn field(label: Str, width: Length, stretches: Bool = false) -> Field {
-  input = Input { width, height: 28, baseline: 19, stretches }
-  Field { id: label, label: text(label), input }
-}
-
-// A check box whose id is its caption.
-fn box(caption: Str) -> Field {
-  input = Input { width: 18, height: 18, baseline: 14 }
-  Field { id: caption, label: text(""), input, caption: text(caption) }
-}
 
 fn lined_up(sections: [Section], width: Length) -> Layout {
   lay_out(sections, width, Style { line_up_sections: true })
 }
 
-fn corner(rect: Rect) -> (Int, Int) { (rect.x, rect.y) }
-
-fn input_corners(layout: Layout) -> List<(Int, Int)> {
-  layout.fields().map(placed => corner(placed.input))
-}
-
-// The widths of the columns, leaving out the sections whose labels are above.
-fn columns_of(layout: Layout) -> List<Int> {
-  layout.sections.filter_map(section => {
-    if section.labels is :beside(column) { column.width } else { none }
-  })
-}
-
 fn address() -> Section {
-  street = field("Street", 200, stretches: true)
+  street = stretching(field("Street", 200))
   Section { title: text("Address"), groups: [[field("Name", 200)], [street]] }
 }
 
@@ -62,7 +37,7 @@ test "1: sections share the widest column, and an input that stretches gives up 
 test "2: it makes no difference which section comes first" {
   layout = lined_up([contact(), address()], 600)
   expect columns_of(layout) == [91, 91]
-  expect layout.fields().map(placed => placed.input.x) == [103, 103, 103, 103]
+  expect input_xs(layout) == [103, 103, 103, 103]
 }
 
 test "3: labels wrap in the wider column" {
@@ -86,8 +61,8 @@ test "4: a section whose labels are above takes no part" {
   remarks = ungrouped([field("Anything else we should know", 380)])
   layout = lined_up([address(), remarks, contact()], 400)
   expect layout.sections[1].labels is :above and corner(layout.fields()[2].input) == (0, 148)
-  expect columns_of(layout) == [91, 91]
-  expect layout.fields().map(placed => placed.input.x) == [103, 103, 0, 103, 103]
+  expect columns_of(layout) == [91, none, 91]
+  expect input_xs(layout) == [103, 103, 0, 103, 103]
   expect layout.fields()[1].input.width == 297
 }
 
@@ -104,8 +79,7 @@ test "5: a column of no width takes no part, and a caption wraps in the room tha
 
   caption = layout.fields()[1].caption
   expect corner(caption.rect) == (129, 40)
-  expect caption.lines.map(line => line.text)
-    == ["I agree to the terms of service and the", "privacy policy"]
+  expect lines_of(caption) == ["I agree to the terms of service and the", "privacy policy"]
 }
 
 fn city_and_email() -> List<Section> {

@@ -1,33 +1,19 @@
 // A column grows to save its labels a line. The first three tests are the owner's worked examples.
 // All use the default style, and every character is 7 wide.
 
-import reflow { Field, Font, Input, Layout, Length, Passage, Section, Style, lay_out }
-import ../src/helpers { rows_of, ungrouped }
-
-fn text(words: Str) -> Passage {
-  Font { line_height: 18, baseline: 14 }.measure(words, part => 7 * part.char_count())
-}
-
-fn field(label: Str, width: Length, stretches: Bool = false) -> Field {
-  input = Input { width, height: 28, baseline: 19, stretches }
-  Field { id: label, label: text(label), input }
-}
+import reflow { Field, Section, Style, lay_out }
+import ../src/helpers { column_of, field, input_xs, lines_of, rows_of, stretching, ungrouped }
 
 fn ending_with(label: Str) -> Section {
-  ungrouped([field("Name", 200, stretches: true), field("City", 200), field(label, 200)])
-}
-
-// The width of the first section's column, or none if its labels are above.
-fn column_of(layout: Layout) -> Int? {
-  if layout.sections[0].labels is :beside(column) { column.width } else { none }
+  ungrouped([stretching(field("Name", 200)), field("City", 200), field(label, 200)])
 }
 
 test "a short label isn't crushed while there's room to spare" {
   layout = lay_out([ending_with("Date of the visit")], 330)
   expect column_of(layout) == 63 and layout.height() == 121
-  expect layout.fields().map(placed => placed.input.x) == [75, 75, 75]
+  expect input_xs(layout) == [75, 75, 75]
   expect layout.fields()[0].input.width == 255
-  expect layout.fields()[2].label.lines.map(line => line.text) == ["Date of", "the visit"]
+  expect lines_of(layout.fields()[2].label) == ["Date of", "the visit"]
 }
 
 test "the column grows as soon as there's room to save a line" {
@@ -54,5 +40,5 @@ test "a label in the middle of a row doesn't count" {
 test "a column saves its lines before the sections are lined up" {
   sections = [ungrouped([field("Email", 200)]), ending_with("Date of the visit")]
   layout = lay_out(sections, 330, Style { line_up_sections: true })
-  expect layout.fields().map(placed => placed.input.x) == [75, 75, 75, 75]
+  expect input_xs(layout) == [75, 75, 75, 75]
 }

@@ -1,9 +1,11 @@
 import reflow { Field, Rect, lay_out }
-import ../src/helpers { field, text, ungrouped }
+import ../src/helpers { large_field, large_text, ungrouped }
 
 test "a narrow form stacks each label, input and help" {
-  layout =
-    lay_out([ungrouped([field("Name", 140, help: "As on your passport"), field("City", 100)])], 150)
+  layout = lay_out(
+    [ungrouped([large_field("Name", 140, help: "As on your passport"), large_field("City", 100)])],
+    150,
+  )
   [name, city] = layout.fields() else panic("there are two fields")
 
   expect name.label.rect == Rect { x: 0, y: 0, width: 40, height: 20 }
@@ -15,24 +17,24 @@ test "a narrow form stacks each label, input and help" {
 
 test "an input is cut down only to the width of the form" {
   width = each(0, 1, 139)
-  expect lay_out([ungrouped([field("Name", 140)])], width).fields()[0].input.width == width
+  expect lay_out([ungrouped([large_field("Name", 140)])], width).fields()[0].input.width == width
 }
 
 test "an empty label takes no room" {
-  layout = lay_out([ungrouped([field("", 140)])], each(140, 900))
+  layout = lay_out([ungrouped([large_field("", 140)])], each(140, 900))
   expect layout.fields()[0].input == Rect { x: 0, y: 0, width: 140, height: 30 }
 }
 
 test "titles wrap, and sections are set apart" {
-  first = ungrouped([field("Name", 140)], title: "About the account holder")
-  layout = lay_out([first, ungrouped([field("City", 140)])], 150)
+  first = ungrouped([large_field("Name", 140)], title: large_text("About the account holder"))
+  layout = lay_out([first, ungrouped([large_field("City", 140)])], 150)
   expect layout.sections[0].title.rect == Rect { x: 0, y: 0, width: 140, height: 40 }
   expect layout.sections[0].rows[0].top == 52 and layout.sections[0].bottom() == 106
   expect layout.sections[1].top() == 134 and layout.sections[1].rows[0].top == 134
 }
 
 test "empty sections and groups take no room" {
-  name = ungrouped([field("Name", 140)])
+  name = ungrouped([large_field("Name", 140)])
   empty = reflow.Section { groups: [[]] }
   layout = lay_out([empty, name, empty], 150)
   expect layout.sections.size == 3 and layout.fields() == lay_out([name], 150).fields()
@@ -40,16 +42,18 @@ test "empty sections and groups take no room" {
 }
 
 test "a field is found by its id" {
-  layout = lay_out([ungrouped([field("Name", 140)]), ungrouped([field("City", 100)])], 150)
+  layout =
+    lay_out([ungrouped([large_field("Name", 140)]), ungrouped([large_field("City", 100)])], 150)
   expect layout.field("City")?.input.width == 100 and layout.field("Town") is none
   expect layout.find("City") == reflow.Place { section: 1, row: 0, field: 0 }
 }
 
 test "two fields can't have the same id" {
-  again = Field { ..field("Name", 100), label: text("Other") }
-  expect lay_out([ungrouped([field("Name", 140)]), ungrouped([again])], 150) fails :duplicate_id(
-    "Name"
-  )
+  again = Field { ..large_field("Name", 100), label: large_text("Other") }
+  expect lay_out(
+    [ungrouped([large_field("Name", 140)]), ungrouped([again])],
+    150,
+  ) fails :duplicate_id("Name")
 }
 
 test "a failure's message names the id" {
