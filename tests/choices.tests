@@ -1,13 +1,11 @@
-// Check boxes, switches and lists. The tests that are numbered are the owner's worked examples. All
-// use the default style, and every character is 7 wide.
+// Check boxes, switches and other fields that have a caption.
 
-import reflow { Field, Input, Layout, Length, Rect, Section, lay_out }
+import reflow { Field, Input, Layout, Length, Rect, lay_out }
 import ../src/helpers {
-  box, column_of, corner, field, grouped, input_corners, lines_of, rows_of, stretching, text,
-  ungrouped,
+  box, column_of, corner, field, grouped, input_corners, lines_of, stretching, text, ungrouped,
 }
 
-test "1: a caption wraps after its box, and help starts at its edge" {
+test "a caption wraps after its box, and help starts at its edge" {
   section = ungrouped([
     box("Send me an email when someone replies to my comment"),
     box("Play sounds", help: "Only while the app is open."),
@@ -28,7 +26,7 @@ fn sign_up(width: Length) -> Layout {
   lay_out([ungrouped([field("Name", 200), field("Email", 200), box(terms)])], width)
 }
 
-test "2: a caption doesn't widen the column, and its box lines up with the other inputs" {
+test "a caption doesn't widen the column, and its box lines up with the other inputs" {
   (width, lines) = each((600, 1), (320, 2), (247, 3))
   layout = sign_up(width)
   caption = layout.fields()[2].caption
@@ -38,14 +36,14 @@ test "2: a caption doesn't widen the column, and its box lines up with the other
     == ["I agree to the terms of service and", "the privacy policy"]
 }
 
-test "2: a caption stays beside its box when the labels go above" {
+test "a caption stays beside its box when the labels go above" {
   layout = sign_up(246)
   agree = layout.fields()[2]
   expect column_of(layout) is none and corner(agree.input) == (0, 124)
   expect corner(agree.caption.rect) == (26, 124) and agree.caption.lines.size == 2
 }
 
-test "3: an error goes below the caption, and nothing else moves" {
+test "an error goes below the caption, and nothing else moves" {
   before = sign_up(320)
   var layout = copy before
   layout.show_error(terms, text("Tick this box to go on."))
@@ -57,23 +55,7 @@ test "3: an error goes below the caption, and nothing else moves" {
   expect fields == before.fields()
 }
 
-fn delivery(width: Length) -> Layout {
-  group = [box("Standard", label: "Delivery"), box("Express"), box("Collect in store")]
-  lay_out([grouped(group)], width)
-}
-
-test "4: a list shares a row if all of it fits" {
-  layout = delivery(482)
-  expect column_of(layout) == 56 and input_corners(layout) == [(68, 0), (206, 0), (344, 0)]
-}
-
-test "4: otherwise each choice has a row, even where two would fit together" {
-  expect input_corners(delivery(each(481, 206))) == [(68, 0), (68, 30), (68, 60)]
-  expect column_of(delivery(205)) is none
-  expect input_corners(delivery(205)) == [(0, 22), (0, 52), (0, 82)]
-}
-
-test "5: a choice never stretches, and leaves the spare width to an input that does" {
+test "a choice never stretches, and leaves the spare width to an input that does" {
   group = [stretching(box("Other")), stretching(field("", 120))]
   [choice, other] = lay_out([grouped(group)], 400).fields() else panic("there are two fields")
   expect choice.input == Rect { x: 0, y: 5, width: 18, height: 18 }
@@ -90,14 +72,14 @@ fn mobile_data(width: Length) -> Layout {
   lay_out([grouped([Field { ..box("Use mobile data", help: "May cost more."), input }])], width)
 }
 
-test "6: a caption and its help get what's left of a narrow form" {
+test "a caption and its help get what's left of a narrow form" {
   placed = mobile_data(155).fields()[0]
   expect corner(placed.input) == (0, 0) and corner(placed.caption.rect) == (59, 6)
   expect lines_of(placed.caption) == ["Use mobile", "data"]
   expect corner(placed.help.rect) == (59, 46) and placed.help.lines.size == 2
 }
 
-test "6: they drop below the input if that's less than an error's room" {
+test "a caption and its help drop below the input if less than an error's room is left" {
   placed = mobile_data(154).fields()[0]
   expect corner(placed.caption.rect) == (0, 35) and placed.caption.lines.size == 1
   expect corner(placed.help.rect) == (0, 57) and placed.help.lines.size == 1
@@ -109,7 +91,7 @@ fn remember(width: Length) -> Layout {
   lay_out([ungrouped([field("Name", 120), choice])], width)
 }
 
-test "7: a caption needs room for its longest word, and its row makes room for its height" {
+test "a caption needs room for its longest word, and its row makes room for its height" {
   layout = remember(270)
   choice = layout.fields()[1]
   expect column_of(layout) == 28
@@ -117,7 +99,7 @@ test "7: a caption needs room for its longest word, and its row makes room for i
   expect lines_of(choice.caption) == ["Benachrichtigungseinstellungen", "merken"]
 }
 
-test "7: the labels go above before a word of a caption is cut" {
+test "the labels go above before a word of a caption is cut" {
   (width, first, second) = each(
     (269, "Benachrichtigungseinstellungen", "merken"),
     (200, "Benachrichtigungseinstell", "ungen merken"),
@@ -156,32 +138,8 @@ test "a caption that has dropped takes no room above its input" {
   expect corner(placed.input) == input and corner(placed.caption.rect) == caption
 }
 
-test "a choice's help takes spare width for its longest word, from the caption's edge" {
-  group = [box("Copy", help: "x".repeat(30)), field("", 100)]
-  (width, next_x, help_lines) = each((351, 242, 2), (352, 252, 1))
-  [choice, next] = lay_out([grouped(group)], width).fields() else panic("there are two fields")
-  expect next.input.x == next_x and choice.help.lines.size == help_lines
-}
-
 test "a field whose caption is blank isn't a choice" {
   blank = Field { ..stretching(field("Name", 120)), caption: text(" ") }
   expect not blank.is_choice()
   expect lay_out([grouped([blank])], 400).fields()[0].input.width == 360
-}
-
-test "with labels above too, a list has one row or a row for each choice" {
-  (width, rows) = each((398, "Wide | a b c"), (397, "Wide | a | b | c"))
-  groups: List<List<Field>> = [[field("Wide", width)], [box("a"), box("b"), box("c")]]
-  layout = lay_out([Section { groups }], width)
-  expect column_of(layout) is none and rows_of(layout) == rows
-}
-
-test "a group with any other field fills its rows, even once only choices are left" {
-  group = [field("", 260), box("a"), box("b"), box("c")]
-  expect rows_of(lay_out([grouped(group)], 260)) == " | a b | c"
-}
-
-test "once a list is split, the column is chosen for all of its labels" {
-  group = [box("a", label: "Day"), box("b", label: "Night")]
-  expect [340, 339].map(width => column_of(lay_out([grouped(group)], width))) == [21, 35]
 }

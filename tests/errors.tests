@@ -1,3 +1,5 @@
+// Showing and hiding errors.
+
 import reflow { Field, Input, Layout, Rect, Section, lay_out }
 import ../src/helpers { large_field, large_text, lines_of, rows_of, ungrouped }
 

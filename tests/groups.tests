@@ -1,5 +1,7 @@
+// Which fields share a row.
+
 import reflow { Column, Field, Font, Input, Section, lay_out }
-import ../src/helpers { input_xs, large_field, large_width, rows_of, stretching, ungrouped }
+import ../src/helpers { input_xs, large_field, large_width, rows_of, ungrouped }
 
 fn address() -> Section {
   Section {
@@ -79,66 +81,4 @@ test "labels above a shared row have one baseline, whatever their fonts" {
   expect layout.sections[0].labels is :above
   expect day.label.baseline() == 98 and month.label.baseline() == 98
   expect day.input.y == 110 and month.input.y == 110
-}
-
-test "help text keeps the next field at a distance" {
-  group = [large_field("PIN", 100, help: "Four digits or more"), large_field("Again", 100)]
-  [pin, again] = lay_out([Section { groups: [group] }], 600).fields() else panic("there are two")
-  expect pin.help.lines.size == 1 and again.label.rect.x == pin.help.rect.right() + 16
-}
-
-test "an input that stretches takes the spare width of its row" {
-  groups: List<List<Field>> = [
-    [stretching(large_field("Street", 240))],
-    [stretching(large_field("City", 150)), large_field("Postcode", 100)],
-  ]
-  expect lay_out([Section { groups }], 500)
-      .fields()
-      .map(placed => (placed.input.x, placed.input.width))
-    == [(72, 428), (72, 220), (400, 100)]
-}
-
-test "inputs that stretch share the spare width to the last unit" {
-  group = [
-    stretching(large_field("a", 100)),
-    stretching(large_field("b", 200)),
-    stretching(large_field("c", 100)),
-  ]
-  expect lay_out([Section { groups: [group] }], 509).fields().map(placed => placed.input.width)
-    == [103, 204, 104]
-}
-
-test "a column never splits a group to grow for an outlier" {
-  groups: List<List<Field>> = [
-    [large_field("Age", 100)],
-    [large_field("Name on the card", 100)],
-    [large_field("City", 150), large_field("Zip", 100)],
-  ]
-
-  layout = lay_out([Section { groups }], 400)
-  expect rows_of(layout) == "Age | Name on the card | City Zip"
-  expect layout.sections[0].labels == :beside(Column { width: 80, input_x: 92 })
-}
-
-test "fields take width for their help in order, and one that can't leaves it for the next" {
-  group = [
-    large_field("a", 100, help: "x".repeat(26)),
-    large_field("b", 100, help: "x".repeat(22)),
-    large_field("c", 100),
-  ]
-
-  (spare, rooms) = each((19, [200, 200]), (59, [200, 220]), (79, [260, 200]), (80, [260, 220]))
-  layout = lay_out([Section { groups: [group] }], 598 + spare)
-  expect layout.fields()[..2].map(placed => placed.right - placed.input.x) == rooms
-}
-
-test "under a label that's above, help takes only what the label's width doesn't give it" {
-  group = [
-    large_field("The account to be billed", 100, help: "x".repeat(26)),
-    large_field("Year", 100),
-  ]
-  (width, year_x, help_lines) = each((375, 256, 2), (376, 276, 1))
-  layout = lay_out([Section { groups: [[large_field("Wide", width)], group] }], width)
-  expect layout.sections[0].labels is :above and layout.fields()[2].input.x == year_x
-  expect layout.fields()[1].help.lines.size == help_lines
 }

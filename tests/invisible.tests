@@ -1,8 +1,10 @@
 // Invisible joiners, selectors and direction marks don't change where text wraps.
 
 import random
+import reflow { Column, lay_out }
 import ../src/helpers {
-  direction_marks, invisible, joiners, selectors, title_lines, without_invisible,
+  direction_marks, field, input_xs, invisible, joiners, selectors, title_lines, ungrouped,
+  without_invisible,
 }
 
 // Something for each rule of wrapping. None starts with an emoji, which a joiner would join.
@@ -67,4 +69,22 @@ test "a letter or an emoji is never cut apart" {
     each("👩\u{200d}💻", "❤\u{fe0f}\u{200d}🔥", "1\u{fe0f}\u{20e3}", "葛\u{e0100}", "क्\u{200d}ष")
   start = each("", "\u{2068}")
   expect title_lines(start + letter.repeat(3), 7) == [start + letter, letter, letter]
+}
+
+test "text wraps at a space that's followed by an invisible character" {
+  mark = each("\u{fe0f}", "\u{200c}", "\u{200d}")
+  expect title_lines("Account {mark}settings", 70).map(without_invisible) == ["Account", "settings"]
+}
+
+test "a stray non-joiner in a Persian label doesn't send the labels above" {
+  layout = lay_out([ungrouped([field("نام", 200), field("نام \u{200c}خانوادگی", 200)])], 280)
+  expect layout.sections[0].labels == :beside(Column { width: 56, input_x: 68 })
+  expect input_xs(layout) == [68, 68]
+}
+
+test "a direction mark doesn't part a bracket or a full stop from its word" {
+  expect title_lines("请输入您的\u{2068}姓名\u{2069}。", 49).map(without_invisible)
+    == ["请输入您的姓", "名。"]
+  expect title_lines("保存先は「\u{2068}書類\u{2069}」です", 35).map(without_invisible)
+    == ["保存先は", "「書類」で", "す"]
 }

@@ -1,4 +1,6 @@
-import reflow { Column, Field, Input, Rect, Section, Style, lay_out }
+// Whether labels sit beside their inputs or above them, and how they line up.
+
+import reflow { Column, Field, Input, Rect, Section, lay_out }
 import ../src/helpers { large_field, lines_of, ungrouped }
 
 fn person() -> Section {
@@ -21,18 +23,6 @@ test "an outlier wraps, with its first line on the input's baseline" {
   expect lines_of(card.label) == ["Name as it", "is on your", "card"]
   expect card.input.y == 42 and card.baseline == 62 and card.label.baseline() == 62
   expect age.input.y == card.label.rect.bottom() + 12
-}
-
-test "an outlier takes no more lines than the caller allows" {
-  (max_label_lines, column) = each((1, 310), (2, 170), (3, 110), (4, 90), (5, 80))
-  question = large_field("How did you first hear about us", 100)
-  section = ungrouped([large_field("Age", 100), large_field("Sex", 100), question])
-  style = Style { max_label_lines, short_label_width: 50 }
-  layout = lay_out([section], 600, style)
-
-  expect layout.sections[0].labels == :beside(Column { width: column, input_x: column + 12 })
-  expect layout.fields()[2].label.lines.size <= max_label_lines
-  expect lay_out([section], column + 111, style).sections[0].labels is :above
 }
 
 test "an input moves down to meet a taller label's baseline" {

@@ -1,5 +1,4 @@
-// Lining up sections. The tests that are numbered are the owner's worked examples. All use the
-// default style apart from that setting, and every character is 7 wide.
+// Sections that share their label columns.
 
 import reflow { Field, Layout, Length, Section, Style, lay_out }
 import ../src/helpers {
@@ -21,7 +20,7 @@ fn contact() -> Section {
   Section { title: text("Contact"), groups: [[field("Email address", 200)], [field("Phone", 200)]] }
 }
 
-test "1: sections share the widest column, and an input that stretches gives up the difference" {
+test "sections share the widest column, and an input that stretches gives up the difference" {
   layout = lined_up([address(), contact()], 600)
   expect columns_of(layout) == [91, 91]
   expect input_corners(layout) == [(103, 30), (103, 70), (103, 156), (103, 196)]
@@ -34,13 +33,13 @@ test "1: sections share the widest column, and an input that stretches gives up 
   expect plain.fields()[1].input.width == 546
 }
 
-test "2: it makes no difference which section comes first" {
+test "it makes no difference which section comes first" {
   layout = lined_up([contact(), address()], 600)
   expect columns_of(layout) == [91, 91]
   expect input_xs(layout) == [103, 103, 103, 103]
 }
 
-test "3: labels wrap in the wider column" {
+test "labels wrap in the wider column" {
   sections = [
     ungrouped([field("Name", 200), field("Instructions for driver", 200), field("City", 200)]),
     ungrouped([field("Preferred contact language", 200)]),
@@ -57,7 +56,7 @@ test "3: labels wrap in the wider column" {
   expect plain.height() == 177
 }
 
-test "4: a section whose labels are above takes no part" {
+test "a section whose labels are above takes no part" {
   remarks = ungrouped([field("Anything else we should know", 380)])
   layout = lined_up([address(), remarks, contact()], 400)
   expect layout.sections[1].labels is :above and corner(layout.fields()[2].input) == (0, 148)
@@ -66,7 +65,7 @@ test "4: a section whose labels are above takes no part" {
   expect layout.fields()[1].input.width == 297
 }
 
-test "5: a column of no width takes no part, and a caption wraps in the room that's left" {
+test "a column of no width takes no part, and a caption wraps in the room that's left" {
   terms = box("I agree to the terms of service and the privacy policy")
   sections = [
     ungrouped([field("Name", 200), terms]),
@@ -89,7 +88,7 @@ fn city_and_email() -> List<Section> {
   ]
 }
 
-test "6: the rest of a row moves right, and so does its error" {
+test "the rest of a row moves right, and so does its error" {
   var layout = lined_up(city_and_email(), 600)
   expect input_corners(layout) == [(103, 0), (368, 0), (103, 56)]
   expect corner(layout.fields()[1].label.rect) == (279, 5)
@@ -126,8 +125,6 @@ test "a form with no columns has nothing to line up" {
   sections = [Section { title: text("Empty"), groups: [[]] }, ungrouped([box("Play sounds")])]
   expect lined_up(sections, 600).sections == lay_out(sections, 600).sections
 }
-
-// The next two are worked examples too.
 
 fn long_question() -> List<Section> {
   [
@@ -170,4 +167,11 @@ test "a narrower column has no room for a wider one" (fields: List<(Small, Small
     expect input.right() <= 500
     expect inputs.all(other => other.x <= input.x or other.x + input.width > 500)
   }
+}
+
+test "a column saves its lines before the sections are lined up" {
+  visit = [stretching(field("Name", 200)), field("City", 200), field("Date of the visit", 200)]
+  sections = [ungrouped([field("Email", 200)]), ungrouped(visit)]
+  layout = lay_out(sections, 330, Style { line_up_sections: true })
+  expect input_xs(layout) == [75, 75, 75, 75]
 }

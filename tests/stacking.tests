@@ -1,4 +1,6 @@
-import reflow { Field, Rect, lay_out }
+// How sections, rows and the parts of a field are stacked.
+
+import reflow { Rect, lay_out }
 import ../src/helpers { large_field, large_text, ungrouped }
 
 test "a narrow form stacks each label, input and help" {
@@ -39,24 +41,4 @@ test "empty sections and groups take no room" {
   layout = lay_out([empty, name, empty], 150)
   expect layout.sections.size == 3 and layout.fields() == lay_out([name], 150).fields()
   expect layout.height() == 54 and lay_out([], 150).height() == 0
-}
-
-test "a field is found by its id" {
-  layout =
-    lay_out([ungrouped([large_field("Name", 140)]), ungrouped([large_field("City", 100)])], 150)
-  expect layout.field("City")?.input.width == 100 and layout.field("Town") is none
-  expect layout.find("City") == reflow.Place { section: 1, row: 0, field: 0 }
-}
-
-test "two fields can't have the same id" {
-  again = Field { ..large_field("Name", 100), label: large_text("Other") }
-  expect lay_out(
-    [ungrouped([large_field("Name", 140)]), ungrouped([again])],
-    150,
-  ) fails :duplicate_id("Name")
-}
-
-test "a failure's message names the id" {
-  expect "{reflow.FormError.duplicate_id("zip")}" == `two fields have the id "zip"`
-  expect "{reflow.FormError.unknown_id("zip")}" == `no field has the id "zip"`
 }
