@@ -1,9 +1,11 @@
 // Check boxes, switches and other fields that have a caption.
 
+import random
 import reflow { Field, Input, Layout, Length, Rect, lay_out }
 import ../src/helpers {
   box, column_of, corner, field, grouped, input_corners, lines_of, stretching, text, ungrouped,
 }
+import ./forms { Form, Width }
 
 test "a caption wraps after its box, and help starts at its edge" {
   section = ungrouped([
@@ -142,4 +144,44 @@ test "a field whose caption is blank isn't a choice" {
   blank = Field { ..stretching(field("Name", 120)), caption: text(" ") }
   expect not blank.is_choice()
   expect lay_out([grouped([blank])], 400).fields()[0].input.width == 360
+}
+
+test "a caption follows its input on its baseline, unless the form is too narrow" (
+  form: Form,
+  width: Width,
+) {
+  style = form.style()
+  layout = lay_out(form.sections(), width, style)
+  for field in form.sections().flat_map(section => section.fields()) {
+    if field.caption.is_empty() { continue }
+    placed = layout.field(field.id) else panic("every field is placed")
+    if width >= field.input.width + style.caption_gap + style.min_error_width {
+      expect placed.caption.rect.x == placed.input.right() + style.caption_gap
+      expect placed.caption.baseline() == placed.baseline
+    }
+
+    expect placed.right - placed.error.rect.x >= min(style.min_error_width, width)
+  }
+}
+
+test "a caption wraps only in a row of its own, and is never cut while labels are beside" {
+  var rng = random.new(each(0..300))
+  form = forms.crowded(edit rng).with_choices(edit rng)
+  for section in form.sections() {
+    placed = lay_out([section], rng.below(500), form.style()).sections[0]
+    for row in placed.rows {
+      for choice in row.fields {
+        declared =
+          section.fields().first_where(field => field.id == choice.id) else panic("it was declared")
+        words = declared.caption.words
+        if words.is_empty() { continue }
+
+        lines = choice.caption.lines
+        own_lines = 1 + words[..words.size - 1].count(word => word.ends_line)
+        expect row.fields.size == 1 or lines.size == own_lines
+        expect placed.labels is :above
+          or words.all(word => lines.any(line => line.text.contains(word.text)))
+      }
+    }
+  }
 }

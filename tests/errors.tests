@@ -1,7 +1,9 @@
 // Showing and hiding errors.
 
-import reflow { Field, Input, Layout, Rect, Section, lay_out }
+import reflow { Field, Input, Layout, Passage, Rect, Section, lay_out }
 import ../src/helpers { large_field, large_text, lines_of, rows_of, ungrouped }
+import ./forms { Change, Form, Width }
+import ./checks { expect_shown, rectangles }
 
 fn form() -> Layout {
   city = large_field("City", 150, help: "Or the nearest town or village")
@@ -88,4 +90,38 @@ test "an error in a section of no height is set apart from the next section" {
   var layout = lay_out([ungrouped([hidden]), ungrouped([large_field("Name", 100)])], 400)
   layout.show_error("token", large_text("Expired"))
   expect layout.sections[0].bottom() == 24 and layout.sections[1].top() == 52
+}
+
+test "each field shows all of its latest error" (form: Form, width: Width, changes: List<Change>) {
+  var layout = lay_out(form.sections(), width, form.style())
+  var latest = Map<Text, Passage>()
+  for change in changes {
+    id = change.apply(edit layout) else return
+    latest[id] = change.error()
+  }
+
+  for placed in layout.fields() {
+    expect_shown(placed.error, latest.get(placed.id) else Passage {})
+  }
+}
+
+test "an error moves only what lies below it" (form: Form, width: Width, changes: List<Change>) {
+  plain = lay_out(form.sections(), width, form.style())
+  var layout = copy plain
+  for change in changes {
+    before = copy layout
+    id = change.apply(edit layout) else return
+    error = layout.field(id)?.error.rect else panic("the field is still there")
+    growth = layout.height() - before.height()
+
+    old_rects = rectangles(before)
+    for at, rect in rectangles(layout) {
+      if rect == error or rect == old_rects[at] { continue }
+      expect rect.y >= error.bottom()
+        and rect == Rect { ..old_rects[at], y: old_rects[at].y + growth }
+    }
+  }
+
+  for field in plain.fields() { layout.hide_error(field.id) }
+  expect layout == plain
 }

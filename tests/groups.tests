@@ -1,7 +1,10 @@
 // Which fields share a row.
 
+import random
 import reflow { Column, Field, Font, Input, Section, lay_out }
 import ../src/helpers { input_xs, large_field, large_width, rows_of, ungrouped }
+import ./forms { Form, Width }
+import ./checks { rows_per_group }
 
 fn address() -> Section {
   Section {
@@ -81,4 +84,32 @@ test "labels above a shared row have one baseline, whatever their fonts" {
   expect layout.sections[0].labels is :above
   expect day.label.baseline() == 98 and month.label.baseline() == 98
   expect day.input.y == 110 and month.input.y == 110
+}
+
+test "only fields of one group share a row" (form: Form, width: Width) {
+  groups = form.sections().flat_map(section => section.groups)
+  for row in lay_out(form.sections(), width, form.style()).sections
+      .flat_map(section => section.rows) {
+    expect groups.any(group => row.fields.all(placed => group.any(field => field.id == placed.id)))
+  }
+}
+
+test "while labels stay beside, a wider window never gives a group more rows" {
+  var rng = random.new(each(0..40))
+  plain = forms.crowded(edit rng)
+  form = if each(false, true) { plain.with_choices(edit rng) } else { plain }
+  for section in form.sections() {
+    var narrower: List<Int>? = none
+    for width in 100..600 {
+      placed = lay_out([section], width, form.style()).sections[0]
+      if placed.labels is :above { continue }
+
+      counts = rows_per_group(placed, section)
+      if narrower is some(before) {
+        for at, count in counts { expect count <= before[at] }
+      }
+
+      narrower = counts
+    }
+  }
 }

@@ -2,6 +2,7 @@
 
 import reflow { Field, Section, lay_out }
 import ../src/helpers { box, field, grouped, input_xs, large_field, lines_of, stretching, text }
+import ./forms { Form }
 
 test "help text keeps the next field at a distance" {
   group = [large_field("PIN", 100, help: "Four digits or more"), large_field("Again", 100)]
@@ -65,4 +66,14 @@ test "a choice's help takes spare width for its longest word, from the caption's
   (width, next_x, help_lines) = each((351, 242, 2), (352, 252, 1))
   [choice, next] = lay_out([grouped(group)], width).fields() else panic("there are two fields")
   expect next.input.x == next_x and choice.help.lines.size == help_lines
+}
+
+test "with plenty of room, no word of any help is cut" (form: Form) {
+  sections = form.cramped().sections()
+  layout = lay_out(sections, 10_000, form.cramped().style())
+  for field in sections.flat_map(section => section.fields()) {
+    help = layout.field(field.id)?.help else panic("every field is placed")
+    expect field.help.words.all(word => help.lines.any(line => line.text.contains(word.text)))
+    expect not help.overflows()
+  }
 }

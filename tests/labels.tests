@@ -2,6 +2,7 @@
 
 import reflow { Column, Field, Input, Rect, Section, lay_out }
 import ../src/helpers { large_field, lines_of, ungrouped }
+import ./forms { Form, Small, Width }
 
 fn person() -> Section {
   ungrouped([
@@ -54,4 +55,50 @@ test "mirrored for right-to-left text, the inputs all end at one position" {
   expect layout.fields().all(placed => layout.mirror(placed.input).right() == 468)
   expect layout.mirror(layout.fields()[2].label.rect)
     == Rect { x: 570, y: 124, width: 30, height: 20 }
+}
+
+test "labels beside their inputs line up, and most aren't wrapped" (form: Form, width: Width) {
+  sections = form.sections()
+  for at, section in lay_out(sections, width, form.style()).sections {
+    if section.labels is :above { continue }
+    expect section.rows.all(row => row.fields[0].input.x == section.rows[0].fields[0].input.x)
+
+    var labels = 0, wrapped = 0
+    for number, placed in section.fields() {
+      if placed.label.is_empty() { continue }
+      expect placed.label.baseline() == placed.baseline and not placed.label.overflows()
+      expect placed.label.rect.right() + form.style().label_gap <= placed.input.x
+        or placed.label.rect.width == 0
+
+      words = sections[at].fields()[number].label.words
+      own_lines = 1 + words[..words.size - 1].count(word => word.ends_line)
+      expect placed.label.lines.size <= max(form.max_label_lines, own_lines)
+      labels += 1
+      if placed.label.lines.size > own_lines { wrapped += 1 }
+    }
+
+    expect 3 * wrapped <= labels or (labels == 2 and wrapped == 1)
+  }
+}
+
+test "the labels in a row share a baseline" (form: Form, width: Width) {
+  layout = lay_out(form.sections(), width, form.style())
+  for row in layout.sections.flat_map(section => section.rows) {
+    labels = row.fields.map(placed => placed.label).filter(label => not label.is_empty())
+    expect labels.all(label => label.baseline() == labels[0].baseline())
+  }
+}
+
+test "a wider window never moves labels above" (form: Form, width: Width, more: Small) {
+  wider = lay_out(form.sections(), width + more, form.style())
+  for at, section in lay_out(form.sections(), width, form.style()).sections {
+    expect section.labels is :above or wider.sections[at].labels is :beside(_)
+  }
+}
+
+test "with plenty of room, labels are beside and groups are whole" (form: Form) {
+  for at, section in lay_out(form.sections(), 10_000, form.style()).sections {
+    expect section.labels is :beside(_)
+    expect section.rows.size == form.sections()[at].groups.count(group => not group.is_empty())
+  }
 }

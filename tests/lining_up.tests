@@ -1,11 +1,13 @@
 // Sections that share their label columns.
 
+import random
 import reflow { Field, Layout, Length, Section, Style, lay_out }
 import ../src/helpers {
   box, columns_of, corner, field, input_corners, input_xs, lines_of, rows_of, stretching, text,
   ungrouped,
 }
-import ./forms { Small }
+import ./forms { Form, Small, Width }
+import ./checks { expect_readable, shape_of }
 
 fn lined_up(sections: [Section], width: Length) -> Layout {
   lay_out(sections, width, Style { line_up_sections: true })
@@ -174,4 +176,57 @@ test "a column saves its lines before the sections are lined up" {
   sections = [ungrouped([field("Email", 200)]), ungrouped(visit)]
   layout = lay_out(sections, 330, Style { line_up_sections: true })
   expect input_xs(layout) == [75, 75, 75, 75]
+}
+
+fn ids_by_row(section: reflow.PlacedSection) -> List<List<Text>> {
+  section.rows.map(row => row.fields.map(placed => placed.id))
+}
+
+test "lining up narrows no column, changes no row and squeezes nothing" {
+  var rng = random.new(each(0..300))
+  form = forms.lined_up(edit rng)
+  (sections, style, width) = (form.sections(), form.style(), 150 + rng.below(550))
+  layout = lay_out(sections, width, style)
+  plain = lay_out(sections, width, Style { ..style, line_up_sections: false })
+  expect_readable(layout)
+
+  for at, after in layout.sections {
+    before = plain.sections[at]
+    expect ids_by_row(after) == ids_by_row(before)
+    if before.labels is :beside(own) and own.width > 0 {
+      expect after.labels is :beside(column) and column.width >= own.width
+    } else {
+      expect after.labels == before.labels and shape_of(after) == shape_of(before)
+    }
+
+    declared = sections[at].fields()
+    for number, placed in after.fields() {
+      expect placed.input.width >= min(declared[number].input.width, width)
+      expect placed.right - placed.error.rect.x >= min(style.min_error_width, width)
+    }
+  }
+}
+
+test "a section's column doesn't depend on the order of the sections" {
+  var rng = random.new(each(0..100))
+  form = forms.lined_up(edit rng)
+  width = 150 + rng.below(550)
+  forward = lay_out(form.sections(), width, form.style()).sections
+  backward = lay_out(form.sections().reversed(), width, form.style()).sections
+  expect forward.map(section => section.labels)
+    == backward.reversed().map(section => section.labels)
+}
+
+test "with plenty of room, lined-up sections have one edge" (form: Form) {
+  layout = lay_out(form.sections(), 10_000, Style { ..form.style(), line_up_sections: true })
+  edges = layout.sections.flat_map(section => section.rows).map(row => row.fields[0].input.x)
+  expect edges.all(x => x == 0 or x == edges.max())
+}
+
+test "unless it's lined up, a section is laid out as it would be alone" (form: Form, width: Width) {
+  (sections, style) = (form.sections(), Style { ..form.style(), line_up_sections: false })
+  for at, placed in lay_out(sections, width, style).sections {
+    alone = lay_out([sections[at]], width, style).sections[0]
+    expect placed.labels == alone.labels and shape_of(placed) == shape_of(alone)
+  }
 }

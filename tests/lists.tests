@@ -1,7 +1,10 @@
 // Groups of nothing but choices.
 
+import random
 import reflow { Field, Layout, Length, Section, lay_out }
 import ../src/helpers { box, column_of, field, grouped, input_corners, rows_of }
+import ./forms
+import ./checks { rows_per_group }
 
 fn delivery(width: Length) -> Layout {
   group = [box("Standard", label: "Delivery"), box("Express"), box("Collect in store")]
@@ -34,4 +37,17 @@ test "a group with any other field fills its rows, even once only choices are le
 test "once a list is split, the column is chosen for all of its labels" {
   group = [box("a", label: "Day"), box("b", label: "Night")]
   expect [340, 339].map(width => column_of(lay_out([grouped(group)], width))) == [21, 35]
+}
+
+test "a list never runs two choices on one row and the rest on another" {
+  var rng = random.new(each(0..300))
+  form = forms.crowded(edit rng).with_choices(edit rng)
+  for section in form.sections() {
+    counts = rows_per_group(lay_out([section], rng.below(700), form.style()).sections[0], section)
+    for at, group in section.groups {
+      if group.all(field => field.is_choice()) {
+        expect counts[at] == 1 or counts[at] == group.size
+      }
+    }
+  }
 }
