@@ -1,7 +1,9 @@
 // Showing and hiding errors.
 
-import reflow { Field, Input, Layout, Passage, Rect, Section, lay_out }
-import ../src/helpers { large_field, large_text, lines_of, rows_of, ungrouped }
+import reflow { Field, Input, Layout, Length, Passage, Rect, Section, Style, lay_out }
+import ../src/helpers {
+  field, grouped, input_xs, large_field, large_text, lines_of, rows_of, text, ungrouped,
+}
 import ./forms { Change, Form, Width }
 import ./checks { expect_shown, rectangles }
 
@@ -48,6 +50,28 @@ test "an error that's far too wide wraps, and leaves the arrangement alone" {
 test "a narrow input keeps room for an error" {
   layout = lay_out([Section { groups: [[large_field("Day", 30), large_field("Month", 30)]] }], 600)
   expect layout.fields()[0].right - layout.fields()[0].input.x == 96
+}
+
+fn code_with_error(message: Str, width: Length, style: Style = Style {}) -> Layout {
+  var layout = lay_out([grouped([field("Code", 80), field("City", 160)])], width, style)
+  layout.show_error("Code", text(message))
+  layout
+}
+
+test "a word of an error is cut even in a wide window, unless the style keeps room for it" {
+  message = "Postleitzahlenbereich ungültig"
+  plain = code_with_error(message, 2000)
+  expect lines_of(plain.fields()[0].error) == ["Postleitzahle", "nbereich", "ungültig"]
+  expect input_xs(plain)[1] == 192
+
+  roomy = code_with_error(message, 2000, Style { min_error_width: 147 })
+  expect lines_of(roomy.fields()[0].error) == ["Postleitzahlenbereich", "ungültig"]
+  expect input_xs(roomy)[1] == 243
+}
+
+test "each line of an error keeps its indent only if its word then fits" {
+  layout = code_with_error("Fix these:\n    Postleitzahl\n    Ort", 600)
+  expect lines_of(layout.fields()[0].error) == ["Fix these:", "Postleitzahl", "    Ort"]
 }
 
 test "a new error replaces the old, and hiding it puts everything back" {

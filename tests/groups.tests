@@ -2,7 +2,9 @@
 
 import random
 import reflow { Column, Field, Font, Input, Section, lay_out }
-import ../src/helpers { input_xs, large_field, large_width, rows_of, ungrouped }
+import ../src/helpers {
+  column_of, field, grouped, input_xs, large_field, large_width, lines_of, rows_of, ungrouped,
+}
 import ./forms { Form, Width }
 import ./checks { rows_per_group }
 
@@ -27,6 +29,13 @@ test "a group that doesn't fit is split, and the column suits the label that joi
   layout = lay_out([address()], each(332, 429))
   expect rows_of(layout) == "Street | City | Postcode"
   expect input_xs(layout) == [92, 92, 92]
+}
+
+test "a group may stay whole next to a column that was chosen for all of the labels" {
+  layout = lay_out([grouped([field("Name of the account holder", 100), field("PIN", 50)])], 400)
+  expect rows_of(layout) == "Name of the account holder PIN" and column_of(layout) == 120
+  expect lines_of(layout.fields()[0].label) == ["Name of the", "account holder"]
+  expect input_xs(layout) == [132, 281] and layout.height() == 41
 }
 
 test "a section of any size splits a group before it moves its labels above" {

@@ -1,7 +1,9 @@
 // The room that help gets, and the spare width that it takes to keep its words whole.
 
-import reflow { Field, Section, lay_out }
-import ../src/helpers { box, field, grouped, input_xs, large_field, lines_of, stretching, text }
+import reflow { Field, Section, Style, lay_out }
+import ../src/helpers {
+  box, field, grouped, input_xs, large_field, lines_of, stretching, text, ungrouped,
+}
 import ./forms { Form }
 
 test "help text keeps the next field at a distance" {
@@ -29,6 +31,25 @@ test "help gets nothing if the row can't spare enough" {
   expect lines_of(layout.fields()[0].help)
     == ["Write to accounts.payable@no", "rthwind.example.com"]
   expect input_xs(layout) == [61, 317]
+}
+
+test "help asks for room for its longest word's indent too" {
+  section = grouped([field("Invoice", 120, help: "Write to:\n    {address}"), field("Year", 56)])
+  (wide, narrow) = (lay_out([section], 507), lay_out([section], 506))
+  expect lines_of(wide.fields()[0].help) == ["Write to:", "    {address}"]
+  expect lines_of(narrow.fields()[0].help)
+    == ["Write to:", "accounts.payable@northwind.e", "xample.com"]
+  expect input_xs(wide)[1] == 411 and input_xs(narrow)[1] == 317
+}
+
+test "lining up leaves less to spare, and so may cut a word of help" {
+  sections = [ungrouped([invoice()]), ungrouped([field("Preferred contact language", 200)])]
+  plain = lay_out(sections, 400).fields()[0].help
+  expect lines_of(plain) == ["Write to {address}"] and plain.rect.x == 61
+
+  lined_up = lay_out(sections, 400, Style { line_up_sections: true }).fields()[0].help
+  expect lines_of(lined_up) == ["Write to accounts.payable@nor", "thwind.example.com"]
+  expect lined_up.rect.x == 194
 }
 
 test "help comes before an input that stretches" {

@@ -1,7 +1,7 @@
 // Whether labels sit beside their inputs or above them, and how they line up.
 
 import reflow { Column, Field, Input, Rect, Section, lay_out }
-import ../src/helpers { large_field, lines_of, ungrouped }
+import ../src/helpers { box, column_of, field, input_xs, large_field, lines_of, ungrouped }
 import ./forms { Form, Small, Width }
 
 fn person() -> Section {
@@ -42,6 +42,20 @@ test "labels move above when help text would be squeezed" {
     ungrouped([large_field("Sync", 20, help: "Keeps your settings the same on all your devices")])
   expect lay_out([section], 252).sections[0].labels is :beside(_)
   expect lay_out([section], 251).sections[0].labels is :above
+}
+
+test "labels go above if a group has to split, and no column suits them all" {
+  groups: List<List<Field>> = [
+    [field("Name", 360)],
+    [field("Ort", 96), field("Postleitzahlenbereich", 80)],
+  ]
+  beside = lay_out([Section { groups }], 440)
+  expect column_of(beside) == 28 and input_xs(beside) == [40, 40, 311]
+
+  list: List<Field> = [box("Standard"), box("Express"), box("Collect in store")]
+  above = lay_out([Section { groups: groups + [list] }], 440)
+  expect column_of(above) is none and above.height() == 142
+  expect above.sections[0].rows[2].fields.map(placed => placed.input.x) == [0, 138, 276]
 }
 
 test "each section decides for itself" {

@@ -26,3 +26,9 @@ test "a full-width quotation mark wraps as the narrow one does" {
   expect title_lines("点击\u{ff02}保存\u{ff02}按钮", 21)
     == ["点", "击\u{ff02}保", "存\u{ff02}按", "钮"]
 }
+
+test "a word joiner prevents a break, unless there's a space too" {
+  expect title_lines("郵便番号", 21) == ["郵便番", "号"]
+  expect title_lines("郵便番\u{2060}号", 21)[0] == "郵便"
+  expect title_lines("Account \u{2060}settings", 70) == ["Account", "\u{2060}settings"]
+}
