@@ -1,15 +1,15 @@
 // Chooses whether a section's labels sit beside or above, and which of its fields share a row.
 
 import ./cells {
-  Column, Labels, added_width, can_be_row, cell_width, column_of, holds_label, indent_for, is_sound,
-  needed_width, no_column, room_for_body, room_for_cell, row_width,
+  Column, Labels, can_be_row, column_of, indent_for, is_sound, needed_width, no_column,
+  room_for_body, row_width,
 }
 import ./column {
   ColumnNeeds, column_needs, is_near, is_ordinary, suits_labels, wider_suits_labels,
 }
 import ./form { Field, Section, Style }
 import ./lining_up { Leeway, line_up }
-import ./packing { first_row_size, group_rows, one_each, packing, row_sizes }
+import ./packing { all_fit, can_be_rows, packing, sizes_of, split_groups }
 import ./passage { Passage }
 import ./wrapping { filling, unwrapped_width }
 
@@ -169,79 +169,6 @@ fn room_left_by(rows: [[Field]], width: Int, style: Style) -> Int {
 // An empty column has no gap after it, so it fits even where the gap wouldn't.
 fn room_for_column(rest_of_row: Int, width: Int, style: Style) -> Int {
   max(width - rest_of_row - style.label_gap, 0)
-}
-
-// Splits each group into rows, with as many fields as fit, and always at least one. A list that
-// doesn't fit in one row has a row for each choice, since uneven rows are easy to misread.
-fn split_groups(groups: [List<Field>], labels: Labels, width: Int, style: Style) -> List<[Field]> {
-  proved require every group in groups { can_be_rows(group, labels, width, style) }
-  claim every row in result { can_be_row(row, labels, width, style) }
-  claim result.flat_map(row => row) == groups.flat_map(group => group)
-  claim if all_fit(groups, labels, width, style) { result.map(row => row.size) == sizes_of(groups) }
-  claim if all_fit(groups, labels, width, style) {
-    every group in groups { group.is_empty() or result.has(group) }
-  }
-
-  claim if labels is :beside(column) {
-    result.map(row => row.size) == packing(groups, width - column.input_x, style)
-  }
-
-  spec room = if labels is :beside(column) { width - column.input_x } else { 0 }
-  var rows = List<[Field]>()
-  for at, group in groups {
-    invariant labels is :above or rows.map(row => row.size) == packing(groups[..at], room, style)
-    invariant rows.flat_map(row => row) == groups[..at].flat_map(each_group => each_group)
-    invariant if all_fit(groups, labels, width, style) {
-      rows.map(row => row.size) == sizes_of(groups[..at])
-    }
-
-    is_stacked = group.all(field => field.is_choice()) and row_width(group, labels, style) > width
-    var start = 0
-    while start < group.size {
-      invariant rows.flat_map(row => row)
-        == groups[..at].flat_map(each_group => each_group) + group[..start]
-      invariant labels is :above
-        or rows.map(row => row.size)
-            + (if is_stacked {
-              one_each(group[start..])
-            } else {
-              row_sizes(group[start..], room, style)
-            })
-          == packing(groups[..at], room, style) + group_rows(group, room, style)
-      invariant start == 0 or start == group.size or needed_width(group, labels, style) > width
-
-      end = start
-        + if is_stacked { 1 } else { count_that_fit(group[start..], labels, width, style) }
-      rows.push(group[start..end])
-      start = end
-    }
-  }
-
-  rows
-}
-
-fn count_that_fit(fields: [Field], labels: Labels, width: Int, style: Style) -> Int {
-  proved require fields.size > 0
-  claim 1 <= result <= fields.size
-  claim result == 1 or needed_width(fields[..result], labels, style) <= width
-  claim if needed_width(fields, labels, style) <= width { result == fields.size }
-  claim if labels is :beside(column) {
-    result == first_row_size(fields, width - column.input_x, style)
-  }
-
-  var used = cell_width(fields[0], labels, :shared, style)
-  for count in 1..fields.size {
-    invariant if count == 1 {
-      used == room_for_cell(fields[0], labels, :shared, style)
-    } else {
-      used == needed_width(fields[..count], labels, style) <= width
-    }
-
-    used += added_width(fields[count], labels, style)
-    if used > width { return count }
-  }
-
-  fields.size
 }
 
 // The rest of this file defines terms for claims.
@@ -424,21 +351,6 @@ spec fn suits_rows(column: Int, rows: [List<Field>], width: Int, style: Style) -
 
 spec fn first_labels(rows: [List<Field>]) -> [Passage] {
   rows.filter(row => row.size > 0).map(row => row[0].label)
-}
-
-// The group fits in one row, or else any of its fields could start one.
-spec fn can_be_rows(group: [Field], labels: Labels, width: Int, style: Style) -> Bool {
-  (can_be_row(group, labels, width, style) and needed_width(group, labels, style) <= width)
-    or every field in group { can_be_row([field], labels, width, style) }
-}
-
-spec fn all_fit(groups: [List<Field>], labels: Labels, width: Int, style: Style) -> Bool {
-  every group in groups { needed_width(group, labels, style) <= width }
-}
-
-// How many fields each group has, leaving out those with none.
-pub spec fn sizes_of(groups: [List<Field>]) -> [Int] {
-  groups.map(group => group.size).filter(size => size > 0)
 }
 
 proof fn column_suits_groups(

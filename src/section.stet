@@ -1,10 +1,11 @@
 // Stacks a section's title and rows.
 
-import ./arrangement { Arrangement, are_best_rows, has_column, is_best_choice, sizes_of }
+import ./arrangement { Arrangement, are_best_rows, has_column, is_best_choice }
 import ./block { Block, wrap }
 import ./cells { Labels }
 import ./form { Field, Section, Style }
 import ./geometry { Length, spans }
+import ./packing { sizes_of }
 import ./passage { Passage }
 import ./row { PlacedField, Row, match_declared, place_row }
 
