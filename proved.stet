@@ -14,6 +14,7 @@ import ./src/geometry { Length, Rect, is_above, is_left_of, spans }
 import ./src/layout { Layout, Place }
 import ./src/packing { first_row_size, group_rows, packing, row_sizes }
 import ./src/passage { Passage, Piece, Word }
+import ./src/room { fit_next_to }
 import ./src/row { PlacedField, Row }
 import ./src/section { PlacedSection }
 import ./src/wrapping {
@@ -159,7 +160,7 @@ pub proof fn labels_take_the_fewest_lines(
   claim if lay_out(sections, width, style) returns form
       and form.sections[at].labels is :beside(_)
       and 0 <= row < form.sections[at].rows.size
-      and has_room(form.sections[at], sections[at], width - other - style.label_gap, style) {
+      and needs_at_most(form.sections[at], sections[at], width - other - style.label_gap, style) {
     placed = form.sections[at]
     label = sections[at].groups.flat_map(group => group)[placed.row_sizes()[..row].sum()].label
     not is_ordinary(label, chosen_labels(sections[at], width, style), style)
@@ -181,10 +182,10 @@ pub proof fn labels_take_the_fewest_lines(
     among = chosen_labels(sections[at], width, style)
     prove planned.saves_lines(among, width, style) and planned.labels == placed.labels
     if placed.labels is :beside(column)
-        and has_room(placed, sections[at], width - other - style.label_gap, style)
+        and needs_at_most(placed, sections[at], width - other - style.label_gap, style)
         and is_ordinary(first.label, among, style) {
       prove needed_width(planned.rows[row], no_column, style) >= 0
-      prove arrangement.have_room(planned.rows, other, width, style)
+      prove fit_next_to(planned.rows, other, width, style)
       prove filling(first.label.words, column.width).lines
         <= filling(first.label.words, other).lines
       prove placed.rows[row].fields[0].label.lines.size
@@ -242,7 +243,7 @@ pub proof fn sections_share_their_own_columns(
       on.sections[at].labels == off.sections[at].labels
     } else {
       on.sections[at].labels is :beside(column)
-        and has_room(on.sections[at], sections[at], width - column.input_x, style)
+        and needs_at_most(on.sections[at], sections[at], width - column.input_x, style)
         and any owner in 0..sections.size {
           off.sections[owner].labels == on.sections[owner].labels == :beside(column)
         }
@@ -285,7 +286,7 @@ pub proof fn sections_line_up_if_they_fit(
   claim if lay_out(sections, width, style) returns form
       and form.sections[other].labels is :beside(wider)
       and 0 < width_of_column(form.sections[at].labels) < wider.width {
-    not has_room(form.sections[at], sections[at], width - wider.input_x, style)
+    not needs_at_most(form.sections[at], sections[at], width - wider.input_x, style)
   }
 
   if lay_out(sections, width, style) returns form {
@@ -296,7 +297,7 @@ pub proof fn sections_line_up_if_they_fit(
 }
 
 // Each of a section's rows needs no more than this room after the column.
-spec fn has_room(placed: PlacedSection, section: Section, room: Int, style: Style) -> Bool {
+spec fn needs_at_most(placed: PlacedSection, section: Section, room: Int, style: Style) -> Bool {
   rows_fit(placed.row_sizes(), section.groups.flat_map(group => group), room, style)
 }
 

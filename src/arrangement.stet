@@ -4,14 +4,14 @@ import ./cells {
   Column, Labels, can_be_row, column_of, indent_for, is_sound, needed_width, no_column,
   room_for_body, row_width,
 }
-import ./column {
-  ColumnNeeds, column_needs, is_near, is_ordinary, suits_labels, wider_suits_labels,
-}
+import ./column { column_needs, is_ordinary, suits_labels, wider_suits_labels }
 import ./form { Field, Section, Style }
+import ./growing { grow_column, takes_fewest_lines }
 import ./lining_up { Leeway, line_up }
 import ./packing { all_fit, can_be_rows, packing, sizes_of, split_groups }
 import ./passage { Passage }
-import ./wrapping { filling, unwrapped_width }
+import ./room { column_may_grow, fit_next_to, room_for_column, room_left_by }
+import ./wrapping { unwrapped_width }
 
 pub data Arrangement { labels: Labels, rows: List<[Field]> }
 
@@ -52,7 +52,7 @@ pub fn arrange_all(sections: [Section], width: Int, style: Style) -> List<Arrang
 
 fn line_up_all(edit all: List<Arrangement>, width: Int, style: Style) {
   spec own = old all
-  proved require every each in all { each.has_room(width, style) }
+  proved require every each in all { each.fits_its_column(width, style) }
   claim are_lined_up(all, own, width, style)
 
   columns = line_up(all.map(each => each.leeway(width, style)))
@@ -79,7 +79,7 @@ fn column_width(labels: Labels) -> Int {
 pub fn arrange(section: Section, width: Int, style: Style) -> Arrangement {
   proved require width >= 0
   claim result.is_for(section, width, style)
-  claim result.has_room(width, style)
+  claim result.fits_its_column(width, style)
   claim result.saves_lines(chosen_labels(section, width, style), width, style)
 
   groups = section.groups
@@ -132,45 +132,6 @@ fn arrange_beside(
   Arrangement { labels: :beside(column), rows }
 }
 
-fn grow_column(needs: ColumnNeeds, rows: [[Field]], width: Int, style: Style) -> Column {
-  spec narrowest = column_of(needs.narrowest, style)
-  proved require needs.typical >= 0 and needs.narrowest >= 0 and narrowest.input_x <= width
-  proved require every row in rows { can_be_row(row, :beside(narrowest), width, style) }
-  claim result.width >= needs.narrowest and result.input_x == indent_for(result.width, style)
-  claim result.input_x <= width
-  claim every row in rows { can_be_row(row, :beside(result), width, style) }
-  claim every row in rows {
-    not is_near(row[0].label, needs.typical, style)
-      or takes_fewest_lines(row[0].label, result.width, rows, width, style)
-  }
-
-  room = room_left_by(rows, width, style)
-  labels = rows.map(row => row[0].label)
-  column = column_of(needs.save_lines(labels, needs.width_in(room, style), room, style), style)
-  prove every row in rows { can_be_row(row, :beside(column), width, style) } by {
-    column_may_grow(row, narrowest, column, width, style)
-  }
-
-  column
-}
-
-// The widest column next to which each of these rows has the room that it needs.
-fn room_left_by(rows: [[Field]], width: Int, style: Style) -> Int {
-  claim result >= 0
-  claim every column: Int {
-    if column > 0 { have_room(rows, column, width, style) == (column <= result) }
-  }
-
-  widest = rows.map(row => row_width(row, no_column, style)).max() else 0
-  prove widest >= 0 and every row in rows { needed_width(row, no_column, style) <= widest }
-  room_for_column(widest, width, style)
-}
-
-// An empty column has no gap after it, so it fits even where the gap wouldn't.
-fn room_for_column(rest_of_row: Int, width: Int, style: Style) -> Int {
-  max(width - rest_of_row - style.label_gap, 0)
-}
-
 // The rest of this file defines terms for claims.
 
 // This is the first arrangement that fits the section. If that's the very first, each group has one
@@ -198,19 +159,6 @@ pub spec fn Arrangement.saves_lines(self, among: [Passage], width: Int, style: S
   }
 }
 
-spec fn takes_fewest_lines(
-  label: Passage,
-  column: Int,
-  rows: [[Field]],
-  width: Int,
-  style: Style,
-) -> Bool {
-  every other in 1..=width {
-    not have_room(rows, other, width, style)
-      or filling(label.words, column).lines <= filling(label.words, other).lines
-  }
-}
-
 // The labels that a section's column is chosen for.
 pub spec fn chosen_labels(section: Section, width: Int, style: Style) -> [Passage] {
   groups = section.groups
@@ -229,7 +177,7 @@ pub spec fn are_lined_up(all: [Arrangement], own: [Arrangement], width: Int, sty
         })
           and every other in all {
             width_of_column(other.labels) <= column
-              or not have_room(own[at].rows, width_of_column(other.labels), width, style)
+              or not fit_next_to(own[at].rows, width_of_column(other.labels), width, style)
           }))
   }
 }
@@ -242,25 +190,19 @@ pub spec fn Arrangement.is_widened(self, own: Arrangement, width: Int, style: St
       @labels is :beside(column)
         and column.width >= width_of_column(own.labels)
         and column.input_x == indent_for(column.width, style)
-        and have_room(@rows, column.width, width, style)
+        and fit_next_to(@rows, column.width, width, style)
     } else {
       @labels == own.labels
     }
 }
 
 // If the labels are beside, the rows fit next to their column.
-spec fn Arrangement.has_room(self, width: Int, style: Style) -> Bool {
+spec fn Arrangement.fits_its_column(self, width: Int, style: Style) -> Bool {
   if @labels is :beside(column) {
-    column.width >= 0 and have_room(@rows, column.width, width, style)
+    column.width >= 0 and fit_next_to(@rows, column.width, width, style)
   } else {
     true
   }
-}
-
-// Each of the rows fits next to a column of this width.
-pub spec fn have_room(rows: [[Field]], column: Int, width: Int, style: Style) -> Bool {
-  room = width - indent_for(column, style)
-  room >= 0 and every row in rows { needed_width(row, no_column, style) <= room }
 }
 
 // This is apart from column_width, so that a slip there can't change it too.
@@ -368,12 +310,6 @@ proof fn column_suits_groups(
   prove every unit in units {
     unit.is_empty() or can_be_row(unit, :beside(column), width, style)
   }
-}
-
-proof fn column_may_grow(row: [Field], narrow: Column, wide: Column, width: Int, style: Style) {
-  require can_be_row(row, :beside(narrow), width, style), narrow.width <= wide.width
-  require needed_width(row, :beside(wide), style) <= width
-  claim can_be_row(row, :beside(wide), width, style)
 }
 
 proof fn units_fit_where_rows_do(
