@@ -11,7 +11,8 @@ import ./src/cells { needed_width, no_column, room_for_body }
 import ./src/column { is_ordinary }
 import ./src/form { Field, Section, Style }
 import ./src/geometry { Length, Rect, is_above, is_left_of, spans }
-import ./src/layout { Layout, Place }
+import ./src/layout { Layout, Place, arrange_all }
+import ./src/lining_up { are_lined_up }
 import ./src/packing { first_row_size, group_rows, packing, row_sizes }
 import ./src/passage { Passage, Piece, Word }
 import ./src/room { fit_next_to }
@@ -169,7 +170,7 @@ pub proof fn labels_take_the_fewest_lines(
 
   if lay_out(sections, width, style) returns form and 0 <= row < form.sections[at].rows.size {
     placed = form.sections[at]
-    planned = arrangement.arrange_all(sections, width, style)[at]
+    planned = arrange_all(sections, width, style)[at]
     prove planned.rows.map(fields => fields.size) == placed.row_sizes()
     rows_fit_by_size(planned.rows, style)
 
@@ -254,9 +255,9 @@ pub proof fn sections_share_their_own_columns(
     (Style { ..style, line_up_sections: false }, Style { ..style, line_up_sections: true })
   if lay_out(sections, width, off_style) returns off
       and lay_out(sections, width, on_style) returns on {
-    own = arrangement.arrange_all(sections, width, off_style)
-    lined = arrangement.arrange_all(sections, width, on_style)
-    prove arrangement.are_lined_up(lined, own, width, on_style)
+    own = arrange_all(sections, width, off_style)
+    lined = arrange_all(sections, width, on_style)
+    prove are_lined_up(lined, own, width, on_style)
     prove every other in 0..own.size { own[other].labels == off.sections[other].labels }
     prove every other in 0..own.size { lined[other].labels == on.sections[other].labels }
     prove every other in 0..own.size {
@@ -290,7 +291,7 @@ pub proof fn sections_line_up_if_they_fit(
   }
 
   if lay_out(sections, width, style) returns form {
-    lined = arrangement.arrange_all(sections, width, style)
+    lined = arrange_all(sections, width, style)
     prove lined[at].rows.map(row => row.size) == form.sections[at].row_sizes()
     rows_fit_by_size(lined[at].rows, style)
   }

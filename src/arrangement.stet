@@ -7,72 +7,12 @@ import ./cells {
 import ./column { column_needs, is_ordinary, suits_labels, wider_suits_labels }
 import ./form { Field, Section, Style }
 import ./growing { grow_column, takes_fewest_lines }
-import ./lining_up { Leeway, line_up }
 import ./packing { all_fit, can_be_rows, packing, sizes_of, split_groups }
 import ./passage { Passage }
-import ./room { column_may_grow, fit_next_to, room_for_column, room_left_by }
+import ./room { column_may_grow, fit_next_to, room_for_column }
 import ./wrapping { unwrapped_width }
 
 pub data Arrangement { labels: Labels, rows: List<[Field]> }
-
-// Each section is arranged by itself. Lining them up then only widens columns.
-pub fn arrange_all(sections: [Section], width: Int, style: Style) -> List<Arrangement> {
-  proved require width >= 0
-  claim result.size == sections.size
-  claim every at in 0..sections.size { result[at].is_for(sections[at], width, style) }
-  claim every at in 0..sections.size {
-    result[at].saves_lines(chosen_labels(sections[at], width, style), width, style)
-  }
-
-  spec own = sections.map(section => arrange(section, width, style))
-  claim if style.line_up_sections { are_lined_up(result, own, width, style) } else { result == own }
-
-  var arrangements = sections.map(section => arrange(section, width, style))
-  if style.line_up_sections {
-    line_up_all(edit arrangements, width, style)
-    prove every at in 0..sections.size {
-      arrangements[at].saves_lines(chosen_labels(sections[at], width, style), width, style)
-    } by {
-      widening_saves_lines(
-        arrangements[at],
-        own[at],
-        chosen_labels(sections[at], width, style),
-        width,
-        style,
-      )
-    }
-
-    prove every at in 0..sections.size { arrangements[at].is_for(sections[at], width, style) } by {
-      widening_suits(arrangements[at], own[at], sections[at], width, style)
-    }
-  }
-
-  arrangements
-}
-
-fn line_up_all(edit all: List<Arrangement>, width: Int, style: Style) {
-  spec own = old all
-  proved require every each in all { each.fits_its_column(width, style) }
-  claim are_lined_up(all, own, width, style)
-
-  columns = line_up(all.map(each => each.leeway(width, style)))
-  for at in 0..all.size {
-    invariant every done in 0..at {
-      all[done].is_widened(own[done], width, style)
-        and width_of_column(all[done].labels) == columns[done]
-    }
-
-    if columns[at] > 0 { all[at].labels = :beside(column_of(columns[at], style)) }
-  }
-}
-
-fn Arrangement.leeway(self, width: Int, style: Style) -> Leeway {
-  Leeway { own: column_width(@labels), room: room_left_by(@rows, width, style) }
-}
-
-fn column_width(labels: Labels) -> Int {
-  if labels is :beside(column) { column.width } else { 0 }
-}
 
 // Labels go beside if every group then fits in one row, or failing that, if every field fits in a
 // row of its own.
@@ -165,39 +105,8 @@ pub spec fn chosen_labels(section: Section, width: Int, style: Style) -> [Passag
   first_labels(if has_column(groups, width, style) { groups[..] } else { each_alone(section) })
 }
 
-// A section with a column gets one that some section had and kept, and has no room for any wider
-// one that's in use.
-pub spec fn are_lined_up(all: [Arrangement], own: [Arrangement], width: Int, style: Style) -> Bool {
-  all.size == own.size and every at in 0..own.size {
-    column = width_of_column(all[at].labels)
-    all[at].is_widened(own[at], width, style)
-      and (column == 0
-        or ((any owner in 0..own.size {
-          width_of_column(own[owner].labels) == width_of_column(all[owner].labels) == column
-        })
-          and every other in all {
-            width_of_column(other.labels) <= column
-              or not fit_next_to(own[at].rows, width_of_column(other.labels), width, style)
-          }))
-  }
-}
-
-// The rows are the same. So are the labels, unless they had a column, which may be as much wider as
-// the rows have room for.
-pub spec fn Arrangement.is_widened(self, own: Arrangement, width: Int, style: Style) -> Bool {
-  @rows == own.rows
-    and if width_of_column(own.labels) > 0 {
-      @labels is :beside(column)
-        and column.width >= width_of_column(own.labels)
-        and column.input_x == indent_for(column.width, style)
-        and fit_next_to(@rows, column.width, width, style)
-    } else {
-      @labels == own.labels
-    }
-}
-
 // If the labels are beside, the rows fit next to their column.
-spec fn Arrangement.fits_its_column(self, width: Int, style: Style) -> Bool {
+pub spec fn Arrangement.fits_its_column(self, width: Int, style: Style) -> Bool {
   if @labels is :beside(column) {
     column.width >= 0 and fit_next_to(@rows, column.width, width, style)
   } else {
@@ -205,7 +114,7 @@ spec fn Arrangement.fits_its_column(self, width: Int, style: Style) -> Bool {
   }
 }
 
-// This is apart from column_width, so that a slip there can't change it too.
+// This is apart from column_width in lining_up.stet, so that a slip there can't change it too.
 pub spec fn width_of_column(labels: Labels) -> Int {
   match labels {
     :beside(column) => column.width
@@ -336,34 +245,8 @@ proof fn units_fit_where_rows_do(
   }
 }
 
-proof fn widening_suits(
-  after: Arrangement,
-  own: Arrangement,
-  section: Section,
-  width: Int,
-  style: Style,
-) {
-  require own.is_for(section, width, style), after.is_widened(own, width, style)
-  claim after.is_for(section, width, style)
-
-  if width_of_column(own.labels) > 0 and after.labels is :beside(wide) {
-    wider_column_suits(own, wide, section, width, style)
-  }
-}
-
-proof fn widening_saves_lines(
-  after: Arrangement,
-  own: Arrangement,
-  among: [Passage],
-  width: Int,
-  style: Style,
-) {
-  require own.saves_lines(among, width, style), after.is_widened(own, width, style)
-  claim after.saves_lines(among, width, style)
-}
-
 // A column may be as wide as the rows leave room for.
-proof fn wider_column_suits(
+pub proof fn wider_column_suits(
   own: Arrangement,
   wide: Column,
   section: Section,

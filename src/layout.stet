@@ -1,8 +1,9 @@
 // Stacks a form's sections.
 
-import ./arrangement { Arrangement, arrange_all }
+import ./arrangement { Arrangement, arrange, chosen_labels }
 import ./form { Section, Style }
 import ./geometry { Length, Rect }
+import ./lining_up { are_lined_up, line_up, widening_saves_lines, widening_suits }
 import ./passage { Passage }
 import ./row { PlacedField }
 import ./section { PlacedSection, place_section }
@@ -132,6 +133,41 @@ pub fn place_form(sections: [Section], width: Length, style: Style) -> Layout fa
   }
 
   Layout { width, sections: placed, style }
+}
+
+// Each section is arranged by itself. Lining them up then only widens columns.
+pub fn arrange_all(sections: [Section], width: Int, style: Style) -> List<Arrangement> {
+  proved require width >= 0
+  claim result.size == sections.size
+  claim every at in 0..sections.size { result[at].is_for(sections[at], width, style) }
+  claim every at in 0..sections.size {
+    result[at].saves_lines(chosen_labels(sections[at], width, style), width, style)
+  }
+
+  spec own = sections.map(section => arrange(section, width, style))
+  claim if style.line_up_sections { are_lined_up(result, own, width, style) } else { result == own }
+
+  var arrangements = sections.map(section => arrange(section, width, style))
+  if style.line_up_sections {
+    line_up(edit arrangements, width, style)
+    prove every at in 0..sections.size {
+      arrangements[at].saves_lines(chosen_labels(sections[at], width, style), width, style)
+    } by {
+      widening_saves_lines(
+        arrangements[at],
+        own[at],
+        chosen_labels(sections[at], width, style),
+        width,
+        style,
+      )
+    }
+
+    prove every at in 0..sections.size { arrangements[at].is_for(sections[at], width, style) } by {
+      widening_suits(arrangements[at], own[at], sections[at], width, style)
+    }
+  }
+
+  arrangements
 }
 
 fn ids_of(sections: [Section]) -> List<Text> {

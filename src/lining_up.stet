@@ -1,11 +1,42 @@
-// Chooses which columns are shared when sections are lined up.
+// Lines up sections, by giving them the same label column where they have room for it.
+
+import ./arrangement { Arrangement, wider_column_suits, width_of_column }
+import ./cells { Labels, column_of, indent_for }
+import ./form { Section, Style }
+import ./passage { Passage }
+import ./room { fit_next_to, room_left_by }
 
 // The width of a section's own column, and of the widest that its rows leave room for.
-pub data Leeway { own: Int, room: Int }
+data Leeway { own: Int, room: Int }
+
+// Gives each section that takes part the widest shared column that it has room for.
+pub fn line_up(edit all: List<Arrangement>, width: Int, style: Style) {
+  spec own = old all
+  proved require every each in all { each.fits_its_column(width, style) }
+  claim are_lined_up(all, own, width, style)
+
+  columns = share_out(all.map(each => leeway_of(each, width, style)))
+  for at in 0..all.size {
+    invariant every done in 0..at {
+      is_widened(all[done], own[done], width, style)
+        and width_of_column(all[done].labels) == columns[done]
+    }
+
+    if columns[at] > 0 { all[at].labels = :beside(column_of(columns[at], style)) }
+  }
+}
+
+fn leeway_of(section: Arrangement, width: Int, style: Style) -> Leeway {
+  Leeway { own: column_width(section.labels), room: room_left_by(section.rows, width, style) }
+}
+
+fn column_width(labels: Labels) -> Int {
+  if labels is :beside(column) { column.width } else { 0 }
+}
 
 // The widest column goes to each section that has room for it, then the widest of those that are
 // left, and so on. A column of no width takes no part.
-pub fn line_up(sections: [Leeway]) -> List<Int> {
+fn share_out(sections: [Leeway]) -> List<Int> {
   proved require every section in sections { 0 <= section.own <= section.room }
   claim are_shared_out(result, sections)
 
@@ -50,10 +81,41 @@ fn widest_in(room: Int, shared: [Int]) -> Int {
 
 // The rest of this file defines terms for claims.
 
+// A section with a column gets one that some section had and kept, and has no room for any wider
+// one that's in use.
+pub spec fn are_lined_up(all: [Arrangement], own: [Arrangement], width: Int, style: Style) -> Bool {
+  all.size == own.size and every at in 0..own.size {
+    column = width_of_column(all[at].labels)
+    is_widened(all[at], own[at], width, style)
+      and (column == 0
+        or ((any owner in 0..own.size {
+          width_of_column(own[owner].labels) == width_of_column(all[owner].labels) == column
+        })
+          and every other in all {
+            width_of_column(other.labels) <= column
+              or not fit_next_to(own[at].rows, width_of_column(other.labels), width, style)
+          }))
+  }
+}
+
+// The rows are the same. So are the labels, unless they had a column, which may be as much wider as
+// the rows have room for.
+spec fn is_widened(after: Arrangement, own: Arrangement, width: Int, style: Style) -> Bool {
+  after.rows == own.rows
+    and if width_of_column(own.labels) > 0 {
+      after.labels is :beside(column)
+        and column.width >= width_of_column(own.labels)
+        and column.input_x == indent_for(column.width, style)
+        and fit_next_to(after.rows, column.width, width, style)
+    } else {
+      after.labels == own.labels
+    }
+}
+
 // Each section that takes part has a column that it has room for, and that's no narrower than its
 // own. Some section had that column and kept it, and it has no room for any wider one. Only one
 // list of columns meets all of that.
-pub spec fn are_shared_out(columns: [Int], sections: [Leeway]) -> Bool {
+spec fn are_shared_out(columns: [Int], sections: [Leeway]) -> Bool {
   columns.size == sections.size and every at, section in sections {
     if section.own == 0 {
       columns[at] == 0
@@ -85,4 +147,30 @@ spec fn belong_to(columns: [Int], sections: [Leeway]) -> Bool {
       section.own == column and every other in columns { other <= column or other > section.room }
     }
   }
+}
+
+pub proof fn widening_suits(
+  after: Arrangement,
+  own: Arrangement,
+  section: Section,
+  width: Int,
+  style: Style,
+) {
+  require own.is_for(section, width, style), is_widened(after, own, width, style)
+  claim after.is_for(section, width, style)
+
+  if width_of_column(own.labels) > 0 and after.labels is :beside(wide) {
+    wider_column_suits(own, wide, section, width, style)
+  }
+}
+
+pub proof fn widening_saves_lines(
+  after: Arrangement,
+  own: Arrangement,
+  among: [Passage],
+  width: Int,
+  style: Style,
+) {
+  require own.saves_lines(among, width, style), is_widened(after, own, width, style)
+  claim after.saves_lines(among, width, style)
 }
