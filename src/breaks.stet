@@ -4,6 +4,13 @@ import unicode
 import ./invisible {
   as_written, direction_marks, invisible_part, is_invisible, joins, visible_part,
 }
+import ./punctuation {
+  is_apostrophe, is_closing_mark, is_dash, is_opening_bracket, is_slash, is_straight_quote,
+}
+
+// Neither of these is drawn. A line may break at both, and shows a hyphen if it's at the first.
+const soft_hyphen = '\u{ad}'
+const zero_width_space = '\u{200b}'
 
 // What happens at the end of a segment, besides that the line may break there.
 pub type Ending = plain | soft_hyphen | line_break
@@ -38,12 +45,12 @@ pub fn segments(text: Str) -> List<Segment> {
         segment.end_line(replace(edit strays, ""))
         done.push(replace(edit segment, Segment {}))
       }
-      '\u{ad}' => if segment.space.is_empty()
+      _ if c == soft_hyphen => if segment.space.is_empty()
           and not segment.text.is_empty()
           and not is_dash(previous) {
         segment.ending = :soft_hyphen
       }
-      '\u{200b}' => has_zero_width_space = true
+      _ if c == zero_width_space => has_zero_width_space = true
       _ if is_ordinary_space(letter) => {
         segment.space.add(letter)
         segment.ending = :plain
@@ -114,8 +121,7 @@ pub fn trim(text: Str) -> Text {
 
 fn is_blank(c: Char) -> Bool { c.is_space() or controls_breaks(c) }
 
-// The soft hyphen and the zero-width space.
-fn controls_breaks(c: Char) -> Bool { c is '\u{ad}' | '\u{200b}' }
+fn controls_breaks(c: Char) -> Bool { c == soft_hyphen or c == zero_width_space }
 
 // Whether a letter is a space that isn't drawn if the line breaks there.
 pub fn is_ordinary_space(letter: Str) -> Bool {
@@ -141,7 +147,7 @@ fn may_break(segment: Segment, before: Char, has_opened: Bool, after: Char, rest
   }
 
   if unicode.category(before) is :initial_punctuation or is_closing_mark(after) { return false }
-  if [before, after].any(c => is_glue(c) or c is '"' | '\'' | '\u{ff02}' | '＇') { return false }
+  if [before, after].any(c => is_glue(c) or is_straight_quote(c)) { return false }
 
   // A line may break in "well-known", but not in "10-20" or "-ort".
   if is_dash(before) {
@@ -157,34 +163,9 @@ fn may_break(segment: Segment, before: Char, has_opened: Bool, after: Char, rest
 fn opens_quotation(mark: Char, before: Char) -> Bool {
   mark is '«' | '‹' | '“'
     and (before.is_space()
-      or before is '\'' | '’' | 'ʼ' | '＇' | '/' | '\u{ff0f}'
+      or is_apostrophe(before)
+      or is_slash(before)
       or is_opening_bracket(before))
-}
-
-// Unicode puts the low quotation marks in the same category.
-fn is_opening_bracket(c: Char) -> Bool {
-  unicode.category(c) is :open_punctuation and c is not '„' | '‚' | '⹂'
-}
-
-fn is_dash(c: Char) -> Bool { c is '-' | '\u{2010}' | '–' | '—' }
-
-// A mark that stays with the word before it.
-fn is_closing_mark(c: Char) -> Bool {
-  match unicode.category(c) {
-    :close_punctuation | :final_punctuation => true
-    :other_punctuation => is_terminal(c) or "%％﹪…‥・･︐︑︓︔︙︰".chars.has(c)
-    else => c is 'ー' | 'ｰ' | '々'
-  }
-}
-
-// The first and last code point of each range, in order.
-const terminal_ranges =
-  unicode.property_ranges("Terminal_Punctuation") else panic("Unicode has this property")
-
-// The full stops, commas, question marks and the like, of every script.
-fn is_terminal(c: Char) -> Bool {
-  at = terminal_ranges.partition_point(edge => edge < Int(c))
-  at % 2 == 1 or terminal_ranges.get(at) == Int(c)
 }
 
 // Whether the mark at the start of this text leads into a word. Chinese and Japanese put no space
@@ -192,7 +173,7 @@ fn is_terminal(c: Char) -> Bool {
 fn starts_word(mark: Char, text: Str) -> Bool {
   if unicode.char_width(mark) == 2 { return false }
 
-  word = unicode.split_prefix_where(text, c => not c.is_space() and c != '\u{200b}').0
+  word = unicode.split_prefix_where(text, c => not c.is_space() and c != zero_width_space).0
   first = word.chars.first_where(c => is_letter_or_digit(c)) else return false
   not (mark is '‼' | '⁇' | '⁈' | '⁉' | '｡' | '､' and is_written_without_spaces(first))
 }

@@ -113,27 +113,27 @@ test "a line may break at the space before any word, whatever marks it starts wi
 }
 
 test "a mark is never parted from the letter that it opens or closes" {
-  soft_hyphen = each("", "\u{ad}")
+  hint = each("", "\u{ad}")
   for letter in letters {
     for mark in "([\{「（“‘«‹„\"'-–—".chars {
-      expect split("one {mark}{soft_hyphen}{letter}") == "one|{mark}{letter}"
+      expect split("one {mark}{hint}{letter}") == "one|{mark}{letter}"
     }
 
     for mark in ")]}」）”’»›\"'!?.,%％。؟،؛।॥".chars {
-      expect split("{letter}{soft_hyphen}{mark} two") == "{letter}{mark}|two"
+      expect split("{letter}{hint}{mark} two") == "{letter}{mark}|two"
     }
   }
 }
 
 test "a mark that's set off by a space still stays with its word" {
-  soft_hyphen = each("", "\u{ad}")
+  hint = each("", "\u{ad}")
   for letter in letters {
     for mark in "([«‹".chars {
-      expect split("one {mark} {soft_hyphen}{letter}") == "one|{mark} {letter}"
+      expect split("one {mark} {hint}{letter}") == "one|{mark} {letter}"
     }
 
     for mark in ")]»›!?:;%؟،؛।॥".chars {
-      expect split("{letter}{soft_hyphen} {mark} two") == "{letter} {mark}|two"
+      expect split("{letter}{hint} {mark} two") == "{letter} {mark}|two"
     }
   }
 }
