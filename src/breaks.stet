@@ -1,9 +1,7 @@
 // Finds where a line of text may break. These are the common cases of Unicode's rules (UAX 14).
 
 import unicode
-import ./invisible {
-  as_written, direction_marks, invisible_part, is_invisible, joins, visible_part,
-}
+import ./invisible { Letter, direction_marks, for_each_letter, invisible_part, is_invisible }
 import ./punctuation {
   is_apostrophe, is_closing_mark, is_dash, is_opening_bracket, is_slash, is_straight_quote,
 }
@@ -29,83 +27,108 @@ pub fn Segment.letter(self, at: Int) -> Str {
   @text[@letter_starts[at]..(@letter_starts.get(at + 1) else @text.size)]
 }
 
-// Breaks are chosen by the visible text alone.
+// Splits a text wherever a line may break. Breaks are chosen by the visible text alone.
 pub fn segments(text: Str) -> List<Segment> {
-  var done = List<Segment>(), segment = Segment {}, previous = ' '
-  var has_zero_width_space = false, last_written: Str = ""
-  var has_opened = false  // Whether the previous letter opens a quotation.
   (leading, body) = unicode.split_prefix_where(text, is_invisible)
-  var strays = copy leading  // Invisible characters that have no letter yet.
-  var rest = body            // From the current letter on.
-  for letter in unicode.graphemes(visible_part(text)) {
-    written = as_written(letter, rest)
-    c = letter.chars.first() else panic("a grapheme has at least one character")
-    match c {
-      '\n'..='\r' | '\u{85}' | '\u{2028}' | '\u{2029}' => {
-        segment.end_line(replace(edit strays, ""))
-        done.push(replace(edit segment, Segment {}))
-      }
-      _ if c == soft_hyphen => if segment.space.is_empty()
-          and not segment.text.is_empty()
-          and not is_dash(previous) {
-        segment.ending = :soft_hyphen
-      }
-      _ if c == zero_width_space => has_zero_width_space = true
-      _ if is_ordinary_space(letter) => {
-        segment.space.add(letter)
-        segment.ending = :plain
-      }
-      else => {
-        follows_blank =
-          segment.text.is_empty() or not segment.space.is_empty() or has_zero_width_space
-        if not joins(last_written, letter) {
-          if not segment.text.is_empty()
-              and (has_zero_width_space or may_break(segment, previous, has_opened, c, rest)) {
-            done.push(replace(edit segment, Segment {}))
-          }
-
-          segment.keep_space()
-          segment.letter_starts.push(segment.text.size)
-        }
-
-        segment.text.add(replace(edit strays, ""))
-        segment.text.add(written)
-        segment.ending = :plain
-        has_opened = opens_quotation(c, if follows_blank { ' ' } else { previous })
-        previous = c
-        has_zero_width_space = false
-      }
+  var splitter = Splitter { gap: Gap { strays: leading } }
+  for_each_letter(body, letter => {
+    if is_line_break(letter.first) {
+      splitter.end_line()
+      splitter.gap = Gap { strays: invisible_part(letter.written) }
+    } else if is_ordinary_space(letter.visible) or controls_breaks(letter.first) {
+      splitter.gap.add(letter)
+    } else {
+      splitter.add(letter)
     }
+  })
 
-    // A blank may not be drawn, so what follows it waits for the next letter.
-    if is_ordinary_space(letter) or controls_breaks(c) { strays.add(invisible_part(written)) }
+  // A last line with nothing in it isn't a line.
+  splitter.end_line()
+  if splitter.done.last() is some(last) and last.text.is_empty() { _ = splitter.done.pop() }
+  take splitter.done
+}
 
-    last_written = written
-    rest = rest[written.size..]
+// The segments so far, the one that's being built, and what has come since its last letter.
+type Splitter {
+  done: List<Segment> = [],
+  segment: Segment = Segment {},
+  last: LastLetter = LastLetter {},
+  gap: Gap,
+}
+
+// The start of a line counts as a space.
+data LastLetter { first: Char = ' ', opens_quotation: Bool = false }
+
+// The blanks between two letters. They may not be drawn, so the invisible characters among them
+// are strays, which wait for the next letter.
+data Gap {
+  space: Text = "",
+  has_soft_hyphen: Bool = false,
+  has_zero_width_space: Bool = false,
+  strays: Text = "",
+}
+
+fn Gap.add(edit self, blank: Letter) {
+  if blank.first == soft_hyphen {
+    @has_soft_hyphen = true
+  } else if blank.first == zero_width_space {
+    @has_zero_width_space = true
+  } else {
+    @space.add(blank.visible)
   }
 
-  segment.end_line(strays)
-  if not segment.text.is_empty() { done.push(segment) }
-  done
+  @strays.add(invisible_part(blank.written))
+}
+
+fn Gap.has_space(self) -> Bool { not @space.is_empty() or @has_zero_width_space }
+
+// Adds a letter that isn't blank, in a new segment if the line may break before it.
+fn Splitter.add(edit self, letter: Letter) {
+  before = if @gap.has_space() { ' ' } else { @last.first }
+  if not letter.is_joined {
+    if may_break(@segment, @last, @gap, letter) { @end_segment() }
+    @segment.keep_space(@gap.space)
+    @segment.letter_starts.push(@segment.text.size)
+  }
+
+  @segment.text.add(@gap.strays)
+  @segment.text.add(letter.written)
+  @gap = Gap {}
+
+  starts_segment = @segment.letter_starts.size == 1
+  @last = LastLetter {
+    first: letter.first,
+    opens_quotation: opens_quotation(letter.first, before, starts_segment),
+  }
+}
+
+// The segment takes the gap's space. A soft hyphen adds nothing to a space or a real hyphen.
+fn Splitter.end_segment(edit self) {
+  if @gap.has_soft_hyphen and @gap.space.is_empty() and not is_dash(@last.first) {
+    @segment.ending = :soft_hyphen
+  }
+
+  @segment.space = replace(edit @gap.space, "")
+  @done.push(replace(edit @segment, Segment {}))
+}
+
+// Of the blank end of a line, only the direction marks are kept.
+fn Splitter.end_line(edit self) {
+  marks = direction_marks(@gap.strays)
+  if @segment.text.is_empty() and not marks.is_empty() { @segment.letter_starts.push(0) }
+  @segment.text.add(marks)
+  @segment.ending = :line_break
+  @done.push(replace(edit @segment, Segment {}))
+  @last = LastLetter {}
 }
 
 // A space that the line may not break at becomes part of the segment.
-fn Segment.keep_space(edit self) {
-  if @text.is_empty() { @indent_size = @space.size }
-  for c in @space.chars {
+fn Segment.keep_space(edit self, space: Str) {
+  if @text.is_empty() { @indent_size = space.size }
+  for c in space.chars {
     @letter_starts.push(@text.size)
     @text.push_char(c)
   }
-
-  @space.clear()
-}
-
-fn Segment.end_line(edit self, strays: Str) {
-  marks = direction_marks(strays)
-  if @text.is_empty() and not marks.is_empty() { @letter_starts.push(0) }
-  @text.add(marks)
-  @space.clear()
-  @ending = :line_break
 }
 
 // Takes the blanks off both ends of a text, even those that an invisible character stands outside.
@@ -118,6 +141,8 @@ pub fn trim(text: Str) -> Text {
   (touching, blank_end) = unicode.split_prefix_where(tail, is_invisible)
   invisible_part(head) + body + touching + direction_marks(blank_end)
 }
+
+fn is_line_break(c: Char) -> Bool { c is '\n'..='\r' | '\u{85}' | '\u{2028}' | '\u{2029}' }
 
 fn is_blank(c: Char) -> Bool { c.is_space() or controls_breaks(c) }
 
@@ -133,17 +158,19 @@ fn is_glue(c: Char) -> Bool {
   c is '\u{a0}' | '\u{2007}' | '\u{202f}' | '\u{2011}' | '\u{2060}' | '\u{feff}'
 }
 
-// Whether a line may break between a segment that ends in `before`, and the rest of the text, which
-// starts with `after`.
-fn may_break(segment: Segment, before: Char, has_opened: Bool, after: Char, rest: Str) -> Bool {
+// Whether a line may break in the gap between a segment's last letter and the next.
+fn may_break(segment: Segment, last: LastLetter, gap: Gap, next: Letter) -> Bool {
+  if segment.text.is_empty() { return false }
+  if gap.has_zero_width_space { return true }
+
+  (before, after) = (last.first, next.first)
   if unicode.category(before) is :open_punctuation { return false }
 
   // French puts a space inside its quotation marks, and before some other closing marks. But in
   // ".png" the mark closes nothing.
-  if not segment.space.is_empty() {
-    // A « that a line may break before, as after a Chinese letter, would otherwise stand alone.
-    if has_opened or (before is '«' | '‹' and segment.letter_starts.size == 1) { return false }
-    return not is_closing_mark(after) or starts_word(after, rest)
+  if not gap.space.is_empty() {
+    if last.opens_quotation { return false }
+    return not is_closing_mark(after) or starts_word(after, next.onward)
   }
 
   if unicode.category(before) is :initial_punctuation or is_closing_mark(after) { return false }
@@ -154,18 +181,16 @@ fn may_break(segment: Segment, before: Char, has_opened: Bool, after: Char, rest
     return unicode.is_letter(after) and segment.text.chars.any(is_letter_or_digit)
   }
 
-  segment.ending is :soft_hyphen
-    or is_written_without_spaces(before)
-    or is_written_without_spaces(after)
+  gap.has_soft_hyphen or is_written_without_spaces(before) or is_written_without_spaces(after)
 }
 
 // These marks close a quotation in German, so only what comes before one tells which it does.
-fn opens_quotation(mark: Char, before: Char) -> Bool {
-  mark is '«' | '‹' | '“'
-    and (before.is_space()
-      or is_apostrophe(before)
-      or is_slash(before)
-      or is_opening_bracket(before))
+fn opens_quotation(mark: Char, before: Char, starts_segment: Bool) -> Bool {
+  if mark is not '«' | '‹' | '“' { return false }
+
+  // A « that a line may break before, as after a Chinese letter, would otherwise stand alone.
+  if starts_segment and mark != '“' { return true }
+  before.is_space() or is_apostrophe(before) or is_slash(before) or is_opening_bracket(before)
 }
 
 // Whether the mark at the start of this text leads into a word. Chinese and Japanese put no space

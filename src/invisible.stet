@@ -14,7 +14,7 @@ fn is_direction_mark(c: Char) -> Bool {
   c is '\u{61c}' | '\u{200e}' | '\u{200f}' | '\u{202a}'..='\u{202e}' | '\u{2066}'..='\u{2069}'
 }
 
-pub fn visible_part(text: Str) -> Text { only(text, c => not is_invisible(c)) }
+fn visible_part(text: Str) -> Text { only(text, c => not is_invisible(c)) }
 
 pub fn invisible_part(text: Str) -> Text { only(text, is_invisible) }
 
@@ -31,9 +31,30 @@ fn only(text: Str, is_wanted: fn(Char) -> Bool) -> Text {
   kept
 }
 
+// One of a text's visible letters.
+pub data Letter {
+  visible: Str,
+  first: Char,      // The first of its visible characters.
+  written: Str,     // With the invisible characters that are in it or just after it.
+  is_joined: Bool,  // Whether a joiner makes one emoji of it and the letter before.
+  onward: Str,      // The text from this letter on.
+}
+
+// Finds the letters that a text would have without its invisible characters.
+pub fn for_each_letter(text: Str, visit: fn(Letter)) {
+  var onward = text, previous: Str = ""
+  for visible in unicode.graphemes(visible_part(text)) {
+    first = visible.chars.first() else panic("a grapheme has at least one character")
+    written = as_written(visible, onward)
+    visit(Letter { visible, first, written, is_joined: joins(previous, visible), onward })
+    previous = written
+    onward = onward[written.size..]
+  }
+}
+
 // The start of a text that holds this visible letter, with the invisible characters that are in it
 // or just after it.
-pub fn as_written(letter: Str, text: Str) -> Str {
+fn as_written(letter: Str, text: Str) -> Str {
   from text
 
   var size = 0, missing = letter.size
@@ -51,6 +72,6 @@ pub fn as_written(letter: Str, text: Str) -> Str {
 
 // Whether one letter, as it's written, ends in a joiner that makes a single emoji of it and the
 // next.
-pub fn joins(written: Str, next: Str) -> Bool {
+fn joins(written: Str, next: Str) -> Bool {
   written.ends_with("\u{200d}") and unicode.grapheme_count(written + next) == 1
 }
