@@ -8,7 +8,7 @@ import ./src/arrangement { are_best_rows, chosen_labels, has_column, width_of_co
 import ./src/block { Block, Line }
 import ./src/breaks { is_ordinary_space }
 import ./src/cells { needed_width, no_column, room_for_body }
-import ./src/column { is_ordinary }
+import ./src/column { is_outlier_among }
 import ./src/form { Field, Section, Style }
 import ./src/geometry { Length, Rect, is_above, is_left_of, spans }
 import ./src/layout { Layout, Place, arrange_all }
@@ -164,7 +164,7 @@ pub proof fn labels_take_the_fewest_lines(
       and needs_at_most(form.sections[at], sections[at], width - other - style.label_gap, style) {
     placed = form.sections[at]
     label = sections[at].groups.flat_map(group => group)[placed.row_sizes()[..row].sum()].label
-    not is_ordinary(label, chosen_labels(sections[at], width, style), style)
+    is_outlier_among(unwrapped_width(label.words), chosen_labels(sections[at], width, style), style)
       or placed.rows[row].fields[0].label.lines.size <= filling(label.words, other).lines
   }
 
@@ -181,10 +181,10 @@ pub proof fn labels_take_the_fewest_lines(
     prove sections[at].groups.flat_map(group => group)[start] == first
     prove placed.rows[row].fields[0].matches(first, placed.labels, width, style)
     among = chosen_labels(sections[at], width, style)
-    prove planned.saves_lines(among, width, style) and planned.labels == placed.labels
+    prove planned.is_fully_grown(sections[at], width, style) and planned.labels == placed.labels
     if placed.labels is :beside(column)
         and needs_at_most(placed, sections[at], width - other - style.label_gap, style)
-        and is_ordinary(first.label, among, style) {
+        and not is_outlier_among(unwrapped_width(first.label.words), among, style) {
       prove needed_width(planned.rows[row], no_column, style) >= 0
       prove fit_next_to(planned.rows, other, width, style)
       prove filling(first.label.words, column.width).lines

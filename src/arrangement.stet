@@ -10,9 +10,9 @@ import ./cells {
   Column, Labels, can_be_row, column_of, indent_for, is_sound, needed_width, no_column,
   room_for_body, row_width,
 }
-import ./column { column_needs, is_ordinary, suits_labels, wider_suits_labels }
+import ./column { column_needs, suits_labels, wider_suits_labels }
 import ./form { Field, Section, Style }
-import ./growing { grow_column, takes_fewest_lines }
+import ./growing { crushes_no_label, grow_column }
 import ./packing { all_fit, can_be_rows, packing, sizes_of, split_groups }
 import ./passage { Passage }
 import ./room { column_may_grow, fit_next_to, room_for_column }
@@ -26,7 +26,7 @@ pub fn arrange(section: Section, width: Int, style: Style) -> Arrangement {
   proved require width >= 0
   claim result.is_for(section, width, style)
   claim result.fits_its_column(width, style)
-  claim result.saves_lines(chosen_labels(section, width, style), width, style)
+  claim result.is_fully_grown(section, width, style)
 
   groups = section.groups
   if arrange_beside(groups, groups, width, style) is some(whole) { return whole }
@@ -57,7 +57,10 @@ fn arrange_beside(
       and are_rows_for(found.rows.map(row => row.size), groups, bundles, width, style)
   }
 
-  claim if result is some(found) { found.saves_lines(first_labels(bundles), width, style) }
+  claim if result is some(found) {
+    crushes_no_label(width_of_column(found.labels), found.rows, first_labels(bundles), width, style)
+  }
+
   claim if result is some(found) and bundles == groups { found.keeps_whole(groups) }
 
   needed = bundles.map(bundle => row_width(bundle, no_column, style)).max() else 0
@@ -109,15 +112,10 @@ pub spec fn Arrangement.fits_its_column(self, width: Int, style: Style) -> Bool 
   }
 }
 
-// Each label in the column takes as few lines as the rows leave room for, unless it's an outlier
-// among these.
-pub spec fn Arrangement.saves_lines(self, among: [Passage], width: Int, style: Style) -> Bool {
-  opaque
-  @labels is :above or every row in @rows {
-    row.is_empty()
-      or not is_ordinary(row[0].label, among, style)
-      or takes_fewest_lines(row[0].label, width_of_column(@labels), @rows, width, style)
-  }
+// If the labels are beside, their column is wide enough to crush none of them.
+pub spec fn Arrangement.is_fully_grown(self, section: Section, width: Int, style: Style) -> Bool {
+  chosen = chosen_labels(section, width, style)
+  @labels is :above or crushes_no_label(width_of_column(@labels), @rows, chosen, width, style)
 }
 
 // Labels are above only if no column at all would do, whether groups are whole or split. A column

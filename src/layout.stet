@@ -1,9 +1,9 @@
 // Stacks a form's sections.
 
-import ./arrangement { Arrangement, arrange, chosen_labels }
+import ./arrangement { Arrangement, arrange }
 import ./form { Section, Style }
 import ./geometry { Length, Rect }
-import ./lining_up { are_lined_up, line_up, widening_saves_lines, widening_suits }
+import ./lining_up { are_lined_up, line_up, widening_suits }
 import ./passage { Passage }
 import ./row { PlacedField }
 import ./section { PlacedSection, place_section }
@@ -140,9 +140,7 @@ pub fn arrange_all(sections: [Section], width: Int, style: Style) -> List<Arrang
   proved require width >= 0
   claim result.size == sections.size
   claim every at in 0..sections.size { result[at].is_for(sections[at], width, style) }
-  claim every at in 0..sections.size {
-    result[at].saves_lines(chosen_labels(sections[at], width, style), width, style)
-  }
+  claim every at in 0..sections.size { result[at].is_fully_grown(sections[at], width, style) }
 
   spec own = sections.map(section => arrange(section, width, style))
   claim if style.line_up_sections { are_lined_up(result, own, width, style) } else { result == own }
@@ -151,18 +149,9 @@ pub fn arrange_all(sections: [Section], width: Int, style: Style) -> List<Arrang
   if style.line_up_sections {
     line_up(edit arrangements, width, style)
     prove every at in 0..sections.size {
-      arrangements[at].saves_lines(chosen_labels(sections[at], width, style), width, style)
+      arrangements[at].is_for(sections[at], width, style)
+        and arrangements[at].is_fully_grown(sections[at], width, style)
     } by {
-      widening_saves_lines(
-        arrangements[at],
-        own[at],
-        chosen_labels(sections[at], width, style),
-        width,
-        style,
-      )
-    }
-
-    prove every at in 0..sections.size { arrangements[at].is_for(sections[at], width, style) } by {
       widening_suits(arrangements[at], own[at], sections[at], width, style)
     }
   }

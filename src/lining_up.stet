@@ -3,7 +3,6 @@
 import ./arrangement { Arrangement, wider_column_suits, width_of_column }
 import ./cells { Labels, column_of, indent_for }
 import ./form { Section, Style }
-import ./passage { Passage }
 import ./room { fit_next_to, room_left_by }
 
 // The width of a section's own column, and of the widest that its rows leave room for.
@@ -149,6 +148,7 @@ spec fn belong_to(columns: [Int], sections: [Leeway]) -> Bool {
   }
 }
 
+// Lining up keeps all that `arrange` promises of a section.
 pub proof fn widening_suits(
   after: Arrangement,
   own: Arrangement,
@@ -158,19 +158,9 @@ pub proof fn widening_suits(
 ) {
   require own.is_for(section, width, style), is_widened(after, own, width, style)
   claim after.is_for(section, width, style)
+  claim if own.is_fully_grown(section, width, style) { after.is_fully_grown(section, width, style) }
 
   if width_of_column(own.labels) > 0 and after.labels is :beside(wide) {
     wider_column_suits(own, wide, section, width, style)
   }
-}
-
-pub proof fn widening_saves_lines(
-  after: Arrangement,
-  own: Arrangement,
-  among: [Passage],
-  width: Int,
-  style: Style,
-) {
-  require own.saves_lines(among, width, style), is_widened(after, own, width, style)
-  claim after.saves_lines(among, width, style)
 }
