@@ -1,13 +1,14 @@
 // This file is only here for its proofs. The claims in src/ describe rows and sections, and these
-// say what follows for the rectangles that somebody sees.
+// promises say what follows for the rectangles that somebody sees. Each one's `claim` is what it
+// promises. Any lines after that only cite its lemmas, which are in proofs/.
 
-part proofs/rows, proofs/text
+part proofs/columns, proofs/errors, proofs/rows, proofs/text
 
 import ./reflow { lay_out }
-import ./src/arrangement { are_best_rows, chosen_labels, has_column, width_of_column }
+import ./src/arrangement { Arrangement, are_best_rows, chosen_labels, has_column, width_of_column }
 import ./src/block { Block, Line }
 import ./src/breaks { is_ordinary_space }
-import ./src/cells { needed_width, no_column, room_for_body }
+import ./src/cells { indent_for, needed_width, no_column, room_for_body }
 import ./src/column { is_outlier_among }
 import ./src/form { Field, Section, Style }
 import ./src/geometry { Length, Rect, is_above, is_left_of, spans }
@@ -24,21 +25,6 @@ import ./src/wrapping {
 }
 
 pub type Part = label | input | caption | help | error
-
-spec fn rect_of(field: PlacedField, part: Part) -> Rect {
-  match part {
-    :label => field.label.rect
-    :input => field.input
-    :caption => field.caption.rect
-    :help => field.help.rect
-    :error => field.error.rect
-  }
-}
-
-spec fn field_at(form: Layout, place: Place) -> PlacedField? {
-  section = try form.sections.get(place.section)
-  (try section.rows.get(place.row)).fields.get(place.field)
-}
 
 // No part of a later field covers, or comes before, any part of an earlier one.
 pub proof fn fields_read_in_order(form: Layout, a: Place, b: Place, a_part: Part, b_part: Part) {
@@ -73,16 +59,6 @@ pub proof fn lines_lie_in_their_rectangle(form: Layout, place: Place, block: Blo
 pub proof fn lines_keep_apart(block: Block, earlier: Int, later: Int) {
   require 0 <= earlier < later < block.lines.size
   claim block.baseline(earlier) + block.font.line_height <= block.baseline(later)
-}
-
-// The block belongs to the field at this place, or is its section's title.
-spec fn is_text_of(form: Layout, place: Place, block: Block) -> Bool {
-  (form.sections.get(place.section) is some(section) and block == section.title)
-    or (field_at(form, place) is some(field)
-      and (block == field.label
-        or block == field.caption
-        or block == field.help
-        or block == field.error))
 }
 
 // However many fields a section has, its labels are beside if there's room for its longest label
@@ -135,17 +111,6 @@ pub proof fn a_wider_window_never_adds_rows(
   }
 }
 
-// How many rows one of the groups takes, given how many fields each of the section's rows has.
-spec fn rows_of_group(sizes: [Int], groups: [List<Field>], at: Int) -> Int {
-  rows_for(sizes, groups[..at + 1].sum(group => group.size))
-    - rows_for(sizes, groups[..at].sum(group => group.size))
-}
-
-// How many rows the first few fields take.
-spec fn rows_for(sizes: [Int], fields: Int) -> Int {
-  if fields <= 0 or sizes.is_empty() { 0 } else { 1 + rows_for(sizes[1..], fields - sizes[0]) }
-}
-
 // Unless it's an outlier, the label that starts a row takes no more lines than it would in any
 // other column that the section's rows leave room for.
 pub proof fn labels_take_the_fewest_lines(
@@ -168,46 +133,10 @@ pub proof fn labels_take_the_fewest_lines(
       or placed.rows[row].fields[0].label.lines.size <= filling(label.words, other).lines
   }
 
-  if lay_out(sections, width, style) returns form and 0 <= row < form.sections[at].rows.size {
-    placed = form.sections[at]
+  if lay_out(sections, width, style) returns form {
     planned = arrange_all(sections, width, style)[at]
-    prove planned.rows.map(fields => fields.size) == placed.row_sizes()
-    rows_fit_by_size(planned.rows, style)
-
-    start = placed.row_sizes()[..row].sum()
-    row_starts_at(planned.rows, row)
-    placed_row_starts_at(placed.rows, row)
-    first = planned.rows[row][0]
-    prove sections[at].groups.flat_map(group => group)[start] == first
-    prove placed.rows[row].fields[0].matches(first, placed.labels, width, style)
-    among = chosen_labels(sections[at], width, style)
-    prove planned.is_fully_grown(sections[at], width, style) and planned.labels == placed.labels
-    if placed.labels is :beside(column)
-        and needs_at_most(placed, sections[at], width - other - style.label_gap, style)
-        and not is_outlier_among(unwrapped_width(first.label.words), among, style) {
-      prove needed_width(planned.rows[row], no_column, style) >= 0
-      prove fit_next_to(planned.rows, other, width, style)
-      prove filling(first.label.words, column.width).lines
-        <= filling(first.label.words, other).lines
-      prove placed.rows[row].fields[0].label.lines.size
-        <= filling(first.label.words, column.width).lines
-    }
+    placed_label_is_not_crushed(form.sections[at], planned, sections[at], width, style, row, other)
   }
-}
-
-proof fn row_starts_at(rows: [[Field]], at: Int) {
-  require 0 <= at < rows.size, rows[at].size > 0
-  claim rows.flat_map(row => row).get(rows.map(row => row.size)[..at].sum()) == rows[at][0]
-
-  if at > 0 { row_starts_at(rows[1..], at - 1) }
-}
-
-proof fn placed_row_starts_at(rows: [Row], at: Int) {
-  require 0 <= at < rows.size
-  claim rows.flat_map(row => row.fields).get(rows.map(row => row.fields.size)[..at].sum())
-    == rows[at].fields[0]
-
-  if at > 0 { placed_row_starts_at(rows[1..], at - 1) }
 }
 
 // Lining up leaves each section's rows, keeps its labels beside or above, and never narrows its
@@ -251,26 +180,11 @@ pub proof fn sections_share_their_own_columns(
     }
   }
 
-  (off_style, on_style) =
-    (Style { ..style, line_up_sections: false }, Style { ..style, line_up_sections: true })
-  if lay_out(sections, width, off_style) returns off
-      and lay_out(sections, width, on_style) returns on {
-    own = arrange_all(sections, width, off_style)
-    lined = arrange_all(sections, width, on_style)
-    prove are_lined_up(lined, own, width, on_style)
-    prove every other in 0..own.size { own[other].labels == off.sections[other].labels }
-    prove every other in 0..own.size { lined[other].labels == on.sections[other].labels }
-    prove every other in 0..own.size {
-      if own[other].labels is :beside(column) {
-        column.input_x == cells.indent_for(column.width, style)
-      }
-    }
-
-    prove lined[at].rows.map(row => row.size) == on.sections[at].row_sizes()
-    rows_fit_by_size(lined[at].rows, style)
-    prove every row in lined[at].rows {
-      needed_width(row, no_column, style) == needed_width(row, no_column, on_style)
-    }
+  if lay_out(sections, width, Style { ..style, line_up_sections: false }) returns off
+      and lay_out(sections, width, Style { ..style, line_up_sections: true }) returns on {
+    own = arrange_all(sections, width, Style { ..style, line_up_sections: false })
+    lined = arrange_all(sections, width, Style { ..style, line_up_sections: true })
+    placed_column_is_shared(off, on, own, lined, sections, width, style, at)
   }
 }
 
@@ -291,32 +205,9 @@ pub proof fn sections_line_up_if_they_fit(
   }
 
   if lay_out(sections, width, style) returns form {
-    lined = arrange_all(sections, width, style)
-    prove lined[at].rows.map(row => row.size) == form.sections[at].row_sizes()
-    rows_fit_by_size(lined[at].rows, style)
+    planned = arrange_all(sections, width, style)[at]
+    placed_rows_need_as_planned(form.sections[at], planned, sections[at], style)
   }
-}
-
-// Each of a section's rows needs no more than this room after the column.
-spec fn needs_at_most(placed: PlacedSection, section: Section, room: Int, style: Style) -> Bool {
-  rows_fit(placed.row_sizes(), section.groups.flat_map(group => group), room, style)
-}
-
-// Rows of these sizes hold the fields, and each needs no more than this room after the column.
-spec fn rows_fit(sizes: [Int], fields: [Field], room: Int, style: Style) -> Bool {
-  size = sizes.first() else return fields.is_empty()
-  0 <= size <= fields.size
-    and needed_width(fields[..size], no_column, style) <= room
-    and rows_fit(sizes[1..], fields[size..], room, style)
-}
-
-proof fn rows_fit_by_size(rows: [[Field]], style: Style) {
-  claim every room: Int {
-    rows_fit(rows.map(row => row.size), rows.flat_map(row => row), room, style)
-      == every row in rows { needed_width(row, no_column, style) <= room }
-  }
-
-  if rows.size > 0 { rows_fit_by_size(rows[1..], style) }
 }
 
 // With the setting off, a section has the column and rows that it would have in a form of its own.
@@ -336,7 +227,8 @@ pub proof fn sections_are_arranged_apart(
 }
 
 // Apart from the error itself, whatever moves goes straight up or down, and ends up below the
-// error.
+// error. This is an ordinary function because a claim can't call one that edits its argument, as
+// show_error does. Nothing calls it, but its claims are proved for every layout, place and part.
 pub fn show_error_and_watch(
   edit form: Layout,
   id: Str,
@@ -360,20 +252,7 @@ pub fn show_error_and_watch(
   }
 
   form.show_error(id, message)
-  prove every own: Place {
-    if field_at(form, own) is some(shown)
-        and field_at(form, place) is some(after)
-        and (own.section < place.section
-          or (own.section == place.section and own.row < place.row)) {
-      is_above(shown.error.rect, rect_of(after, part))
-    }
-  } by {
-    fields_read_in_order(form, own, place, :error, part)
-  }
-}
-
-spec fn stays_or_is_below(after: Rect, before: Rect, error: Rect) -> Bool {
-  after == before or (after.is_moved(before, after.y - before.y) and is_above(error, after))
+  proof later_rows_are_below_errors(form, place, part)
 }
 
 // Leave out the bytes that spaces and hyphens are made of, and the lines spell what the words do.
@@ -390,6 +269,61 @@ pub proof fn wrapping_loses_no_text(lines: [Line], words: [Word], marks: [u8]) {
     splitting_keeps_text(words, room, marks)
     filling_keeps_text(lines, split_words(words, room), marks)
   }
+}
+
+// The rest of this file defines terms for claims.
+
+spec fn rect_of(field: PlacedField, part: Part) -> Rect {
+  match part {
+    :label => field.label.rect
+    :input => field.input
+    :caption => field.caption.rect
+    :help => field.help.rect
+    :error => field.error.rect
+  }
+}
+
+spec fn field_at(form: Layout, place: Place) -> PlacedField? {
+  section = try form.sections.get(place.section)
+  (try section.rows.get(place.row)).fields.get(place.field)
+}
+
+// The block belongs to the field at this place, or is its section's title.
+spec fn is_text_of(form: Layout, place: Place, block: Block) -> Bool {
+  (form.sections.get(place.section) is some(section) and block == section.title)
+    or (field_at(form, place) is some(field)
+      and (block == field.label
+        or block == field.caption
+        or block == field.help
+        or block == field.error))
+}
+
+// How many rows one of the groups takes, given how many fields each of the section's rows has.
+spec fn rows_of_group(sizes: [Int], groups: [List<Field>], at: Int) -> Int {
+  rows_for(sizes, groups[..at + 1].sum(group => group.size))
+    - rows_for(sizes, groups[..at].sum(group => group.size))
+}
+
+// How many rows the first few fields take.
+spec fn rows_for(sizes: [Int], fields: Int) -> Int {
+  if fields <= 0 or sizes.is_empty() { 0 } else { 1 + rows_for(sizes[1..], fields - sizes[0]) }
+}
+
+// Each of a section's rows needs no more than this room after the column.
+spec fn needs_at_most(placed: PlacedSection, section: Section, room: Int, style: Style) -> Bool {
+  rows_fit(placed.row_sizes(), section.groups.flat_map(group => group), room, style)
+}
+
+// Rows of these sizes hold the fields, and each needs no more than this room after the column.
+spec fn rows_fit(sizes: [Int], fields: [Field], room: Int, style: Style) -> Bool {
+  size = sizes.first() else return fields.is_empty()
+  0 <= size <= fields.size
+    and needed_width(fields[..size], no_column, style) <= room
+    and rows_fit(sizes[1..], fields[size..], room, style)
+}
+
+spec fn stays_or_is_below(after: Rect, before: Rect, error: Rect) -> Bool {
+  after == before or (after.is_moved(before, after.y - before.y) and is_above(error, after))
 }
 
 spec fn text_of_lines(lines: [Line]) -> [u8] { lines.flat_map(line => line.text.bytes) }
