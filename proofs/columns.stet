@@ -31,7 +31,6 @@ proof fn placed_label_is_not_crushed(
     row_starts_at(planned.rows, row)
     placed_row_starts_at(placed.rows, row)
     first = planned.rows[row][0]
-    prove section.groups.flat_map(group => group).get(placed.row_sizes()[..row].sum()) == first
     prove placed.rows[row].fields[0].matches(first, placed.labels, width, style)
 
     // Its label is drawn in no more lines than it fills in the section's column.

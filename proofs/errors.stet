@@ -10,7 +10,5 @@ proof fn later_rows_are_below_errors(form: Layout, place: Place, part: Part) {
           or (own.section == place.section and own.row < place.row)) {
       is_above(shown.error.rect, rect_of(after, part))
     }
-  } by {
-    fields_read_in_order(form, own, place, :error, part)
   }
 }

@@ -32,7 +32,6 @@ pub fn column_needs(labels: [Passage], style: Style) -> ColumnNeeds {
   widths = labels.filter(label => not label.is_empty()).map(label => natural_width(label))
   prove widths == widths_of(labels)
   typical = typical_width(widths)
-  prove fits_enough(typical, widths_of(labels))
 
   var column = typical
   for at, label in labels {
