@@ -1,5 +1,7 @@
 # reflow
-Lays out forms that survive narrow windows and long translations. You list sections of fields, and get back rectangles for their labels, inputs and messages, with the baselines aligned. It draws nothing itself, so it suits a canvas, a native window or a terminal.
+reflow is a Stet package that lays out settings screens and entry forms, so that they survive narrow windows and long translations. You list sections of fields, and it gives you back rectangles for their labels, inputs and messages, with the baselines aligned. It draws nothing itself, so it suits a canvas, a native window or a terminal.
+
+Here is one form in a wide window and in a narrow one.
 
     Name            ____________________________________________        Name
                                                                         ________________________
@@ -10,11 +12,18 @@ Lays out forms that survive narrow windows and long translations. You list secti
     for the driver  ____________________________________________        Postal code
                                                                         ________
 
-## Using it
-Add this folder to your project with `stet add DIR forms/reflow`.
+## Laying out a form
+Add this folder to your project with `stet add DIR forms/reflow`, where DIR is the folder's path. Laying out a form then takes four steps.
+
+1. Measure each piece of text with your own font. That gives a `Passage`, which can be wrapped to any width.
+2. Declare your fields in sections. Put those that belong together, such as a city and its postal code, in one group. Only fields of one group share a row.
+3. Call `lay_out` with the width that you have.
+4. Draw each input in its rectangle, and each line of text on its baseline.
+
+This program lays out an address, shows an error on one field, and prints what you would draw.
 
 ```stet
-import forms/reflow { Field, Font, Input, Passage, Section }
+import forms/reflow { Block, Field, Font, Input, Passage, Section }
 
 // Ask your own font for the widths. Here every character is 8 pixels wide.
 fn text(words: Str) -> Passage {
@@ -37,39 +46,61 @@ fn main() {
   var layout = reflow.lay_out([address], 480)
   layout.show_error("code", text("Enter five digits."))
 
-  for placed in layout.fields() {
-    Console.print("{placed.id}: input at {placed.input.x}, {placed.input.y}")
-    for block in [placed.label, placed.caption, placed.help, placed.error] {
-      for at, line in block.lines {
-        Console.print("  \"{line.text}\" at {block.rect.x}, on baseline {block.baseline(at)}")
-      }
+  for section in layout.sections {
+    draw_text(section.title)
+    for placed in section.fields() {
+      Console.print("input {placed.id} at {placed.input.x}, {placed.input.y}")
+      for block in [placed.label, placed.caption, placed.help, placed.error] { draw_text(block) }
     }
+  }
+}
+
+fn draw_text(block: Block) {
+  for at, line in block.lines {
+    Console.print("text \"{line.text}\" at {block.rect.x}, on baseline {block.baseline(at)}")
   }
 }
 ```
 
-When the window's width changes, call `lay_out` again and show the errors again. The measured text can be reused.
+It prints this:
+
+```text
+text "Address" at 0, on baseline 14
+input street at 60, 30
+text "Street" at 0, on baseline 49
+input city at 60, 70
+text "City" at 0, on baseline 89
+input code at 336, 70
+text "Postal code" at 236, on baseline 89
+text "Enter five digits." at 336, on baseline 116
+```
+
+The first inputs both start at x = 60, and the city shares its row with the postal code. When the window's width changes, call `lay_out` again and show the errors again. You can reuse the measured text.
 
 | Call | What it does |
 |-|-|
-| `font.measure(text, width_of)` | Makes a `Passage`. If your toolkit measures words for you, build one from a `Font` and `Word`s instead. A word's `letters`, if it has any, have to spell it, and ordinary spaces that start a line's first word are its indent. |
-| `lay_out(sections, width, style)` | Returns a `Layout`, and fails only if two fields have the same id. `Style` is optional, and its defaults suit pixels. |
-| `layout.show_error(id, message)`, `layout.hide_error(id)` | Change one field's error. They fail if no field has that id. |
-| `layout.sections`, `layout.height()` | Each section has a `title`, its `rows`, and `labels`, which is `:beside(column)` or `:above`. |
-| `layout.fields()`, `layout.field(id)`, `layout.find(id)` | Every field in reading order, one field, or which section and row it's in. |
-| `layout.mirror(rect)` | Where to draw a rectangle in a right-to-left language. Align lines of text with its right edge. |
-| `block.overflows()` | Whether a letter, or a `Word` that has no `letters`, is too wide for its rectangle. |
+| `font.measure(text, width_of)` | It finds where the text may wrap, and returns a `Passage`. |
+| `lay_out(sections, width, style)` | It returns a `Layout`, and fails only if two fields have the same id. You may leave out the `Style`, whose defaults suit pixels. |
+| `layout.show_error(id, message)`, `layout.hide_error(id)` | They change one field's error, and fail if no field has that id. |
+| `layout.sections` | Each section has a `title`, its `rows`, and `labels`, which is `:beside(column)` or `:above`. |
+| `layout.height()` | It says how tall the form is. |
+| `layout.fields()`, `layout.field(id)` | They return every field in reading order, or just one. |
+| `layout.find(id)` | It says which section and row a field is in. |
+| `layout.mirror(rect)` | It says where to draw a rectangle in a right-to-left language. Align lines of text with its right edge. |
+| `block.overflows()` | It says whether a letter, or a `Word` that has no `letters`, is too wide for its rectangle. |
 
 A `Field` may also have `help` and a `caption`, and an `Input` may say `stretches: true` to fill its row. Lengths are whole numbers below 2^31, in any unit. For fractions of a pixel, use a unit such as 1/64 of one. Round the widths of text up, since a line's width is the sum of its pieces'. src/form.stet describes each setting of `Style`.
 
-demo/ draws a form with a check box, a list and lined-up sections in the terminal, in English or German:
+If your toolkit measures words for you, build a `Passage` from a `Font` and `Word`s instead. A word's `letters`, if it has any, have to spell it. Ordinary spaces that start a line's first word are its indent. Without them, the word is as wide as its `unindented_width` if you give one, and otherwise as wide as its other letters.
+
+The program in demo/ draws a form with a check box, a list and lined-up sections in the terminal, in English or German:
 
     stet build demo/main.stet -o tmp/demo
     tmp/demo 64 en
     tmp/demo 40 de
 
 ## Check boxes, switches and lists
-Give a field a `caption`, which is text that follows its input. That makes it a *choice*. Its label is usually empty. A group of nothing but choices is a *list*, and the first one's label can name it.
+Give a field a `caption`, which is text that follows its input. That makes it a *choice*. Its label is usually empty. A group of nothing but choices is a *list*, and the first one's label can name it. The code from here on builds on the program above.
 
     Delivery  ( ) Standard      ( ) Express       ( ) Collect in store
 
@@ -116,20 +147,22 @@ fn lay_out_lined_up(sections: [Section], width: reflow.Length) -> reflow.Layout 
 
     Email address  _______________    Email address  _______________
 
-The widest of the columns that the sections would have had then goes to each one that has room for it. The others line up among themselves in the same way, and so on, whatever their order. Labels wrap in the new width, the rest of each row moves right, and inputs that stretch give up the difference. Titles stay at the left edge. It never changes which sections have their labels beside, or which fields share a row.
+The widest of the columns that the sections would have had then goes to each one that has room for it. The others line up among themselves in the same way, and so on, whatever their order. Labels wrap in the new width, the rest of each row moves right, and inputs that stretch give up the difference. Titles stay at the left edge. Lining up never changes which sections have their labels beside, or which fields share a row. But it leaves rows less width to spare, so it may cut a word of help or of an error that would have been whole.
 
 A section has room for a column if all of its rows fit next to it, counting the room that's kept for captions, help and errors. If it's a row of check boxes that holds one back, a smaller `min_error_width` often makes room.
 
 A section takes no part if its labels are above, or if its column has no width, as when it has only check boxes with empty labels.
 
 ## How it chooses
-Each section takes the first of these that squeezes no input and leaves room for its caption and messages.
+Each section chooses by itself, and takes the first of these three arrangements that fits. A row *fits* if it has room for its labels and inputs, and also the room that the style keeps for captions, help and errors.
 
-1. Labels beside, with each group in one row.
-2. Labels beside, with groups split where they don't fit.
-3. Labels above, with groups again sharing rows where they fit.
+1. The labels go beside, in a column that suits each group's first label, if every group then fits in one row.
+2. The labels go beside, in a column that suits all of them, if every field would fit next to it in a row of its own. Groups are split only where they don't fit, so one may still stay whole.
+3. The labels go above, and groups again share rows where they fit.
 
-The label column fits at least two thirds of the labels without wrapping, or the shorter of two. The others may wrap between words, to at most three lines by default. The rows are chosen with the narrowest such column. It then grows, as far as those rows leave room, to unwrap each label that isn't an outlier, and to `short_label_width` if one is. If a label in it that isn't an outlier still wraps, it grows just enough for that label to take as few lines as the rows allow. Sections are lined up after that, if you ask.
+A column *suits* some labels if it's at least their *typical* width, and the longer ones wrap between words to at most `max_label_lines`, which is three by default. The typical width is the one that fits two thirds of the labels, or the shorter of two, and empty labels don't count. A label is an *outlier* if it's wider than `short_label_width`, and more than half as wide again as the typical width. So a lone label never is.
+
+The rows are chosen with the narrowest column that suits the labels. The column then grows, as far as those rows leave room, to unwrap each of those labels that isn't an outlier, and toward `short_label_width` if one is. If a label in the column still wraps and isn't an outlier, the column grows just enough for it to take as few lines as the rows allow. Sections are lined up after that, if you ask.
 
 A row's spare width goes first to any help with a word that would be cut, such as an e-mail address, and then to the inputs that stretch, or else to the last field's caption and messages.
 
@@ -140,16 +173,26 @@ French sets a quotation mark off by a space, and the mark should still stay with
 
 That rule doesn't know the language. A closing mark in one of those places, as in `„Hans’“ oder`, is kept with the next word, and a zero-width space after it lets the line break there. An opening mark anywhere else, as in `Note:« oui »`, may end a line, unless its space is a no-break one.
 
-## What's proved
-These hold for every form, width and style, in calls that return. A row *fits* if it has room for its labels and inputs, and also the room that the style keeps for captions, help and errors.
+## Limits
+- Text may stick out while `overflows()` is false, if it's wider than the sum of its pieces. So count any spacing after every letter.
+- A line may break after a full-width currency sign, inside a full-width number, beside "＜" or "＞", before a lone "*", and after a leading hyphen that follows a no-break space, a bracket or a slash.
+- No line breaks at a hyphen before a digit, and a word may be cut because of the spaced marks after it, as in "Champ indispensable !".
 
-**Order and position**
+## What's proved
+Stet's prover has checked these promises for every form, width and style, in calls that return. Five of them matter most.
+
+1. **The fields read in the order that you declared them.** None is lost or repeated. Every part of a field is to the right of all the earlier fields in its row, and below all those in earlier rows and sections.
+2. **The inputs line up.** In a section whose labels are beside, the first input of every row starts at exactly the same position.
+3. **An error moves only what lies below it.** Showing one never changes a section's column, or which fields share a row.
+4. **No input is squeezed.** Each has its declared height, and at least its expected width, unless the whole form is narrower than that.
+5. **No two rectangles of the fields overlap,** and they all lie inside the form.
+
+The rest of this section gives the details. The promises are stated in proved.stet, and beside the code in src/.
+
+**Fields and their positions**
 - `lay_out` fails exactly when two fields have the same id, and names that id. `field` and `find` find a field by its id whenever there is one.
-- A section's rows hold the declared fields in the declared order, and `fields` lists them all in that order. Every part of a field is to the right of all the earlier fields in its row, and below all those in earlier rows and sections.
-- In a section whose labels are beside, the first input of every row starts at exactly the same position.
-- An input has its declared height, and at least its expected width, unless the whole form is narrower than that.
+- A section's rows hold its own declared fields, and `fields` lists them all in the declared order. `height` is where the last section ends.
 - Help and errors have the room that the style keeps for them, unless the whole form is narrower than that. A choice's help may also have less, if that's all the form leaves after the input and the caption gap.
-- A field's rectangles, including its caption's, don't overlap each other or another field's, and they all lie inside the form. `height` is where the last section ends.
 - `mirror` puts a rectangle as far from the right edge as it was from the left, and changes nothing else.
 - The inputs in a row share a baseline, and so does the first line of each label that's beside them. Labels above a row share a baseline of their own.
 
@@ -188,7 +231,7 @@ These hold for every form, width and style, in calls that return. A row *fits* i
 - They change only that field's error, and move the later rows and sections vertically, all by as much as its row grew or shrank. Whatever moves ends up below the error.
 
 ## What's only tested
-The proofs start from measured words. That `font.measure` keeps all the text and finds the right places to break is tested by examples and on generated text. So is which letters of a word are ordinary spaces, and that no line starts or ends with one at a cut. So is that invisible joiners, selectors and direction marks don't change where text wraps, if your font gives them no width. Two wrong breaks in REVIEWS.md are still there: after a full-width currency sign, and after a leading hyphen that follows a no-break space.
+The proofs start from measured words, so `font.measure` is only tested, by examples and on generated text. Those tests check that it keeps all the text, and finds the right places to break, apart from the limits above. They check which letters of a word are ordinary spaces, and that no line starts or ends with one at a cut. They also check that invisible joiners, selectors and direction marks don't change where text wraps, if your font gives them no width.
 
 tests/model.tests compares generated forms with a slow, plain model. That's what checks:
 - which of the suitable columns is chosen, such as that it's no wider than its labels call for;
@@ -200,6 +243,18 @@ tests/model.tests compares generated forms with a slow, plain model. That's what
 
 Other tests check that a word of a title, a label or an error is cut, or loses its indent, only when it has to, and that hiding every error gives back the first layout. They also check that a section that takes no part in lining up has the same rectangles, apart from moving up or down.
 
-test/large.stet lays out forms of 20,000 fields or lined-up sections, which take a few tenths of a second at most, and texts of 100,000 words.
+test/large.stet lays out forms of 20,000 fields or lined-up sections, which take a few tenths of a second at most, and texts of 100,000 words. test/readme.sh runs the code on this page, and compares what it prints.
 
 Overflow and indexes are checked at run time where they aren't proved, as are the range of a length, that a baseline lies within its line or input, and that a word's `letters` spell it. A value that breaks one of those rules panics where it's built.
+
+## Changing it
+reflow.stet lists all that a caller can use, and NOTES.md has the rules that a change has to keep. A form passes through these files in src/.
+
+| Step | Files |
+|-|-|
+| Text is measured. | passage, breaks, punctuation, invisible |
+| Each section's column and rows are chosen. | arrangement, column, packing, growing, room |
+| Sections are lined up. | lining_up |
+| Everything is placed. | layout, section, row, cells, block |
+
+A file's code comes first, and the terms that its claims use come after. The tests in tests/ are filed by subject, and share the helpers in src/helpers.tests. Run `stet test --scripts` as you work, and `stet prove` before you finish.
