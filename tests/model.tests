@@ -95,9 +95,9 @@ fn all_fit(rows: [List<Field>], column: Int, width: Int, style: Style) -> Bool {
 
 data Plan { labels: Labels, rows: List<List<Field>> }
 
-// The plan with a column for the first labels of these units, if any leaves room for them.
-fn plan_beside(section: Section, units: [List<Field>], width: Int, style: Style) -> Plan? {
-  labels = units.map(unit => unit[0].label).filter(label => not label.is_empty())
+// The plan with a column for the first labels of these bundles, if any leaves room for them.
+fn plan_beside(section: Section, bundles: [List<Field>], width: Int, style: Style) -> Plan? {
+  labels = bundles.map(bundle => bundle[0].label).filter(label => not label.is_empty())
   widths = labels.map(unwrapped_width)
 
   var typical = 0
@@ -106,7 +106,7 @@ fn plan_beside(section: Section, units: [List<Field>], width: Int, style: Style)
 
   var narrowest = typical
   while not labels.all(label => wraps_well(label, narrowest, style)) { narrowest += 1 }
-  if not all_fit(units, narrowest, width, style) { return none }
+  if not all_fit(bundles, narrowest, width, style) { return none }
 
   rows = rows_for(section, beside(narrowest, style), width, style)
   outliers = widths.filter(label => label > style.short_label_width and 2 * label > 3 * typical)
