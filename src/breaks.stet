@@ -80,6 +80,14 @@ fn Gap.add(edit self, blank: Letter) {
   @strays.add(invisible_part(blank.written))
 }
 
+// This runs for every letter, and is quicker than making a new Gap.
+fn Gap.clear(edit self) {
+  @space.clear()
+  @has_soft_hyphen = false
+  @has_zero_width_space = false
+  @strays.clear()
+}
+
 fn Gap.has_space(self) -> Bool { not @space.is_empty() or @has_zero_width_space }
 
 // Adds a letter that isn't blank, in a new segment if the line may break before it.
@@ -87,13 +95,13 @@ fn Splitter.add(edit self, letter: Letter) {
   before = if @gap.has_space() { ' ' } else { @last.first }
   if not letter.is_joined {
     if may_break(@segment, @last, @gap, letter) { @end_segment() }
-    @segment.keep_space(@gap.space)
+    if not @gap.space.is_empty() { @segment.keep_space(@gap.space) }
     @segment.letter_starts.push(@segment.text.size)
   }
 
   @segment.text.add(@gap.strays)
   @segment.text.add(letter.written)
-  @gap = Gap {}
+  @gap.clear()
 
   starts_segment = @segment.letter_starts.size == 1
   @last = LastLetter {
